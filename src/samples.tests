@@ -1,0 +1,22 @@
+// Short ways for tests to build bundles.
+import ./site { Bundle, Field, Site }
+
+pub type Write = (Field, Text?)
+
+pub fn second(number: Int) -> Moment { Moment.from_seconds(number) }
+
+pub fn write(page: Str, text: Str) -> Write { (Field { page }, text) }
+pub fn withdraw(page: Str) -> Write { (Field { page }, none) }
+pub fn link(page: Str, slot: Str, target: Str) -> Write { (Field { page, slot }, target) }
+pub fn unlink(page: Str, slot: Str) -> Write { (Field { page, slot }, none) }
+
+// Version 3 is named "v3".
+pub fn bundle(version: Int, at: Int, take writes: List<Write>) -> Bundle {
+  Bundle { name: "v{version}", version, at: second(at), writes: Frozen.of(Map.of_pairs(writes)) }
+}
+
+pub fn site_of(bundles: [Bundle]) -> Site {
+  var built = Site.new()
+  for next in bundles { built.apply(next) }
+  built
+}
