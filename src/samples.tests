@@ -1,5 +1,6 @@
-// Short ways for tests to build bundles.
+// Short ways for tests to build bundles and transactions.
 import ./site { Bundle, Field, Site }
+import ./transaction { Step, Transaction, When }
 
 pub type Write = (Field, Text?)
 
@@ -20,3 +21,16 @@ pub fn site_of(bundles: [Bundle]) -> Site {
   for next in bundles { built.apply(next) }
   built
 }
+
+pub fn at_second(number: Int) -> When { :at(second(number)) }
+
+pub fn edits(
+  name: Str,
+  when: When,
+  take writes: List<Write>,
+  take steps: List<Step> = [],
+) -> Transaction {
+  Transaction { name, author: "ann", when, writes: Frozen.of(Map.of_pairs(writes)), steps }
+}
+
+pub fn rearrange(name: Str, take steps: List<Step>) -> Transaction { edits(name, :now, [], steps) }

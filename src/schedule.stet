@@ -1,0 +1,50 @@
+// The bundles that are waiting, in the order in which they'll be released.
+import ./site { Bundle }
+import ./transaction { Commit, Refusal, Transaction }
+
+pub type Schedule { pub readonly bundles: List<Bundle> }
+
+pub fn Schedule.new() -> Schedule { Schedule { bundles: [] } }
+
+// Returns how many bundles are due by this moment. They're the first ones.
+pub fn Schedule.count_due(self, moment: Moment) -> Int {
+  @bundles.partition_point(bundle => bundle.at <= moment)
+}
+
+pub fn Schedule.take_due(edit self, now: Moment) -> List<Bundle> {
+  count = @count_due(now)
+  due = copy @bundles[..count]
+  @bundles.remove_range(0, count)
+  due
+}
+
+// A bundle goes after any others that have the same time.
+fn Schedule.add(edit self, take bundle: Bundle, now: Moment) {
+  if bundle.at < now { fail Refusal.time_has_passed(bundle.at) }
+  @bundles.insert(@count_due(bundle.at), bundle)
+}
+
+fn Schedule.remove(edit self, name: Str) -> Bundle {
+  index = @bundles.find_where(bundle => bundle.name == name) else fail Refusal.not_waiting(name)
+  @bundles.remove(index)
+}
+
+// Takes the commit's steps, and then adds its own bundle. A refusal may leave some of that done.
+pub fn Schedule.apply(edit self, commit: Commit, version: Int) {
+  now = commit.made_at
+  Transaction { name, when, writes, steps, .. } = commit.transaction
+  for step in steps {
+    match step {
+      :cancel(bundle) => _ = @remove(bundle)
+      :move(bundle, to) => {
+        moved = @remove(bundle)
+        @add(Bundle { ..moved, at: to.moment(now) }, now)
+      }
+      :confirm(_) => {}
+    }
+  }
+
+  if not writes.is_empty() {
+    @add(Bundle { name, version, at: when.moment(now), writes }, now)
+  }
+}

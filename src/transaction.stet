@@ -1,0 +1,30 @@
+// What an editor asks for, and the reasons why it may be refused.
+import ./forecast { Overwrite }
+import ./site { Writes }
+
+pub type When = now | after(Duration) | at(Moment)
+
+pub fn When.moment(self, now: Moment) -> Moment {
+  match self {
+    :now => now
+    :after(delay) => now + delay
+    :at(moment) => moment
+  }
+}
+
+// A change to the bundles that are already waiting.
+pub type Step = cancel(bundle: Text) | move(bundle: Text, to: When) | confirm(Overwrite)
+
+// The steps happen at once. The writes, if there are any, become a bundle that has the
+// transaction's name and takes effect at `when`.
+pub data Transaction {
+  name: Text,
+  author: Text,
+  when: When,
+  writes: Frozen<Writes>,
+  steps: List<Step>,
+}
+
+pub data Commit { made_at: Moment, transaction: Transaction }
+
+pub type Refusal = time_has_passed(Moment) | not_waiting(bundle: Text)
