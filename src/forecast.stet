@@ -10,6 +10,8 @@ pub data Overwrite { bundle: Text, correction: Text, field: Field }
 
 pub data Findings { broken_links: List<BrokenLink> = [], overwrites: List<Overwrite> = [] }
 
+pub fn Findings.is_empty(self) -> Bool { @broken_links.is_empty() and @overwrites.is_empty() }
+
 // A future site, kept as its differences from the present one.
 type Forecast { present: read Site, changes: Site }
 

@@ -18,7 +18,7 @@ pub fn bundle(version: Int, at: Int, take writes: List<Write>) -> Bundle {
 
 pub fn site_of(bundles: [Bundle]) -> Site {
   var built = Site.new()
-  for next in bundles { built.apply(next) }
+  built.apply_all(bundles)
   built
 }
 

@@ -51,6 +51,10 @@ pub fn Site.apply(edit self, bundle: Bundle) {
   for field, value in bundle.writes { @put(field, bundle.write_over(@cells.get(field), value)) }
 }
 
+pub fn Site.apply_all(edit self, bundles: [Bundle]) {
+  for bundle in bundles { @apply(bundle) }
+}
+
 // Returns the page with its links in order of slot, or none if it isn't published.
 pub fn Site.page(self, name: Str) -> Page? {
   text = try (try @cells.get(Field { page: name })).value

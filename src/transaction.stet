@@ -1,5 +1,5 @@
 // What an editor asks for, and the reasons why it may be refused.
-import ./forecast { Overwrite }
+import ./forecast { Findings, Overwrite }
 import ./site { Writes }
 
 pub type When = now | after(Duration) | at(Moment)
@@ -25,6 +25,15 @@ pub data Transaction {
   steps: List<Step>,
 }
 
+pub fn Transaction.confirmations(self) -> List<Overwrite> {
+  @steps.filter_map(step => if step is :confirm(overwrite) { some(overwrite) } else { none })
+}
+
 pub data Commit { made_at: Moment, transaction: Transaction }
 
-pub type Refusal = time_has_passed(Moment) | not_waiting(bundle: Text)
+pub type Refusal =
+  | name_taken
+  | time_has_passed(Moment)
+  | not_waiting(bundle: Text)
+  | nothing_to_confirm(Overwrite)
+  | conflicts(Findings)

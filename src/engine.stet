@@ -1,0 +1,82 @@
+// A store as of one moment: it has caught up with the clock, and takes only those transactions that
+// leave every scheduled state safe. It uses no clock and no files of its own.
+import ./forecast
+import ./site { Site }
+import ./timeline { Event, Timeline }
+import ./transaction { Commit, Refusal, Transaction }
+
+pub type Engine {
+  pub readonly timeline: Timeline,
+  pub readonly now: Moment,
+  pub readonly unsaved: List<Event>,  // These have happened since it was opened.
+}
+
+// The saved events aren't ones that an engine could have produced.
+pub data InvalidHistory {}
+
+// Rebuilds the store, and releases every bundle whose time has come since it last ran.
+pub fn Engine.open(events: [Event], now: Moment) -> Engine {
+  var restored = Timeline.replay(events) catch _ { fail InvalidHistory {} }
+  var unsaved = List<Event>()
+  if restored.waiting.count_due(now) > 0 { unsaved.push(:released(now)) }
+  restored.release_due(now)
+  Engine { timeline: restored, now, unsaved }
+}
+
+pub type Outcome = committed(version: Int) | already_committed(version: Int)
+
+// Sending the same transaction again is harmless, so a script can be rerun after a crash.
+pub fn Engine.commit(edit self, transaction: Transaction) -> Outcome {
+  if @timeline.commits.position(transaction.name) is some(index) {
+    if @timeline.commits.value_at(index).transaction != transaction { fail Refusal.name_taken }
+    return :already_committed(index + 1)
+  }
+
+  // A bundle that takes effect now is checked as the first of the plan, like any other.
+  commit = Commit { made_at: @now, transaction }
+  version = @timeline.next_version()
+  var plan = copy @timeline.waiting
+  plan.apply(commit, version)
+  @check_plan(plan.bundles, transaction.confirmations())
+
+  @timeline.waiting = plan
+  @timeline.record(commit)
+  @unsaved.push(:committed(commit))
+  :committed(version)
+}
+
+fn Engine.check_plan(self, plan: [site.Bundle], confirmations: [forecast.Overwrite]) {
+  var findings = forecast.review(@timeline.present, plan)
+
+  // Nobody can confirm an overwrite in advance, before there's a correction to look at.
+  found = Set.of(findings.overwrites)
+  if confirmations.first_where(overwrite => not found.has(overwrite)) is some(needless) {
+    fail Refusal.nothing_to_confirm(needless)
+  }
+
+  confirmed_now = Set.of(confirmations)
+  findings.overwrites.retain(overwrite => {
+    not confirmed_now.has(overwrite) and not @timeline.confirmed.has(overwrite)
+  })
+
+  if not findings.is_empty() { fail Refusal.conflicts(findings) }
+}
+
+// Returns the site as it was at a past moment, or as it's scheduled to be at a future one.
+pub fn Engine.preview(self, moment: Moment) -> Site {
+  if moment < @now { return @past_site(moment) }
+  var future = copy @timeline.present
+  future.apply_all(@timeline.waiting.bundles[..@timeline.waiting.count_due(moment)])
+  future
+}
+
+// If the clock was ever set back, the released bundles' times aren't in order. Taking all of them
+// up to the last one that fits still gives a site that really existed.
+fn Engine.past_site(self, moment: Moment) -> Site {
+  var past = Site.new()
+  if @timeline.released.find_last_where(bundle => bundle.at <= moment) is some(last) {
+    past.apply_all(@timeline.released[..last + 1])
+  }
+
+  past
+}

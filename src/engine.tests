@@ -1,0 +1,114 @@
+import ./samples { at_second, edits, link, rearrange, second, withdraw, write }
+import ./site { Field }
+import ./transaction { Step }
+
+// Opens a new engine for each thing that it does, as each run of the command does.
+data Newsroom { events: List<Event> = [], clock: Int = 0 }
+
+fn Newsroom.open(self) -> Engine { Engine.open(@events, second(@clock)) }
+
+fn Newsroom.commit(edit self, transaction: Transaction) {
+  var engine = @open()
+  _ = engine.commit(transaction)
+  @events += engine.unsaved
+}
+
+fn Newsroom.read_at(edit self, clock: Int, page: Str) -> Text? {
+  @clock = clock
+  engine = @open()
+  @events += engine.unsaved
+  engine.timeline.present.page(page)?.text
+}
+
+// The storm story is out. At 10, "morning" updates it and adds a story that links to it.
+fn newsroom() -> Newsroom {
+  var room = Newsroom {}
+  room.commit(edits("launch", :now, [write("storm", "Two")]))
+  room.commit(edits("morning", at_second(10), [
+    write("storm", "Over"),
+    write("vote", "Yes"),
+    link("vote", "also", "storm"),
+  ]))
+  room
+}
+
+fn confirm(bundle: Str, correction: Str) -> Step {
+  :confirm(forecast.Overwrite { bundle, correction, field: Field { page: "storm" } })
+}
+
+fn fix(take steps: List<Step>) -> Transaction {
+  edits("fix", :now, [write("storm", "Three")], steps)
+}
+
+test "a bundle appears at its time, and stays if the clock goes back" {
+  var room = newsroom()
+  expect room.read_at(9, "vote") is none
+  expect room.read_at(10, "vote") == "Yes"
+  expect room.read_at(9, "vote") == "Yes"
+  expect room.commit(rearrange("x", [:cancel("morning")])) fails Refusal.not_waiting("morning")
+}
+
+test "a preview reads the past or the future, and releases nothing" {
+  var room = newsroom()
+  expect room.open().preview(second(10)).page("storm")?.text == "Over"
+  expect room.read_at(0, "storm") == "Two"
+  room.clock = 20
+  expect room.open().preview(second(9)).page("storm")?.text == "Two"
+  expect room.open().preview(second(-1)).pages().is_empty()
+}
+
+test "a story can't be withdrawn while a waiting bundle links to it" {
+  var room = newsroom()
+  room.commit(edits("early", at_second(5), [
+    write("front", "News"),
+    link("front", "lead", "storm"),
+  ]))
+  expect room.commit(edits("x", at_second(20), [withdraw("storm")])) fails Refusal.conflicts(_)
+}
+
+test "a bundle can't be canceled or delayed while another needs its story" {
+  var room = newsroom()
+  room.commit(edits("noon", at_second(20), [link("storm", "next", "vote")]))
+  expect room.commit(rearrange("x", [:cancel("morning")])) fails Refusal.conflicts(_)
+  expect room.commit(rearrange("x", [:move("morning", at_second(21))])) fails Refusal.conflicts(_)
+  expect room.commit(rearrange("x", [:move("noon", :now)])) fails Refusal.conflicts(_)
+  room.commit(rearrange("x", [:cancel("morning"), :cancel("noon")]))
+  expect room.read_at(30, "vote") is none
+}
+
+test "a correction that would be overwritten needs confirming, once" {
+  var room = newsroom()
+  expect room.commit(fix([])) fails Refusal.conflicts(_)
+  room.commit(fix([confirm("morning", "fix")]))
+  room.commit(rearrange("delay", [:move("morning", at_second(15))]))
+  expect room.read_at(14, "storm") == "Three"
+  expect room.read_at(15, "storm") == "Over"
+}
+
+test "moving a bundle past a later-made write needs confirming" {
+  var room = newsroom()
+  room.commit(edits("noon", at_second(20), [write("storm", "Cleared")]))
+  delay = Step.move("morning", at_second(20))
+  expect room.commit(rearrange("x", [delay])) fails Refusal.conflicts(_)
+  room.commit(rearrange("x", [delay, confirm("morning", "noon")]))
+}
+
+test "canceling a bundle exposes the correction to the next one" {
+  var room = newsroom()
+  room.commit(edits("noon", at_second(20), [write("storm", "Cleared")]))
+  expect room.commit(fix([
+    confirm("morning", "fix"),
+    confirm("noon", "fix"),
+  ])) fails Refusal.nothing_to_confirm(_)
+  room.commit(fix([confirm("morning", "fix")]))
+  expect room.commit(rearrange("x", [:cancel("morning")])) fails Refusal.conflicts(_)
+  expect room.commit(rearrange("x", [:move("noon", :now)])) fails Refusal.conflicts(_)
+  room.commit(rearrange("x", [:cancel("morning"), confirm("noon", "fix")]))
+}
+
+test "a name is committed once" {
+  var engine = newsroom().open()
+  expect engine.commit(edits("launch", :now, [write("storm", "Two")])) == :already_committed(1)
+  expect engine.commit(edits("launch", :now, [write("other", "Two")])) fails :name_taken
+  expect engine.unsaved.is_empty()
+}
