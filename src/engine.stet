@@ -37,6 +37,10 @@ pub fn Engine.commit(edit self, transaction: Transaction) -> Outcome {
   version = @timeline.next_version()
   var plan = copy @timeline.waiting
   plan.apply(commit, version)
+  if forecast.find_missing(@timeline.present, plan.bundles, version) is some(field) {
+    fail Refusal.missing(field)
+  }
+
   @check_plan(plan.bundles, transaction.confirmations())
 
   @timeline.waiting = plan

@@ -1,4 +1,4 @@
-import ./samples { at_second, edits, link, rearrange, second, withdraw, write }
+import ./samples { at_second, edits, link, rearrange, second, unlink, withdraw, write }
 import ./site { Field }
 import ./transaction { Step }
 
@@ -59,10 +59,7 @@ test "a preview reads the past or the future, and releases nothing" {
 
 test "a story can't be withdrawn while a waiting bundle links to it" {
   var room = newsroom()
-  room.commit(edits("early", at_second(5), [
-    write("front", "News"),
-    link("front", "lead", "storm"),
-  ]))
+  expect room.commit(edits("x", :now, [withdraw("storm")])) fails Refusal.conflicts(_)
   expect room.commit(edits("x", at_second(20), [withdraw("storm")])) fails Refusal.conflicts(_)
 }
 
@@ -111,4 +108,13 @@ test "a name is committed once" {
   expect engine.commit(edits("launch", :now, [write("storm", "Two")])) == :already_committed(1)
   expect engine.commit(edits("launch", :now, [write("other", "Two")])) fails :name_taken
   expect engine.unsaved.is_empty()
+}
+
+test "an edit of something that isn't there at its time is refused" {
+  var room = newsroom()
+  for stray in [withdraw("vote"), unlink("vote", "also"), link("vote", "top", "storm")] {
+    expect room.commit(edits("x", at_second(9), [stray])) fails Refusal.missing(_)
+  }
+
+  room.commit(edits("x", at_second(10), [withdraw("vote"), unlink("vote", "also")]))
 }

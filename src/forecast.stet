@@ -84,3 +84,28 @@ pub fn review(present: Site, plan: [Bundle]) -> Findings {
 
   findings
 }
+
+// Returns a page or a link that the bundle with this version removes, or a page that it puts a link
+// on, which won't be there at its time. That's most likely a typo, and a mistyped withdrawal
+// mustn't be reported as done.
+pub fn find_missing(present: Site, plan: [Bundle], version: Int) -> Field? {
+  index = try plan.find_where(bundle => bundle.version == version)
+  for field, value in plan[index].writes {
+    if value is none {
+      if not has_value_after(present, plan[..index], field) { return field }
+    } else {
+      page = Field { page: field.page }
+      if not has_value_after(present, plan[..index + 1], page) { return page }
+    }
+  }
+
+  none
+}
+
+fn has_value_after(present: Site, plan: [Bundle], field: Field) -> Bool {
+  if plan.last_where(bundle => bundle.writes.has(field)) is some(writer) {
+    return writer.writes[field] is not none
+  }
+
+  present.cells.get(field) is some(cell) and cell.value is not none
+}

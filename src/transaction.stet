@@ -1,6 +1,6 @@
 // What an editor asks for, and the reasons why it may be refused.
 import ./forecast { Findings, Overwrite }
-import ./site { Writes }
+import ./site { Field, Writes }
 
 pub type When = now | after(Duration) | at(Moment)
 
@@ -35,5 +35,6 @@ pub type Refusal =
   | name_taken
   | time_has_passed(Moment)
   | not_waiting(bundle: Text)
+  | missing(Field)
   | nothing_to_confirm(Overwrite)
   | conflicts(Findings)
