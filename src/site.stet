@@ -1,7 +1,9 @@
 // The pages at one moment, and the bundles that change them.
+import bytes { Bytes }
 
 // The smallest thing that can be written: a page's text, or the link in one of its named slots.
 pub data Field { page: Text, slot: Text? = none }
+pub Field is Bytes
 
 pub Field is Shown {
   fn text(self) -> Text {

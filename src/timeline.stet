@@ -1,5 +1,6 @@
 // Everything that a store knows, and how to rebuild it from the events that were saved. Nothing
 // here checks links or corrections. That's the engine's job.
+import bytes { Bytes }
 import ./forecast { Overwrite }
 import ./schedule { Schedule }
 import ./site { Bundle, Site }
@@ -8,6 +9,7 @@ import ./transaction { Commit }
 // `released` records that the clock reached a moment, so that a bundle which readers may have seen
 // stays released even if the clock is set back.
 pub type Event = committed(Commit) | released(through: Moment)
+pub Event is Bytes { is_saved = true }
 
 pub data Timeline {
   released: List<Bundle> = [],  // These are in the order in which they took effect.

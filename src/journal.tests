@@ -1,0 +1,69 @@
+import system { FakeDisk }
+import ./samples { edits, second, write }
+import ./transaction { Commit }
+
+with Fs, Disk, FileInfo, FileControl = FakeDisk.new()
+
+fn event(name: Str) -> Event {
+  :committed(Commit { made_at: second(1), transaction: edits(name, :now, [write("storm", "Two")]) })
+}
+
+fn add(events: [Event]) {
+  var journal = Journal.open("news", :writer)
+  journal.append(events)
+}
+
+fn saved_events() -> List<Event> { Journal.open("news", :reader).events() }
+
+fn create_with_one_event() {
+  create("news")
+  add([event("a")])
+}
+
+test "events read back, and creating the store again keeps them" {
+  expect saved_events() fails OpenError.no_store
+  create_with_one_event()
+  add([:released(second(2)), event("b")])
+  create("news")
+  expect saved_events() == [event("a"), :released(second(2)), event("b")]
+}
+
+test "what a crash left past the head is ignored, and then written over" {
+  create_with_one_event()
+  io.save("news/journal", io.read("news/journal") + bytes.encode(event("never acknowledged")))
+  expect saved_events() == [event("a")]
+  add([event("b")])
+  expect saved_events() == [event("a"), event("b")]
+}
+
+test "a changed or missing byte anywhere in the journal is damage" {
+  create_with_one_event()
+  whole = io.read("news/journal")
+  for index in 0..whole.size {
+    var changed = copy whole
+    changed[index] ^= 1
+    for damaged in [changed, copy whole[..index]] {
+      io.save("news/journal", damaged)
+      expect saved_events() fails OpenError.damaged
+    }
+  }
+}
+
+test "a store that has lost a file isn't taken for an empty one" {
+  create_with_one_event()
+  io.remove("news/{each("head", "journal")}")
+  create("news") catch OpenError.damaged {}
+  expect saved_events() fails OpenError.damaged
+}
+
+test "a power cut leaves all of an append or none, and all if it had returned" {
+  create_with_one_event()
+  Disk.power_loss_after = each(0..14)
+  var has_returned = true
+  add([event("b"), event("c")]) catch _ { has_returned = false }
+  Disk.restart(each(0..10))
+
+  found = saved_events()
+  expect found == [event("a"), event("b"), event("c")]
+    or (not has_returned and found == [event("a")])
+}
