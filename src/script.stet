@@ -1,0 +1,169 @@
+// Reads the scripts that README.md describes.
+import time
+import ./forecast { Overwrite }
+import ./site { Field, Writes }
+import ./transaction { Step, Transaction, When }
+
+pub table Mistake | message: Str {
+  unknown_verb    | "expected begin, write, |, withdraw, link, unlink, cancel, move, confirm or commit"
+  bad_time        | "a time is now, a delay such as +90m, or a date such as 2030-01-31T06:00:00Z"
+  bad_page        | "a page's name can't be empty or have a colon"
+  bad_link        | "a link is named PAGE:SLOT"
+  written_twice   | "this transaction already changes that"
+  stray_text      | "a line that starts with | has to follow a write"
+  not_begun       | "this line has to come between begin and commit"
+  not_committed   | "this transaction has no commit"
+  empty           | "this transaction does nothing"
+  timed_steps     | "only edits can be scheduled, and this transaction has none"
+}
+
+pub table Verb | usage: Str {
+  begin        | "begin NAME by AUTHOR [at TIME]"
+  write        | "write PAGE TEXT"
+  withdraw     | "withdraw PAGE"
+  link         | "link PAGE:SLOT TARGET"
+  unlink       | "unlink PAGE:SLOT"
+  cancel       | "cancel BUNDLE"
+  move         | "move BUNDLE to TIME"
+  confirm      | "confirm BUNDLE over CORRECTION on PAGE[:SLOT]"
+  commit       | "commit"
+}
+
+pub type Problem = mistake(Mistake) | usage(Verb)
+pub data ScriptError { line_number: Int, problem: Problem }
+
+pub fn ScriptError.message(self) -> Text {
+  match @problem {
+    :mistake(mistake) => "line {@line_number}: {mistake.message}"
+    :usage(verb) => "line {@line_number}: expected {verb.usage}"
+  }
+}
+
+pub fn parse_when(word: Str) -> When {
+  if word == "now" { return :now }
+  if word.starts_with("+") {
+    return :after(time.parse_duration(word) else fail Mistake.bad_time)
+  }
+
+  :at(time.parse(word) else fail Mistake.bad_time)
+}
+
+fn parse_page(word: Str) -> Field {
+  if word.is_empty() or word.has(':') { fail Mistake.bad_page }
+  Field { page: word }
+}
+
+fn parse_link(word: Str) -> Field {
+  (page, some(slot)) = word.cut(':') else fail Mistake.bad_link
+  if slot.is_empty() or slot.has(':') { fail Mistake.bad_link }
+  Field { ..parse_page(page), slot }
+}
+
+// A transaction whose commit hasn't been read yet. A `|` line adds to the field in `continued`.
+type Draft {
+  first_line: Int,
+  name: Text,
+  author: Text,
+  when: When,
+  writes: Writes = Map(),
+  steps: List<Step> = [],
+  continued: Field? = none,
+}
+
+fn Draft.begin(words: [Str], first_line: Int) -> Draft {
+  match words {
+    [_, name, "by", author] => Draft { first_line, name, author, when: :now }
+    [_, name, "by", author, "at", when] => Draft {
+      first_line,
+      name,
+      author,
+      when: parse_when(when),
+    }
+    else => fail Verb.begin
+  }
+}
+
+fn Draft.set(edit self, field: Field, take value: Text?) {
+  if @writes.has(field) { fail Mistake.written_twice }
+  @writes[field] = value
+}
+
+fn Draft.add(edit self, verb: Verb, words: [Str], line: Str) {
+  @continued = none
+  match words {
+    ["write", page, _, ..] => {
+      text = line.trim_prefix("write").trim_start().trim_prefix(page).trim_start()
+      @set(parse_page(page), text)
+      @continued = parse_page(page)
+    }
+    ["withdraw", page] => @set(parse_page(page), none)
+    ["link", link, target] => @set(parse_link(link), parse_page(target).page)
+    ["unlink", link] => @set(parse_link(link), none)
+    ["cancel", bundle] => @steps.push(:cancel(bundle))
+    ["move", bundle, "to", when] => @steps.push(:move(bundle, parse_when(when)))
+    ["confirm", bundle, "over", correction, "on", name] => {
+      field = if name.has(':') { parse_link(name) } else { parse_page(name) }
+      @steps.push(:confirm(Overwrite { bundle, correction, field }))
+    }
+    else => fail verb
+  }
+}
+
+fn Draft.continue_text(edit self, more: Str) {
+  field = @continued else fail Mistake.stray_text
+  edit text = @writes[field] else panic("only a write is continued")
+  text += "\n{more}"
+}
+
+fn Draft.finish(take self) -> Transaction {
+  Draft { name, author, when, writes, steps, .. } = take self
+  if writes.is_empty() and steps.is_empty() { fail Mistake.empty }
+  if writes.is_empty() and when is not :now { fail Mistake.timed_steps }
+  Transaction { name, author, when, writes: Frozen.of(writes), steps }
+}
+
+type Parser { transactions: List<Transaction> = [], draft: Draft? = none }
+
+fn Parser.expect_no_draft(self) {
+  if @draft is some(draft) {
+    fail ScriptError { line_number: draft.first_line, problem: :mistake(:not_committed) }
+  }
+}
+
+fn Parser.read_line(edit self, line: Str, line_number: Int) {
+  if line.is_empty() or line.starts_with("#") { return }
+  if line.strip_prefix("|") is some(more) {
+    edit draft = @draft else fail Mistake.stray_text
+    return draft.continue_text(more.trim_prefix(" "))
+  }
+
+  words = line.words().list()
+  verb = Verb.from_name(words[0]) else fail Mistake.unknown_verb
+  if verb is :begin {
+    @expect_no_draft()
+    @draft = Draft.begin(words, line_number)
+  } else if words is ["commit"] {
+    finished = @draft.take() else fail Mistake.not_begun
+    @transactions.push(finished.finish())
+  } else {
+    edit draft = @draft else fail Mistake.not_begun
+    draft.add(verb, words, line)
+  }
+}
+
+pub fn parse(script: Str) -> List<Transaction> {
+  var parser = Parser {}
+  for index, line in script.lines() {
+    line_number = index + 1
+    parser.read_line(line.trim(), line_number) catch e {
+      fail match e {
+        Mistake(mistake) => ScriptError { line_number, problem: :mistake(mistake) }
+        Verb(verb) => ScriptError { line_number, problem: :usage(verb) }
+        ScriptError(error) => error
+      }
+    }
+  }
+
+  parser.expect_no_draft()
+  parser.transactions
+}

@@ -1,0 +1,75 @@
+import ./samples { at_second, edits, link, rearrange, unlink, withdraw, write }
+
+const whole_language = """
+  # A comment
+  begin morning by ann at 1970-01-01T01:00:10+01:00
+    write   write   write  #1: café
+    |
+    |   commit
+    link front:lead write
+    unlink front:old
+    withdraw storm
+  commit
+
+  begin shuffle by ann
+    cancel noon
+    move morning to +1h30m
+    move night to now
+    confirm morning over fix on front:lead
+  commit
+  """
+
+test "every kind of line" {
+  lead = Field { page: "front", slot: "lead" }
+  expect parse(whole_language) == [
+    edits("morning", at_second(10), [
+      write("write", "write  #1: café\n\n  commit"),
+      link("front", "lead", "write"),
+      unlink("front", "old"),
+      withdraw("storm"),
+    ]),
+    rearrange("shuffle", [
+      :cancel("noon"),
+      :move("morning", :after(90m)),
+      :move("night", :now),
+      :confirm(Overwrite { bundle: "morning", correction: "fix", field: lead }),
+    ]),
+  ]
+}
+
+// A semicolon stands for a line break.
+fn error_in(script: Str) -> (Int, Problem)? {
+  _ = parse(script.replace("; ", "\n")) catch e { return (e.line_number, e.problem) }
+  none
+}
+
+expect error_in("") is none
+expect error_in("publish a") == (1, :mistake(:unknown_verb))
+expect error_in("write a b") == (1, :mistake(:not_begun))
+expect error_in("begin t at +1h") == (1, :usage(:begin))
+expect error_in("begin t by ann at 2030-01-31T06:00:00") == (1, :mistake(:bad_time))
+expect error_in("begin t by ann at +99999y") == (1, :mistake(:bad_time))
+expect error_in("begin t by ann; write a") == (2, :usage(:write))
+expect error_in("begin t by ann; write a:b c") == (2, :mistake(:bad_page))
+expect error_in("begin t by ann; link a b") == (2, :mistake(:bad_link))
+expect error_in("begin t by ann; write a b; withdraw a") == (3, :mistake(:written_twice))
+expect error_in("begin t by ann; write a b; withdraw c; | d") == (4, :mistake(:stray_text))
+expect error_in("begin t by ann; write a b") == (1, :mistake(:not_committed))
+expect error_in("begin t by ann; write a b; begin u by bob") == (1, :mistake(:not_committed))
+expect error_in("begin t by ann; write a b; commit at +1h") == (3, :usage(:commit))
+expect error_in("begin t by ann; commit") == (2, :mistake(:empty))
+expect error_in("begin t by ann at +1h; cancel u; commit") == (3, :mistake(:timed_steps))
+
+test "a script that's cut short never gives part of a transaction" {
+  whole = parse(whole_language)
+  for size in 0..whole_language.size {
+    found = parse(whole_language.first_bytes(size)) catch _ { continue }
+    expect found == whole[..found.size]
+  }
+}
+
+test "a damaged script doesn't panic" (position: u16, byte: u8) {
+  var damaged = copy whole_language.bytes
+  damaged[Int(position) % damaged.size] = byte
+  _ = error_in(damaged.utf8_lossy())
+}
