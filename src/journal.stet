@@ -13,13 +13,15 @@ import ./timeline { Event }
 data Head { size: Size, checksum: u32 }
 Head is Json { is_saved = true }
 
+const empty_head = Head { size: 0, checksum: 0 }
+
 pub type OpenError = no_store | damaged
 
 // Makes an empty store, unless the folder has a store already.
 pub fn create(folder: Path) {
   io.make_folders(folder)
   _lock = io.lock("{folder}/")
-  save_head(folder, read_head(folder) else Head { size: 0, checksum: 0 })
+  save_head(folder, read_head(folder) else empty_head)
 }
 
 fn save_head(folder: Path, head: Head) { io.save("{folder}/head", "{json.encode(head)}\n") }
@@ -37,8 +39,8 @@ fn read_head(folder: Path) -> Head? {
 // Readers share a store with each other, and a writer has it alone.
 pub type Access = reader | writer
 
-// It holds the store's lock until it's dropped.
-pub unique type Journal { folder: Path, head: Head, access: Access, lock: io.Lock }
+// It holds the store's lock until it's dropped or unlocked.
+pub unique type Journal { folder: Path, head: Head, access: Access, lock: io.Lock? }
 
 pub fn Journal.open(folder: Path, access: Access) -> Journal {
   lock = io.lock("{folder}/", shared: access is :reader) catch io.Error { reason: :missing, .. } {
@@ -49,9 +51,16 @@ pub fn Journal.open(folder: Path, access: Access) -> Journal {
   Journal { folder, head, access, lock }
 }
 
+// Committed bytes never change, so `events` gives the same answer after this as before it.
+pub fn Journal.unlock(edit self) { @lock = none }
+
 pub fn Journal.events(self) -> List<Event> {
-  saved = io.read("{@folder}/journal") catch io.Error { reason: :missing, .. } { [] }
-  committed = saved.slice(0, @head.size) else fail OpenError.damaged
+  if @head == empty_head { return [] }
+  file = io.open("{@folder}/journal") catch io.Error { reason: :missing, .. } {
+    fail OpenError.damaged
+  }
+
+  committed = file.read_exact(0, @head.size) else fail OpenError.damaged
   if crc.crc32c(0, committed) != @head.checksum { fail OpenError.damaged }
 
   var events = List<Event>(), offset = 0
@@ -64,7 +73,7 @@ pub fn Journal.events(self) -> List<Event> {
 
 // Saves all of the events or none. When it returns, they and all those before them are durable.
 pub fn Journal.append(edit self, events: [Event]) {
-  require @access is :writer
+  require @access is :writer and @lock is not none
 
   if events.is_empty() { return sync(@folder) }
   var encoded = List<u8>()
