@@ -15,6 +15,8 @@ type Command =
   | run(store: cli.File, script: cli.FileOrDash?)      // commit a script, or standard input
   | read(store: cli.File, page: Text?)                 // print what readers see now
   | preview(store: cli.File, time: Text, page: Text?)  // print any future or past moment
+  | timeline(store: cli.File, page: Text?)             // list the bundles, in order of effect
+  | log(store: cli.File)                               // list the transactions, in the order made
 
 Command is cli.Cli
 
@@ -77,6 +79,8 @@ fn run(command: Command) -> u8 {
       current = store.read(folder.path())
       print_pages(current.preview(when.moment(current.now)), page)
     }
+    :timeline(folder, page) => print(report.bundles(store.read(folder.path()).timeline, page))
+    :log(folder) => print(report.log(store.read(folder.path()).timeline))
   }
 
   0

@@ -119,6 +119,59 @@ test "each other refusal gives its reason" with scenarios {
   })
 }
 
+// Drops the fraction from the time that starts each line, since commands take a few milliseconds.
+fn lines_of(command: Str) -> List<Text> {
+  run_command(command).stdout.lines().map(line => {
+    if line.cut('.') is (seconds, some(rest)) and rest.cut('Z') is (_, some(words)) {
+      "{seconds}Z{words}"
+    } else {
+      "{line}"
+    }
+  })
+}
+
+test "the timeline is in order of effect, and the log in the order made" with scenarios {
+  with_newsroom(() => {
+    set_clock(1h)
+    _ = submit(
+      "begin fix by bob; withdraw storm; unlink front:lead; move morning to 2030-01-01T07:00:00Z; "
+        + "confirm morning over fix on storm; confirm morning over fix on front:lead; commit"
+    )
+    launch_edits: Lines = [
+      "  write front Tonight",
+      "  write storm Two hurt",
+      "  link front:lead storm",
+    ]
+    fix_edits: Lines = ["  withdraw storm", "  unlink front:lead"]
+    vote: Lines = ["  write vote The budget passed", "  | by one vote"]
+    morning_edits: Lines =
+      ["  write storm The storm has passed"] + vote + ["  link front:lead vote"]
+
+    waiting: Lines = ["2030-01-01T07:00:00Z waiting morning (version 2, by ann)"]
+    expect lines_of("timeline news vote") == waiting + vote
+    expect lines_of("timeline news")
+      == ["2030-01-01T00:00:00Z released launch (version 1, by ann)"]
+        + launch_edits
+        + ["2030-01-01T01:00:00Z released fix (version 3, by bob)"]
+        + fix_edits
+        + waiting
+        + morning_edits
+
+    expect lines_of("log news")
+      == ["2030-01-01T00:00:00Z launch (version 1, by ann)"]
+        + launch_edits
+        + ["2030-01-01T00:00:00Z morning (version 2, by ann) for 2030-01-01T06:00:00Z"]
+        + morning_edits
+        + [
+          "2030-01-01T01:00:00Z fix (version 3, by bob)",
+          "  move morning to 2030-01-01T07:00:00Z",
+          "  confirm morning over fix on storm",
+          "  confirm morning over fix on front:lead",
+        ]
+        + fix_edits
+  })
+}
+
 test "bad input commits nothing" with scenarios {
   with_newsroom(() => {
     expect submit("begin a by bob; write a A; commit; begin b")

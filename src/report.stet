@@ -2,17 +2,20 @@
 import time
 import ./engine { Outcome }
 import ./forecast { BrokenLink, Overwrite }
-import ./site { Page }
-import ./transaction { Refusal, Transaction }
+import ./site { Bundle, Field, Page }
+import ./timeline { Timeline }
+import ./transaction { Refusal, Step, Transaction }
 
 pub type Lines = List<Text>
 
 fn stamp(moment: Moment) -> Text { "{time.Timestamp.of(moment)}" }
 
 // Every line of text is marked, so that a story can't pass for a link or for another page.
+fn text_line(line: Str) -> Text { "  | {line}".trim_end() }
+
 pub fn page(shown: Page) -> Lines {
   var lines: Lines = [shown.name]
-  for line in shown.text.split('\n') { lines.push("  | {line}".trim_end()) }
+  for line in shown.text.split('\n') { lines.push(text_line(line)) }
   for link in shown.links { lines.push("  {link.slot} -> {link.target}") }
   lines
 }
@@ -57,4 +60,58 @@ fn overwrite(found: Overwrite) -> Lines {
 
 fn confirmation(allowed: Overwrite) -> Text {
   "confirm {allowed.bundle} over {allowed.correction} on {allowed.field}"
+}
+
+// Lists the bundles in the order in which they take effect. With a page, it's that page's history.
+pub fn bundles(history: Timeline, only: Text?) -> Lines {
+  history.released.flat_map(entry => bundle(history, entry, "released", only))
+    + history.waiting.bundles.flat_map(entry => bundle(history, entry, "waiting", only))
+}
+
+fn bundle(history: Timeline, shown: Bundle, state: Str, only: Text?) -> Lines {
+  edits = shown.writes.filter((field, _) => only is none or only == field.page).map(edit_lines)
+  if edits.is_empty() { return [] }
+  author = history.commits[shown.name].transaction.author
+  heading = "{stamp(shown.at)} {state} {shown.name} (version {shown.version}, by {author})"
+  [heading] + edits.join([])
+}
+
+// Lists the transactions in the order in which they were made, including those whose bundles were
+// canceled. It shows who confirmed each overwrite.
+pub fn log(history: Timeline) -> Lines {
+  var lines = Lines(), version = 0
+  for name, commit in history.commits {
+    version += 1
+    Transaction { author, when, writes, steps, .. } = commit.transaction
+    var heading = "{stamp(commit.made_at)} {name} (version {version}, by {author})"
+    if when is not :now { heading += " for {stamp(when.moment(commit.made_at))}" }
+    lines.push(heading)
+    lines += steps.map(step => step_line(step, commit.made_at))
+    lines += writes.map(edit_lines).join([])
+  }
+
+  lines
+}
+
+fn step_line(step: Step, made_at: Moment) -> Text {
+  match step {
+    :cancel(name) => "  cancel {name}"
+    :move(name, to) => "  move {name} to {stamp(to.moment(made_at))}"
+    :confirm(allowed) => "  {confirmation(allowed)}"
+  }
+}
+
+// These are a script's lines, so that an editor can copy a bundle in order to replace it.
+fn edit_lines(field: Field, value: Text?) -> Lines {
+  if field.slot is not none {
+    return [if value is some(target) { "  link {field} {target}" } else { "  unlink {field}" }]
+  }
+
+  text = value else return ["  withdraw {field}"]
+  var lines = Lines()
+  for line in text.split('\n') {
+    lines.push(if lines.is_empty() { "  write {field} {line}" } else { text_line(line) })
+  }
+
+  lines
 }
