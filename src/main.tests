@@ -1,6 +1,10 @@
 // These tests run the real main on a simulated machine.
+import tasks
 import time
-import server/scenarios { CommandResult, move_clock, run_command, set_disk_fault, write_file }
+import server/scenarios {
+  CommandResult, check_all_or_nothing, check_concurrent, move_clock, run_command, set_disk_fault,
+  write_file,
+}
 
 const launch = """
   begin launch by ann
@@ -218,5 +222,85 @@ test "a reader that goes away ends the tool with 141" with scenarios {
     process = scenarios.start_command("read news")
     process.close_output()
     expect process.wait_for_exit(1m) == 141
+  })
+}
+
+const replace_morning = """
+  begin morning-2 by bob at 2030-01-01T06:00:00Z
+    cancel morning
+    write vote The budget failed
+  commit
+  begin fix by bob
+    write storm Three hurt
+  commit
+  """
+
+const both_editions: List<Text> = ["read news", "preview news 2030-01-02T00:00:00Z"]
+
+test "whatever fails, a script is saved whole or not at all, and a rerun finishes it"
+    with scenarios {
+  with_newsroom(
+    () => check_all_or_nothing(
+      "run news",
+      input: replace_morning,
+      reads: both_editions,
+      ignored_files: ["news/journal", "news/head"],  // These depend on when the commit was made.
+    )
+  )
+}
+
+test "whatever fails, making a store can be tried again" with scenarios {
+  with_newsroom(() => check_all_or_nothing("init sport", reads: ["read sport"]))
+}
+
+test "a reader that's killed while catching up loses no release, and repeats none" with scenarios {
+  with_newsroom(() => {
+    set_clock(30h)
+    first = simulate(() => run_command("read news"))
+    expect first.stdout == tomorrow or (first.stdout == "" and first.exit_code != 0)
+
+    // A release that was shown without a warning has to outlast the power and the clock.
+    scenarios.power_loss()
+    set_clock(if first == CommandResult { stdout: tomorrow } { 1h } else { 30h })
+    expect run_command("read news") == CommandResult { stdout: tomorrow }
+    expect run_command("timeline news").stdout.count("released morning") == 1
+  })
+}
+
+table Rival | arguments: Str | lines: Str {
+  reader    | "read news"    | ""
+  creator   | "init news"    | ""
+  canceler  | "run news"     | "begin kill by cy; cancel morning; commit"
+  linker    | "run news"     | "begin more by bob at 2030-01-01T09:00:00Z; link storm:also vote; commit"
+}
+
+test "two commands at once act as if one ran after the other" (
+  first: Rival,
+  second: Rival,
+  is_due: Bool,
+) with scenarios {
+  with_newsroom(() => {
+    if is_due { set_clock(7h) }
+    check_concurrent(
+      first.arguments,
+      second.arguments,
+      reads: both_editions,
+      first_input: script_of(first.lines),
+      second_input: script_of(second.lines),
+    )
+  })
+}
+
+test "a bundle that's canceled at the last moment is never seen" with scenarios {
+  with_newsroom(() => {
+    set_disk_fault(:slow(1s), optional: true)
+    set_clock(6h - 1ms * each(0..12))
+    results = tasks.map_index(2, index => {
+      if index == 0 { return submit(Rival.canceler.lines) }
+      _ = tasks.sleep(20ms)
+      run_command("read news")
+    })
+
+    expect results[1].stdout == if results[0].exit_code == 0 { tonight } else { tomorrow }
   })
 }
