@@ -10,12 +10,21 @@ pub type Engine {
   pub readonly now: Moment,
   pub readonly unsaved: List<Event>,  // These have happened since it was opened.
 }
+  // No bundle is late.
+  claim every bundle in @timeline.waiting.bundles { bundle.at > @now }
 
 // The saved events aren't ones that an engine could have produced.
 pub data InvalidHistory {}
 
 // Rebuilds the store, and releases every bundle whose time has come since it last ran.
 pub fn Engine.open(events: [Event], now: Moment) -> Engine {
+  // No bundle is early: the clock has reached its time, on this run or on an earlier one.
+  claim if succeeds {
+    result.now == now and every bundle in result.timeline.released {
+      bundle.at <= now or any event in events { bundle.at <= event.moment() }
+    }
+  }
+
   var restored = Timeline.replay(events) catch _ { fail InvalidHistory {} }
   var unsaved = List<Event>()
   if restored.waiting.count_due(now) > 0 { unsaved.push(:released(now)) }
@@ -27,6 +36,20 @@ pub type Outcome = committed(version: Int) | already_committed(version: Int)
 
 // Sending the same transaction again is harmless, so a script can be rerun after a crash.
 pub fn Engine.commit(edit self, transaction: Transaction) -> Outcome {
+  claim if fails { identical(self, old self) }
+  claim if (old @timeline.commits).has(transaction.name) { identical(self, old self) }
+  claim if succeeds { @timeline.commits.has(transaction.name) }
+
+  // A commit can't rewrite the past, or release a bundle early.
+  claim @now == old @now and @timeline.released.size >= old @timeline.released.size
+  claim every index, bundle in @timeline.released {
+    if (old @timeline.released).get(index) is some(earlier) {
+      identical(bundle, earlier)
+    } else {
+      bundle.at <= @now
+    }
+  }
+
   if @timeline.commits.position(transaction.name) is some(index) {
     if @timeline.commits.value_at(index).transaction != transaction { fail Refusal.name_taken }
     return :already_committed(index + 1)
@@ -43,8 +66,7 @@ pub fn Engine.commit(edit self, transaction: Transaction) -> Outcome {
 
   @check_plan(plan.bundles, transaction.confirmations())
 
-  @timeline.waiting = plan
-  @timeline.record(commit)
+  @timeline.record(commit, plan)
   @unsaved.push(:committed(commit))
   :committed(version)
 }

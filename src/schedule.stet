@@ -3,15 +3,25 @@ import ./site { Bundle }
 import ./transaction { Commit, Refusal, Transaction }
 
 pub type Schedule { pub readonly bundles: List<Bundle> }
+  claim every later in 0..@bundles.size {
+    every earlier in 0..later { @bundles[earlier].at <= @bundles[later].at }
+  }
 
 pub fn Schedule.new() -> Schedule { Schedule { bundles: [] } }
 
 // Returns how many bundles are due by this moment. They're the first ones.
 pub fn Schedule.count_due(self, moment: Moment) -> Int {
+  claim 0 <= result <= @bundles.size
+  claim every index, bundle in @bundles { (index < result) == (bundle.at <= moment) }
+
   @bundles.partition_point(bundle => bundle.at <= moment)
 }
 
 pub fn Schedule.take_due(edit self, now: Moment) -> List<Bundle> {
+  claim identical(result + @bundles, old @bundles)
+  claim every bundle in result { bundle.at <= now }
+  claim every bundle in @bundles { bundle.at > now }
+
   count = @count_due(now)
   due = copy @bundles[..count]
   @bundles.remove_range(0, count)

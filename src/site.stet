@@ -25,8 +25,43 @@ pub data Cell { value: Text?, bundle: Text, version: Int }
 // Returns what a field holds once this bundle has written `value` over `before`. A bundle that only
 // repeats a later-made correction leaves it in place, so that it's still protected from the next.
 pub fn Bundle.write_over(self, before: read Cell?, value: Text?) -> Cell {
+  claim result == written(self, before, value)
+
   if before is some(cell) and cell.version > @version and cell.value == value { return cell }
   Cell { value, bundle: @name, version: @version }
+}
+
+pub spec fn written(bundle: Bundle, before: Cell?, value: Text?) -> Cell {
+  match before {
+    some(cell) if cell.value == value and cell.version > bundle.version => cell
+    else => Cell { value, bundle: bundle.name, version: bundle.version }
+  }
+}
+
+// What a field that held `start` holds after the first `count` bundles.
+pub spec fn cell_after(start: Cell?, field: Field, bundles: [Bundle], count: Int) -> Cell? {
+  if count <= 0 or count > bundles.size { return start }
+  before = cell_after(start, field, bundles, count - 1)
+  value = bundles[count - 1].writes.get(field) else return before
+  written(bundles[count - 1], before, value)
+}
+
+// Bundles can be applied in two goes, with the same outcome.
+pub proof fn resume(
+  start: Cell?,
+  field: Field,
+  all: [Bundle],
+  done: Int,
+  rest: [Bundle],
+  count: Int,
+) {
+  require 0 <= done, 0 <= count <= rest.size, done + count <= all.size
+  require every index in 0..count { identical(rest[index], all[done + index]) }
+
+  claim cell_after(cell_after(start, field, all, done), field, rest, count)
+    == cell_after(start, field, all, done + count)
+
+  if count > 0 { resume(start, field, all, done, rest, count - 1) }
 }
 
 pub data Link { slot: Text, target: Text }
@@ -37,10 +72,24 @@ pub type Site {
   // For each page, the links that have ever been on it or led to it.
   pub readonly mentions: Map<Text, Set<Field>>,
 }
+  claim every link, cell in @cells {
+    if link.slot is not none and cell.value is some(target) {
+      is_listed(@mentions, link.page, link) and is_listed(@mentions, target, link)
+    }
+  }
+
+pub spec fn is_listed(mentions: Map<Text, Set<Field>>, page: Text, link: Field) -> Bool {
+  mentions.get(page) is some(links) and links.has(link)
+}
 
 pub fn Site.new() -> Site { Site { cells: Map(), mentions: Map() } }
 
 pub fn Site.put(edit self, field: Field, take cell: Cell) {
+  claim @cells.get(field) == old cell
+  claim every other: Field {
+    other == field or @cells.get(other) == (old @cells).get(other)
+  }
+
   if field.slot is not none and cell.value is some(target) {
     @mentions.get_or_insert(field.page, Set()).add(field)
     @mentions.get_or_insert(target, Set()).add(field)
@@ -50,11 +99,28 @@ pub fn Site.put(edit self, field: Field, take cell: Cell) {
 }
 
 pub fn Site.apply(edit self, bundle: Bundle) {
+  claim every field: Field {
+    @cells.get(field) == match bundle.writes.get(field) {
+      some(value) => some(written(bundle, (old @cells).get(field), value))
+      none => (old @cells).get(field)
+    }
+  }
+
   for field, value in bundle.writes { @put(field, bundle.write_over(@cells.get(field), value)) }
 }
 
 pub fn Site.apply_all(edit self, bundles: [Bundle]) {
-  for bundle in bundles { @apply(bundle) }
+  claim every field: Field {
+    @cells.get(field) == cell_after((old @cells).get(field), field, bundles, bundles.size)
+  }
+
+  for index, bundle in bundles {
+    invariant every field: Field {
+      @cells.get(field) == cell_after((old @cells).get(field), field, bundles, index)
+    }
+
+    @apply(bundle)
+  }
 }
 
 // Returns the page with its links in order of slot, or none if it isn't published.

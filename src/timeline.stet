@@ -3,7 +3,7 @@
 import bytes { Bytes }
 import ./forecast { Overwrite }
 import ./schedule { Schedule }
-import ./site { Bundle, Site }
+import ./site { Bundle, Field, Site, cell_after, resume }
 import ./transaction { Commit }
 
 // `released` records that the clock reached a moment, so that a bundle which readers may have seen
@@ -11,40 +11,97 @@ import ./transaction { Commit }
 pub type Event = committed(Commit) | released(through: Moment)
 pub Event is Bytes { is_saved = true }
 
-pub data Timeline {
-  released: List<Bundle> = [],  // These are in the order in which they took effect.
-  present: Site = Site.new(),   // This is the outcome of those.
-  waiting: Schedule = Schedule.new(),
-  confirmed: Set<Overwrite> = Set(),
-  commits: Map<Text, Commit> = Map(),  // These are keyed by name, in order of version.
+// Returns what the clock read when the event happened.
+pub spec fn Event.moment(self) -> Moment {
+  match self {
+    :committed(commit) => commit.made_at
+    :released(through) => through
+  }
 }
+
+pub type Timeline {
+  pub readonly released: List<Bundle> = [],  // These are in the order in which they took effect.
+  pub readonly present: Site = Site.new(),
+  pub readonly waiting: Schedule = Schedule.new(),
+  pub readonly confirmed: Set<Overwrite> = Set(),
+  pub readonly commits: Map<Text, Commit> = Map(),  // These are keyed by name, in order of version.
+}
+  // The present site has all of every released bundle, and nothing else.
+  claim every field: Field {
+    @present.cells.get(field) == cell_after(none, field, @released, @released.size)
+  }
 
 pub fn Timeline.next_version(self) -> Int { @commits.size + 1 }
 
+// The bundles of `plan` that are due were released in order, and all the others are waiting.
+pub spec fn Timeline.has_caught_up(self, before: Timeline, plan: [Bundle], now: Moment) -> Bool {
+  count = @released.size - before.released.size
+  0 <= count <= plan.size
+    and identical(@released, before.released + plan[..count])
+    and identical(@waiting.bundles, plan[count..])
+    and every index, bundle in plan { (index < count) == (bundle.at <= now) }
+    and every field: Field {
+      @present.cells.get(field) == cell_after(before.present.cells.get(field), field, plan, count)
+    }
+}
+
 pub fn Timeline.release_due(edit self, now: Moment) {
+  claim @has_caught_up(old self, old @waiting.bundles, now)
+  claim identical(@confirmed, old @confirmed) and identical(@commits, old @commits)
+
+  spec before = self
   due = @waiting.take_due(now)
   @present.apply_all(due)
   @released += due
+
+  prove every field: Field {
+    start = before.present.cells.get(field)
+    @present.cells.get(field) == cell_after(none, field, @released, @released.size)
+      and @present.cells.get(field) == cell_after(start, field, before.waiting.bundles, due.size)
+  } by {
+    resume(none, field, @released, 0, before.released, before.released.size)
+    resume(none, field, @released, before.released.size, due, due.size)
+    resume(before.present.cells.get(field), field, before.waiting.bundles, 0, due, due.size)
+  }
 }
 
-// Remembers a commit that has been applied to `waiting`, and releases what it made due.
-pub fn Timeline.record(edit self, commit: Commit) {
+// `plan` is the schedule with the commit applied to it.
+pub fn Timeline.record(edit self, commit: Commit, take plan: Schedule) {
+  claim @has_caught_up(old self, old plan.bundles, commit.made_at)
+  claim every overwrite: Overwrite {
+    @confirmed.has(overwrite)
+      == ((old @confirmed).has(overwrite) or commit.transaction.steps.has(:confirm(overwrite)))
+  }
+
+  @waiting = plan
   @confirmed.extend(commit.transaction.confirmations())
   @commits[commit.transaction.name] = commit
   @release_due(commit.made_at)
 }
 
 pub fn Timeline.replay(events: [Event]) -> Timeline {
+  claim if succeeds { result.is_on_time(events) }
+
   var timeline = Timeline {}
   for event in events {
+    invariant timeline.is_on_time(events)
+
     match event {
       :released(through) => timeline.release_due(through)
       :committed(commit) => {
-        timeline.waiting.apply(commit, timeline.next_version())
-        timeline.record(commit)
+        var plan = replace(edit timeline.waiting, Schedule.new())
+        plan.apply(commit, timeline.next_version())
+        timeline.record(commit, plan)
       }
     }
   }
 
   timeline
+}
+
+// Nothing has been released until the clock had reached its time.
+pub spec fn Timeline.is_on_time(self, events: [Event]) -> Bool {
+  every bundle in @released {
+    any event in events { bundle.at <= event.moment() }
+  }
 }

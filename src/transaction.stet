@@ -26,6 +26,8 @@ pub data Transaction {
 }
 
 pub fn Transaction.confirmations(self) -> List<Overwrite> {
+  claim every overwrite: Overwrite { result.has(overwrite) == @steps.has(:confirm(overwrite)) }
+
   @steps.filter_map(step => if step is :confirm(overwrite) { some(overwrite) } else { none })
 }
 
