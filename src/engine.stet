@@ -1,7 +1,8 @@
 // A store as of one moment: it has caught up with the clock, and takes only those transactions that
 // leave every scheduled state safe. It uses no clock and no files of its own.
-import ./forecast
-import ./site { Site }
+import ./forecast { Overwrite }
+import ./rules
+import ./site { Bundle, Field, Site }
 import ./timeline { Event, Timeline }
 import ./transaction { Commit, Refusal, Transaction }
 
@@ -12,6 +13,8 @@ pub type Engine {
 }
   // No bundle is late.
   claim every bundle in @timeline.waiting.bundles { bundle.at > @now }
+  claim rules.links_hold(@timeline.present, @timeline.waiting.bundles)
+  claim rules.corrections_hold(@timeline.present, @timeline.waiting.bundles, @timeline.confirmed)
 
 // The saved events aren't ones that an engine could have produced.
 pub data InvalidHistory {}
@@ -29,7 +32,20 @@ pub fn Engine.open(events: [Event], now: Moment) -> Engine {
   var unsaved = List<Event>()
   if restored.waiting.count_due(now) > 0 { unsaved.push(:released(now)) }
   restored.release_due(now)
+  if not is_safe(restored) { fail InvalidHistory {} }
   Engine { timeline: restored, now, unsaved }
+}
+
+// Replaying doesn't check each commit again, so this checks where they ended up.
+fn is_safe(restored: Timeline) -> Bool {
+  claim result
+    == (rules.links_hold(restored.present, restored.waiting.bundles)
+      and rules.corrections_hold(restored.present, restored.waiting.bundles, restored.confirmed))
+
+  findings = forecast.review(restored.present, restored.waiting.bundles)
+  not forecast.has_broken_link(restored.present)
+    and findings.broken_links.is_empty()
+    and findings.overwrites.all(overwrite => restored.confirmed.has(overwrite))
 }
 
 pub type Outcome = committed(version: Int) | already_committed(version: Int)
@@ -66,12 +82,27 @@ pub fn Engine.commit(edit self, transaction: Transaction) -> Outcome {
 
   @check_plan(plan.bundles, transaction.confirmations())
 
+  spec before = @timeline
+  spec planned = plan.bundles
   @timeline.record(commit, plan)
+  spec done = @timeline.released.size - before.released.size
+  proof rules.release_is_safe(before.present, planned, done, @timeline.present, @timeline.confirmed)
   @unsaved.push(:committed(commit))
   :committed(version)
 }
 
-fn Engine.check_plan(self, plan: [site.Bundle], confirmations: [forecast.Overwrite]) {
+fn Engine.check_plan(self, plan: [Bundle], confirmations: [Overwrite]) {
+  spec is_allowed = rules.links_hold(@timeline.present, plan) and every index in 0..plan.size {
+    every overwrite: Overwrite {
+      if rules.overwrites(@timeline.present, plan, index, overwrite) {
+        @timeline.confirmed.has(overwrite) or confirmations.has(overwrite)
+      }
+    }
+  }
+
+  claim if succeeds { is_allowed }
+  claim if fails Refusal.conflicts(_) { not is_allowed }
+
   var findings = forecast.review(@timeline.present, plan)
 
   // Nobody can confirm an overwrite in advance, before there's a correction to look at.
@@ -90,9 +121,27 @@ fn Engine.check_plan(self, plan: [site.Bundle], confirmations: [forecast.Overwri
 
 // Returns the site as it was at a past moment, or as it's scheduled to be at a future one.
 pub fn Engine.preview(self, moment: Moment) -> Site {
+  claim if moment >= @now { rules.links_hold_in(result, [], 0) }
+  claim if moment >= @now {
+    due = @timeline.waiting.count_due(moment)
+    every field: Field {
+      result.cells.get(field)
+        == rules.cell_in(@timeline.present, @timeline.waiting.bundles, due, field)
+    }
+  }
+
   if moment < @now { return @past_site(moment) }
   var future = copy @timeline.present
-  future.apply_all(@timeline.waiting.bundles[..@timeline.waiting.count_due(moment)])
+  plan = @timeline.waiting.bundles
+  count = @timeline.waiting.count_due(moment)
+  future.apply_all(plan[..count])
+  prove every field: Field {
+    future.cells.get(field) == rules.cell_in(@timeline.present, plan, count, field)
+  } by {
+    site.resume(@timeline.present.cells.get(field), field, plan, 0, plan[..count], count)
+  }
+
+  prove rules.links_hold_in(@timeline.present, plan, count)
   future
 }
 

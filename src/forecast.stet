@@ -1,6 +1,7 @@
 // Plays the waiting bundles forward from the present site, and reports what would go wrong. The
 // work grows with what's waiting and the links that it touches, and not with the size of the site.
-import ./site { Bundle, Cell, Field, Site }
+import ./rules
+import ./site { Bundle, Cell, Field, Site, written }
 
 // From `at` on, a published page would link to `target`, which wouldn't be published.
 pub data BrokenLink { at: Moment, link: Field, target: Text }
@@ -23,17 +24,52 @@ fn Forecast.is_published(self, page: Str) -> Bool {
   @cell(Field { page }) is some(cell) and cell.value is not none
 }
 
+spec fn Forecast.is_broken(self, link: Field) -> Bool {
+  link.slot is not none
+    and @is_published(link.page)
+    and @cell(link) is some(cell)
+    and cell.value is some(target)
+    and not @is_published(target)
+}
+
 // Returns the unpublished page that this field links to, if a reader could see that link.
 fn Forecast.broken_target(self, field: Field) -> Text? {
+  claim (result is not none) == @is_broken(field)
+
   if field.slot is none or not @is_published(field.page) { return none }
   target = try (try @cell(field)).value
   if @is_published(target) { none } else { target }
 }
 
+// The bundle's write of `field` is to the link itself, or publishes or withdraws one of its ends.
+spec fn Forecast.might_break(self, bundle: Bundle, field: Field, link: Field) -> Bool {
+  value = bundle.writes.get(field) else return false
+  if field.slot is not none { return field == link }
+  @is_published(field.page) != (value is not none)
+    and link.slot is not none
+    and @cell(link) is some(cell)
+    and cell.value is some(target)
+    and (field.page == link.page or field.page == target)
+}
+
 // Adds the links that the bundle might break: those that it writes, and those on or to a page that
 // it publishes or withdraws.
 fn Forecast.add_suspects(self, bundle: Bundle, edit suspects: Set<Field>) {
+  claim every link in old suspects { suspects.has(link) }
+  claim every field, _ in bundle.writes {
+    every link: Field {
+      if @might_break(bundle, field, link) { suspects.has(link) }
+    }
+  }
+
   for field, value in bundle.writes {
+    invariant every link in old suspects { suspects.has(link) }
+    invariant every done, _ in bundle.writes {
+      every link: Field {
+        if not _rest.has(done) and @might_break(bundle, done, link) { suspects.has(link) }
+      }
+    }
+
     if field.slot is not none {
       suspects.add(field)
     } else if @is_published(field.page) != (value is not none) {
@@ -44,6 +80,8 @@ fn Forecast.add_suspects(self, bundle: Bundle, edit suspects: Set<Field>) {
 }
 
 fn Forecast.broken_among(self, suspects: Set<Field>, at: Moment) -> List<BrokenLink> {
+  claim result.is_empty() == every link in suspects { not @is_broken(link) }
+
   var broken = List<BrokenLink>()
   for link in suspects {
     if @broken_target(link) is some(target) { broken.push(BrokenLink { at, link, target }) }
@@ -52,9 +90,24 @@ fn Forecast.broken_among(self, suspects: Set<Field>, at: Moment) -> List<BrokenL
   broken
 }
 
+spec fn Forecast.loses(self, bundle: Bundle, overwrite: Overwrite) -> Bool {
+  bundle.writes.get(overwrite.field) is some(value)
+    and @cell(overwrite.field) is some(cell)
+    and cell.version > bundle.version
+    and cell.value != value
+    and overwrite.bundle == bundle.name
+    and overwrite.correction == cell.bundle
+}
+
 fn Forecast.overwritten_by(self, bundle: Bundle) -> List<Overwrite> {
+  claim every overwrite: Overwrite { result.has(overwrite) == @loses(bundle, overwrite) }
+
   var overwrites = List<Overwrite>()
   for field, value in bundle.writes {
+    invariant every overwrite: Overwrite {
+      overwrites.has(overwrite) == (@loses(bundle, overwrite) and not _rest.has(overwrite.field))
+    }
+
     if @cell(field) is some(cell) and cell.version > bundle.version and cell.value != value {
       overwrites.push(Overwrite { bundle: bundle.name, correction: cell.bundle, field })
     }
@@ -64,18 +117,78 @@ fn Forecast.overwritten_by(self, bundle: Bundle) -> List<Overwrite> {
 }
 
 fn Forecast.apply(edit self, bundle: Bundle) {
+  claim every field: Field {
+    @cell(field) == match bundle.writes.get(field) {
+      some(value) => some(written(bundle, (old self).cell(field), value))
+      none => (old self).cell(field)
+    }
+  }
+
   for field, value in bundle.writes { @changes.put(field, bundle.write_over(@cell(field), value)) }
 }
 
 // `plan` is in the order of release. Bundles with the same time come out together, so links are
 // only judged after the last of them.
 pub fn review(present: Site, plan: [Bundle]) -> Findings {
+  // It misses nothing, and raises no false alarm.
+  claim if rules.links_hold_in(present, plan, 0) {
+    result.broken_links.is_empty() == rules.links_hold(present, plan)
+  }
+
+  claim every overwrite: Overwrite {
+    result.overwrites.has(overwrite)
+      == any index in 0..plan.size { rules.overwrites(present, plan, index, overwrite) }
+  }
+
   var forecast = Forecast { present, changes: Site.new() }
   var findings = Findings {}, suspects = Set<Field>()
   for index, bundle in plan {
+    invariant every field: Field {
+      forecast.cell(field) == rules.cell_in(present, plan, index, field)
+    }
+
+    invariant every overwrite: Overwrite {
+      findings.overwrites.has(overwrite)
+        == any earlier in 0..index { rules.overwrites(present, plan, earlier, overwrite) }
+    }
+
+    invariant if rules.links_hold(present, plan) { findings.broken_links.is_empty() }
+    invariant if rules.links_hold_in(present, plan, 0) and findings.broken_links.is_empty() {
+      every link: Field {
+        if forecast.is_broken(link) { suspects.has(link) }
+      }
+        and every count in 0..=index {
+          if rules.is_visible(plan, count) { rules.links_hold_in(present, plan, count) }
+        }
+    }
+
     findings.overwrites += forecast.overwritten_by(bundle)
     forecast.add_suspects(bundle, edit suspects)
+    spec before = forecast
     forecast.apply(bundle)
+    prove every field: Field {
+      forecast.cell(field) == rules.cell_in(present, plan, index + 1, field)
+    }
+
+    prove every overwrite: Overwrite {
+      before.loses(bundle, overwrite) == rules.overwrites(present, plan, index, overwrite)
+    }
+
+    prove every link: Field {
+      forecast.is_broken(link) == rules.is_broken(present, plan, index + 1, link)
+    }
+
+    prove every link: Field {
+      if forecast.is_broken(link) {
+        before.is_broken(link)
+          or before.might_break(bundle, link, link)
+          or before.might_break(bundle, Field { page: link.page }, link)
+          or (before.cell(link) is some(cell)
+            and cell.value is some(page)
+            and before.might_break(bundle, Field { page }, link))
+      }
+    }
+
     if index + 1 == plan.size or plan[index + 1].at != bundle.at {
       findings.broken_links += forecast.broken_among(suspects, bundle.at)
       suspects = Set()
@@ -83,6 +196,22 @@ pub fn review(present: Site, plan: [Bundle]) -> Findings {
   }
 
   findings
+}
+
+// Looks at every link, where `review` looks only at those that a plan touches.
+pub fn has_broken_link(present: Site) -> Bool {
+  claim result == not rules.links_hold_in(present, [], 0)
+
+  forecast = Forecast { present, changes: Site.new() }
+  prove every link: Field {
+    forecast.is_broken(link) == rules.is_broken(present, [], 0, link)
+  }
+
+  for link, _ in present.cells {
+    if forecast.broken_target(link) is not none { return true }
+  }
+
+  false
 }
 
 // Returns a page or a link that the bundle with this version removes, or a page that it puts a link
