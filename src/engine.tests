@@ -103,6 +103,17 @@ test "canceling a bundle exposes the correction to the next one" {
   room.commit(rearrange("x", [:cancel("morning"), confirm("noon", "fix")]))
 }
 
+test "a saved history that breaks a rule isn't opened" {
+  for transaction in [
+    fix([]),
+    edits("x", :now, [link("storm", "next", "vote")]),
+    rearrange("x", [:cancel("y")]),
+  ] {
+    events = newsroom().events + [:committed(Commit { made_at: second(1), transaction })]
+    expect Engine.open(events, second(1)) fails InvalidHistory {}
+  }
+}
+
 test "a name is committed once" {
   var engine = newsroom().open()
   expect engine.commit(edits("launch", :now, [write("storm", "Two")])) == :already_committed(1)

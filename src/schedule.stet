@@ -30,6 +30,11 @@ pub fn Schedule.take_due(edit self, now: Moment) -> List<Bundle> {
 
 // A bundle goes after any others that have the same time.
 fn Schedule.add(edit self, take bundle: Bundle, now: Moment) {
+  claim if succeeds {
+    index = (old self).count_due(old bundle.at)
+    identical(@bundles, (old @bundles)[..index] + [old bundle] + (old @bundles)[index..])
+  }
+
   if bundle.at < now { fail Refusal.time_has_passed(bundle.at) }
   @bundles.insert(@count_due(bundle.at), bundle)
 }
@@ -39,11 +44,52 @@ fn Schedule.remove(edit self, name: Str) -> Bundle {
   @bundles.remove(index)
 }
 
+// `after` is `before`, either untouched or moved to a time that the commit asked for.
+pub spec fn is_kept(before: Bundle, after: Bundle, commit: Commit) -> Bool {
+  identical(after, Bundle { ..before, at: after.at })
+    and (after.at == before.at or any step in commit.transaction.steps {
+      step is :move(name, to) and name == before.name and to.moment(commit.made_at) == after.at
+    })
+}
+
+pub spec fn is_made_by(bundle: Bundle, commit: Commit, version: Int) -> Bool {
+  Transaction { name, when, writes, .. } = commit.transaction
+  identical(bundle, Bundle { name, version, at: when.moment(commit.made_at), writes })
+}
+
 // Takes the commit's steps, and then adds its own bundle. A refusal may leave some of that done.
 pub fn Schedule.apply(edit self, commit: Commit, version: Int) {
+  // No bundle gets new writes or a new version, or a time that nobody asked for.
+  claim if succeeds {
+    every after in @bundles {
+      is_made_by(after, commit, version)
+        or any before in old @bundles { is_kept(before, after, commit) }
+    }
+  }
+
+  // No bundle is lost, unless it's canceled.
+  claim if succeeds {
+    every before in old @bundles {
+      commit.transaction.steps.has(:cancel(before.name))
+        or any after in @bundles { is_kept(before, after, commit) }
+    }
+  }
+
+  claim if succeeds and not commit.transaction.writes.is_empty() {
+    any bundle in @bundles { is_made_by(bundle, commit, version) }
+  }
+
   now = commit.made_at
   Transaction { name, when, writes, steps, .. } = commit.transaction
   for step in steps {
+    invariant every after in @bundles {
+      any before in old @bundles { is_kept(before, after, commit) }
+    }
+
+    invariant every before in old @bundles {
+      steps.has(:cancel(before.name)) or any after in @bundles { is_kept(before, after, commit) }
+    }
+
     match step {
       :cancel(bundle) => _ = @remove(bundle)
       :move(bundle, to) => {

@@ -123,8 +123,15 @@ pub fn Site.apply_all(edit self, bundles: [Bundle]) {
   }
 }
 
+spec fn Site.value(self, field: Field) -> Text? { (try @cells.get(field)).value }
+
 // Returns the page with its links in order of slot, or none if it isn't published.
 pub fn Site.page(self, name: Str) -> Page? {
+  claim result?.text == @value(Field { page: name })
+  claim if result is some(page) {
+    every link in page.links { @value(Field { page: name, slot: link.slot }) == link.target }
+  }
+
   text = try (try @cells.get(Field { page: name })).value
   var links = List<Link>()
   if @mentions.get(name) is some(fields) {
