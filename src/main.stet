@@ -27,11 +27,21 @@ const exit_failed: u8 = 3
 data NotPublished { page: Text }
 data UnreadableScript { cause: io.Error }
 
-fn printable(lines: Lines) -> Text {
-  lines.map(line => "{line.split('\t').map(printf.replace_control_chars).join("\t")}\n").join("")
+fn safe_for_terminal(line: Str) -> Text {
+  line.split('\t').map(printf.replace_control_chars).join("\t")
 }
 
-fn print(lines: Lines) { io.with_stdout(add => add(printable(lines))) }
+// A file or a pipe gets each story exactly as it was written, direction marks included.
+fn print(lines: Lines) {
+  is_terminal = Terminal.is_terminal(:output)
+  var text = ""
+  for line in lines {
+    if is_terminal { text.add(safe_for_terminal(line)) } else { text.add(line) }
+    text.add("\n")
+  }
+
+  io.with_stdout(add => add(text))
+}
 
 // Stops at the first refusal, since the transactions after it may depend on the refused one.
 fn run_script(folder: Path, source: Path?) -> u8 {

@@ -210,10 +210,11 @@ test "a full disk refuses commits, but doesn't delay a release" with scenarios {
   })
 }
 
-test "a story can't send escapes to the terminal" with scenarios {
+test "a story can't send escapes to a terminal, and reaches a pipe unchanged" with scenarios {
   with_newsroom(() => {
     _ = submit("begin a by bob; write a x\u{1b}[2J\ty; commit")
-    expect run_command("read news a") == printed(["a", "  | x\u{fffd}[2J\ty"])
+    expect run_command("read news a", has_terminal: true) == printed(["a", "  | x\u{fffd}[2J\ty"])
+    expect run_command("read news a") == printed(["a", "  | x\u{1b}[2J\ty"])
   })
 }
 
