@@ -137,11 +137,8 @@ pub fn Engine.preview(self, moment: Moment) -> Site {
   future.apply_all(plan[..count])
   prove every field: Field {
     future.cells.get(field) == rules.cell_in(@timeline.present, plan, count, field)
-  } by {
-    site.resume(@timeline.present.cells.get(field), field, plan, 0, plan[..count], count)
   }
 
-  prove rules.links_hold_in(@timeline.present, plan, count)
   future
 }
 

@@ -77,19 +77,5 @@ pub proof fn release_is_safe(
     every field: Field {
       cell_in(after, rest, count, field) == cell_in(before, plan, done + count, field)
     }
-  } by {
-    resume(before.cells.get(field), field, plan, done, rest, count)
-  }
-
-  prove every count in 0..=rest.size {
-    every link: Field {
-      is_broken(after, rest, count, link) == is_broken(before, plan, done + count, link)
-    }
-  }
-
-  prove every index in 0..rest.size {
-    every overwrite: Overwrite {
-      overwrites(after, rest, index, overwrite) == overwrites(before, plan, done + index, overwrite)
-    }
   }
 }

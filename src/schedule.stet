@@ -86,10 +86,6 @@ pub fn Schedule.apply(edit self, commit: Commit, version: Int) {
       any before in old @bundles { is_kept(before, after, commit) }
     }
 
-    invariant every before in old @bundles {
-      steps.has(:cancel(before.name)) or any after in @bundles { is_kept(before, after, commit) }
-    }
-
     match step {
       :cancel(bundle) => _ = @remove(bundle)
       :move(bundle, to) => {

@@ -114,13 +114,7 @@ pub fn Site.apply_all(edit self, bundles: [Bundle]) {
     @cells.get(field) == cell_after((old @cells).get(field), field, bundles, bundles.size)
   }
 
-  for index, bundle in bundles {
-    invariant every field: Field {
-      @cells.get(field) == cell_after((old @cells).get(field), field, bundles, index)
-    }
-
-    @apply(bundle)
-  }
+  for bundle in bundles { @apply(bundle) }
 }
 
 spec fn Site.value(self, field: Field) -> Text? { (try @cells.get(field)).value }

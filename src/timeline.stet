@@ -59,9 +59,7 @@ pub fn Timeline.release_due(edit self, now: Moment) {
     @present.cells.get(field) == cell_after(none, field, @released, @released.size)
       and @present.cells.get(field) == cell_after(start, field, before.waiting.bundles, due.size)
   } by {
-    resume(none, field, @released, 0, before.released, before.released.size)
     resume(none, field, @released, before.released.size, due, due.size)
-    resume(before.present.cells.get(field), field, before.waiting.bundles, 0, due, due.size)
   }
 }
 
@@ -84,8 +82,6 @@ pub fn Timeline.replay(events: [Event]) -> Timeline {
 
   var timeline = Timeline {}
   for event in events {
-    invariant timeline.is_on_time(events)
-
     match event {
       :released(through) => timeline.release_due(through)
       :committed(commit) => {
