@@ -2,6 +2,7 @@
 // leave every scheduled state safe. It uses no clock and no files of its own.
 import ./forecast { Overwrite }
 import ./rules
+import ./schedule { follows_commit }
 import ./site { Bundle, Field, Site }
 import ./timeline { Event, Timeline }
 import ./transaction { Commit, Refusal, Transaction }
@@ -66,6 +67,20 @@ pub fn Engine.commit(edit self, transaction: Transaction) -> Outcome {
     }
   }
 
+  // Only the transaction's own steps confirm anything.
+  claim every overwrite in @timeline.confirmed {
+    (old @timeline.confirmed).has(overwrite) or transaction.steps.has(:confirm(overwrite))
+  }
+
+  // The schedule changes as asked. Corrections are safe even from a bundle that's released at once.
+  claim if succeeds and result is :committed(number) {
+    was = old @timeline
+    ahead = @timeline.released[was.released.size..] + @timeline.waiting.bundles
+    number == was.commits.size + 1
+      and follows_commit(was.waiting.bundles, ahead, Commit { made_at: @now, transaction }, number)
+      and rules.corrections_hold(was.present, ahead, @timeline.confirmed)
+  }
+
   if @timeline.commits.position(transaction.name) is some(index) {
     if @timeline.commits.value_at(index).transaction != transaction { fail Refusal.name_taken }
     return :already_committed(index + 1)
@@ -86,6 +101,7 @@ pub fn Engine.commit(edit self, transaction: Transaction) -> Outcome {
   spec planned = plan.bundles
   @timeline.record(commit, plan)
   spec done = @timeline.released.size - before.released.size
+  prove identical(@timeline.released[before.released.size..] + @timeline.waiting.bundles, planned)
   proof rules.release_is_safe(before.present, planned, done, @timeline.present, @timeline.confirmed)
   @unsaved.push(:committed(commit))
   :committed(version)

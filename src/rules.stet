@@ -2,7 +2,7 @@
 // every field in every state. State `count` is the present site after the plan's first `count`
 // bundles.
 import ./forecast { Overwrite }
-import ./site { Bundle, Cell, Field, Site, cell_after, resume }
+import ./site { Bundle, Cell, Field, Site, cell_after }
 
 pub spec fn cell_in(present: Site, plan: [Bundle], count: Int, field: Field) -> Cell? {
   cell_after(present.cells.get(field), field, plan, count)

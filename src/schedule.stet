@@ -57,33 +57,36 @@ pub spec fn is_made_by(bundle: Bundle, commit: Commit, version: Int) -> Bool {
   identical(bundle, Bundle { name, version, at: when.moment(commit.made_at), writes })
 }
 
+// No bundle gets new writes, a new version or a time that nobody asked for. None is lost unless
+// it's canceled, and the commit's own is there.
+pub spec fn follows_commit(was: [Bundle], plan: [Bundle], commit: Commit, version: Int) -> Bool {
+  Transaction { writes, steps, .. } = commit.transaction
+  none_altered = every after in plan {
+    is_made_by(after, commit, version) or any before in was { is_kept(before, after, commit) }
+  }
+
+  none_lost = every before in was {
+    steps.has(:cancel(before.name)) or any after in plan { is_kept(before, after, commit) }
+  }
+
+  has_own = writes.is_empty() or any bundle in plan { is_made_by(bundle, commit, version) }
+  none_altered and none_lost and has_own
+}
+
 // Takes the commit's steps, and then adds its own bundle. A refusal may leave some of that done.
 pub fn Schedule.apply(edit self, commit: Commit, version: Int) {
-  // No bundle gets new writes or a new version, or a time that nobody asked for.
-  claim if succeeds {
-    every after in @bundles {
-      is_made_by(after, commit, version)
-        or any before in old @bundles { is_kept(before, after, commit) }
-    }
-  }
-
-  // No bundle is lost, unless it's canceled.
-  claim if succeeds {
-    every before in old @bundles {
-      commit.transaction.steps.has(:cancel(before.name))
-        or any after in @bundles { is_kept(before, after, commit) }
-    }
-  }
-
-  claim if succeeds and not commit.transaction.writes.is_empty() {
-    any bundle in @bundles { is_made_by(bundle, commit, version) }
-  }
+  claim if succeeds { follows_commit(old @bundles, @bundles, commit, version) }
 
   now = commit.made_at
   Transaction { name, when, writes, steps, .. } = commit.transaction
   for step in steps {
     invariant every after in @bundles {
       any before in old @bundles { is_kept(before, after, commit) }
+    }
+
+    // A move takes a bundle out, but puts it back within the same step.
+    invariant every before in old @bundles {
+      steps.has(:cancel(before.name)) or any after in @bundles { is_kept(before, after, commit) }
     }
 
     match step {
