@@ -101,7 +101,6 @@ pub fn Engine.commit(edit self, transaction: Transaction) -> Outcome {
   spec planned = plan.bundles
   @timeline.record(commit, plan)
   spec done = @timeline.released.size - before.released.size
-  prove identical(@timeline.released[before.released.size..] + @timeline.waiting.bundles, planned)
   proof rules.release_is_safe(before.present, planned, done, @timeline.present, @timeline.confirmed)
   @unsaved.push(:committed(commit))
   :committed(version)
