@@ -11,3 +11,22 @@
 4. A scheduled write never replaces a correction that was made after it, unless someone confirmed that.
 5. A transaction happens whole or not at all, and one that's refused changes nothing.
 6. A transaction that was reported as committed survives a kill or a power cut, and running its script again doesn't commit it twice.
+
+## Other rules
+- A page's text and each of its links are separate fields. Only writes to the same field can overwrite each other.
+- Any write, withdrawal or unlink counts as a correction to a bundle that was committed before it, even if it's itself scheduled. Moving a bundle doesn't make it newer.
+- Writing the value that's already there overwrites nothing, and the correction stays protected from the bundles after it.
+- Only the bundle that directly replaces a correction needs confirming. If that one is canceled or moved, the next one needs it.
+- A confirmation covers one bundle, one correction and one field, and still holds if the bundle is moved. One for an overwrite that wouldn't happen is refused.
+- Bundles with the same time come out together, in the order in which they were given that time. Links are judged after the last of them.
+- A withdrawn page keeps its links, hidden. They come back, and are checked, when it's written again.
+- Withdrawing a page or removing a link that isn't there at that time is refused, and so is putting a link on an unpublished page. If an edit only becomes pointless later, it's let be.
+- A time in the past is refused, and a released bundle can't be canceled or moved.
+- A transaction's name is used once, even if its bundle is canceled. A different transaction with that name is refused.
+- Names are single words, and are compared exactly. A page's or a slot's can't have a colon.
+- Whitespace at the ends of a script's lines is dropped. A script with a mistake in its syntax commits nothing.
+- All the transactions of one run have the same "now", and are saved together.
+- A bundle that has been released stays released if the clock is set back. A clock that's wrongly ahead releases bundles for good.
+- A reader that can't write to the store still shows what's due, with a warning. That release isn't recorded, so setting the clock back would hide it again.
+- A damaged store is refused whole, and is never repaired by dropping commits.
+- On a terminal, control characters in stories and names are shown as U+FFFD.
