@@ -77,6 +77,23 @@ test "readers see none of a bundle before its time, and then all of it" with sce
   })
 }
 
+test "a large bundle is printed with all of its pages, lines and links" with scenarios {
+  with_newsroom(() => {
+    names = List.filled_by(120, number => "x{number.zero_pad(3)}")
+    story = names.map(name => "  | {name}")
+    edits = names.reversed().map(name => "write {name} News; link wire:{name} {name}")
+    lines = ["begin all by bob at +1h; write wire Today"] + story + edits + ["commit"]
+    expect submit(lines.join("; ")).exit_code == 0
+
+    wire = "wire\n  | Today\n" + (story + names.map(name => "  {name} -> {name}")).join("\n") + "\n"
+    everything = tonight + wire + names.map(name => "{name}\n  | News\n").join("")
+    expect run_command("preview news +1h") == CommandResult { stdout: everything }
+    set_clock(2h)
+    expect run_command("read news wire") == CommandResult { stdout: wire }
+    expect run_command("read news") == CommandResult { stdout: everything }
+  })
+}
+
 test "a refusal says how to confirm the overwrite" with scenarios {
   with_newsroom(() => {
     expect submit("begin fix by bob; write storm Three hurt; commit") == refused([

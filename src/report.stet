@@ -14,6 +14,8 @@ fn stamp(moment: Moment) -> Text { "{time.Timestamp.of(moment)}" }
 fn text_line(line: Str) -> Text { "  | {line}".trim_end() }
 
 pub fn page(shown: Page) -> Lines {
+  claim every link in shown.links { result.has("  {link.slot} -> {link.target}") }
+
   var lines: Lines = [shown.name]
   for line in shown.text.split('\n') { lines.push(text_line(line)) }
   for link in shown.links { lines.push("  {link.slot} -> {link.target}") }

@@ -119,17 +119,36 @@ pub fn Site.apply_all(edit self, bundles: [Bundle]) {
 
 spec fn Site.value(self, field: Field) -> Text? { (try @cells.get(field)).value }
 
+// The page has its stored text and all of its stored links, and nothing else.
+spec fn Site.is_whole(self, page: Page) -> Bool {
+  @value(Field { page: page.name }) == page.text and every link: Link {
+    page.links.has(link) == (@value(Field { page: page.name, slot: link.slot }) == link.target)
+  }
+}
+
 // Returns the page with its links in order of slot, or none if it isn't published.
 pub fn Site.page(self, name: Str) -> Page? {
   claim result?.text == @value(Field { page: name })
+  claim if result is some(page) { page.name == name and @is_whole(page) }
   claim if result is some(page) {
-    every link in page.links { @value(Field { page: name, slot: link.slot }) == link.target }
+    every index in 1..page.links.size { page.links[index - 1].slot < page.links[index].slot }
   }
 
   text = try (try @cells.get(Field { page: name })).value
   var links = List<Link>()
   if @mentions.get(name) is some(fields) {
     for field in fields {
+      invariant every link: Link {
+        stored = Field { page: name, slot: link.slot }
+        links.has(link) == (@value(stored) == link.target and not _rest.has(stored))
+      }
+
+      invariant every later in 0..links.size {
+        every earlier in 0..later { links[earlier].slot != links[later].slot }
+      }
+
+      invariant every link in links { not _rest.has(Field { page: name, slot: link.slot }) }
+
       if field.page == name and field.slot is some(slot) and @cells[field].value is some(target) {
         links.push(Link { slot, target })
       }
@@ -137,11 +156,24 @@ pub fn Site.page(self, name: Str) -> Page? {
   }
 
   links.sort_by(link => link.slot[..])
+  prove every later in 0..links.size {
+    every earlier in 0..later { links[earlier].slot != links[later].slot }
+  }
+
   Page { name, text, links }
 }
 
 // Returns the published pages in order of name.
 pub fn Site.pages(self) -> List<Page> {
+  claim every page in result { @is_whole(page) }
+  claim every name: Text {
+    if @value(Field { page: name }) is not none {
+      any page in result { page.name == name }
+    }
+  }
+
+  claim every index in 1..result.size { result[index - 1].name < result[index].name }
+
   var pages =
     @cells.filter_map((field, _) => if field.slot is none { @page(field.page) } else { none })
   pages.sort_by(page => page.name[..])
