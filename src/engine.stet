@@ -2,8 +2,8 @@
 // leave every scheduled state safe. It uses no clock and no files of its own.
 import ./forecast { Overwrite }
 import ./rules
-import ./schedule { follows_commit }
-import ./site { Bundle, Field, Site }
+import ./schedule { follows_commit, is_in_order }
+import ./site { Bundle, Field, Site, cell_after }
 import ./timeline { Event, Timeline }
 import ./transaction { Commit, Refusal, Transaction }
 
@@ -145,6 +145,13 @@ pub fn Engine.preview(self, moment: Moment) -> Site {
     }
   }
 
+  claim if moment < @now {
+    shown = count_shown(@timeline.released, moment)
+    every field: Field {
+      result.cells.get(field) == cell_after(none, field, @timeline.released, shown)
+    }
+  }
+
   if moment < @now { return @past_site(moment) }
   var future = copy @timeline.present
   plan = @timeline.waiting.bundles
@@ -155,6 +162,21 @@ pub fn Engine.preview(self, moment: Moment) -> Site {
   }
 
   future
+}
+
+// How many of the released bundles had come out by a past moment.
+spec fn count_shown(released: [Bundle], moment: Moment) -> Int {
+  claim 0 <= result <= released.size
+  claim every index in result..released.size { released[index].at > moment }
+  claim result == 0 or released[result - 1].at <= moment
+
+  // If their times are in order, those are exactly the bundles whose time had come.
+  claim if is_in_order(released) {
+    every index, bundle in released { (index < result) == (bundle.at <= moment) }
+  }
+
+  last = released.last() else return 0
+  if last.at <= moment { released.size } else { count_shown(released[..released.size - 1], moment) }
 }
 
 // If the clock was ever set back, the released bundles' times aren't in order. Taking all of them

@@ -3,9 +3,13 @@ import ./site { Bundle }
 import ./transaction { Commit, Refusal, Transaction }
 
 pub type Schedule { pub readonly bundles: List<Bundle> }
-  claim every later in 0..@bundles.size {
-    every earlier in 0..later { @bundles[earlier].at <= @bundles[later].at }
+  claim is_in_order(@bundles)
+
+pub spec fn is_in_order(bundles: [Bundle]) -> Bool {
+  every later in 0..bundles.size {
+    every earlier in 0..later { bundles[earlier].at <= bundles[later].at }
   }
+}
 
 pub fn Schedule.new() -> Schedule { Schedule { bundles: [] } }
 
