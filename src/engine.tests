@@ -135,6 +135,7 @@ test "a saved history that breaks a rule isn't opened" {
     fix([]),
     edits("x", :now, [link("storm", "next", "vote")]),
     rearrange("x", [:cancel("y")]),
+    edits("morning", at_second(20), [write("sport", "Won")]),
   ] {
     events = newsroom().events + [:committed(Commit { made_at: second(1), transaction })]
     expect Engine.open(events, second(1)) fails InvalidHistory {}

@@ -4,6 +4,14 @@ import ./transaction { Commit, Refusal, Transaction }
 
 pub type Schedule { pub readonly bundles: List<Bundle> }
   claim is_in_order(@bundles)
+  // A cancel or a move can't leave a namesake behind.
+  claim every later in 0..@bundles.size {
+    every earlier in 0..later { @bundles[earlier].name != @bundles[later].name }
+  }
+
+pub spec fn has_name(bundles: [Bundle], name: Text) -> Bool {
+  any bundle in bundles { bundle.name == name }
+}
 
 pub spec fn is_in_order(bundles: [Bundle]) -> Bool {
   every later in 0..bundles.size {
@@ -34,6 +42,7 @@ pub fn Schedule.take_due(edit self, now: Moment) -> List<Bundle> {
 
 // A bundle goes after any others that have the same time.
 fn Schedule.add(edit self, take bundle: Bundle, now: Moment) {
+  proved require not has_name(@bundles, bundle.name)
   claim if succeeds {
     index = (old self).count_due(old bundle.at)
     identical(@bundles, (old @bundles)[..index] + [old bundle] + (old @bundles)[index..])
@@ -79,6 +88,7 @@ pub spec fn follows_commit(was: [Bundle], plan: [Bundle], commit: Commit, versio
 
 // Takes the commit's steps, and then adds its own bundle. A refusal may leave some of that done.
 pub fn Schedule.apply(edit self, commit: Commit, version: Int) {
+  proved require not has_name(@bundles, commit.transaction.name)
   claim if succeeds { follows_commit(old @bundles, @bundles, commit, version) }
 
   now = commit.made_at

@@ -4,7 +4,7 @@ import bytes { Bytes }
 import ./forecast { Overwrite }
 import ./schedule { Schedule }
 import ./site { Bundle, Field, Site, cell_after, resume }
-import ./transaction { Commit }
+import ./transaction { Commit, Refusal }
 
 // `released` records that the clock reached a moment, so that a bundle which readers may have seen
 // stays released even if the clock is set back.
@@ -30,6 +30,7 @@ pub type Timeline {
   claim every field: Field {
     @present.cells.get(field) == cell_after(none, field, @released, @released.size)
   }
+  claim every bundle in @waiting.bundles { @commits.has(bundle.name) }
 
 pub fn Timeline.next_version(self) -> Int { @commits.size + 1 }
 
@@ -65,6 +66,10 @@ pub fn Timeline.release_due(edit self, now: Moment) {
 
 // `plan` is the schedule with the commit applied to it.
 pub fn Timeline.record(edit self, commit: Commit, take plan: Schedule) {
+  proved require every bundle in plan.bundles {
+    @commits.has(bundle.name) or bundle.name == commit.transaction.name
+  }
+
   claim @has_caught_up(old self, old plan.bundles, commit.made_at)
   claim every overwrite: Overwrite {
     @confirmed.has(overwrite)
@@ -85,6 +90,7 @@ pub fn Timeline.replay(events: [Event]) -> Timeline {
     match event {
       :released(through) => timeline.release_due(through)
       :committed(commit) => {
+        if timeline.commits.has(commit.transaction.name) { fail Refusal.name_taken }
         var plan = replace(edit timeline.waiting, Schedule.new())
         plan.apply(commit, timeline.next_version())
         timeline.record(commit, plan)
