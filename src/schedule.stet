@@ -57,12 +57,22 @@ fn Schedule.remove(edit self, name: Str) -> Bundle {
   @bundles.remove(index)
 }
 
-// `after` is `before`, either untouched or moved to a time that the commit asked for.
-pub spec fn is_kept(before: Bundle, after: Bundle, commit: Commit) -> Bool {
+// The bundle's time after the commit's first `count` steps, or none if they cancel it.
+pub spec fn time_asked(bundle: Bundle, commit: Commit, count: Int) -> Moment? {
+  decreases count
+
+  match commit.transaction.steps.get(count - 1) {
+    none => bundle.at
+    some(:cancel(name)) if name == bundle.name => none
+    some(:move(name, to)) if name == bundle.name => to.moment(commit.made_at)
+    else => time_asked(bundle, commit, count - 1)
+  }
+}
+
+// `after` is `before`, at the time that the commit's first `count` steps ask for.
+pub spec fn is_kept(before: Bundle, after: Bundle, commit: Commit, count: Int) -> Bool {
   identical(after, Bundle { ..before, at: after.at })
-    and (after.at == before.at or any step in commit.transaction.steps {
-      step is :move(name, to) and name == before.name and to.moment(commit.made_at) == after.at
-    })
+    and time_asked(before, commit, count) == after.at
 }
 
 pub spec fn is_made_by(bundle: Bundle, commit: Commit, version: Int) -> Bool {
@@ -70,20 +80,23 @@ pub spec fn is_made_by(bundle: Bundle, commit: Commit, version: Int) -> Bool {
   identical(bundle, Bundle { name, version, at: when.moment(commit.made_at), writes })
 }
 
-// No bundle gets new writes, a new version or a time that nobody asked for. None is lost unless
-// it's canceled, and the commit's own is there.
+// The plan has the commit's own bundle, and each one that wasn't canceled, at the time of its last
+// move. It has nothing else, and no bundle gets new writes or a new version.
 pub spec fn follows_commit(was: [Bundle], plan: [Bundle], commit: Commit, version: Int) -> Bool {
   Transaction { writes, steps, .. } = commit.transaction
   none_altered = every after in plan {
-    is_made_by(after, commit, version) or any before in was { is_kept(before, after, commit) }
+    is_made_by(after, commit, version)
+      or any before in was { is_kept(before, after, commit, steps.size) }
   }
 
   none_lost = every before in was {
-    steps.has(:cancel(before.name)) or any after in plan { is_kept(before, after, commit) }
+    steps.has(:cancel(before.name))
+      or any after in plan { is_kept(before, after, commit, steps.size) }
   }
 
+  canceled_are_gone = every bundle in plan { not steps.has(:cancel(bundle.name)) }
   has_own = writes.is_empty() or any bundle in plan { is_made_by(bundle, commit, version) }
-  none_altered and none_lost and has_own
+  none_altered and none_lost and canceled_are_gone and has_own
 }
 
 // Takes the commit's steps, and then adds its own bundle. A refusal may leave some of that done.
@@ -93,14 +106,19 @@ pub fn Schedule.apply(edit self, commit: Commit, version: Int) {
 
   now = commit.made_at
   Transaction { name, when, writes, steps, .. } = commit.transaction
-  for step in steps {
+  for count, step in steps {
     invariant every after in @bundles {
-      any before in old @bundles { is_kept(before, after, commit) }
+      any before in old @bundles { is_kept(before, after, commit, count) }
+    }
+
+    invariant every index in 0..count {
+      if steps[index] is :cancel(canceled) { canceled != name and not has_name(@bundles, canceled) }
     }
 
     // A move takes a bundle out, but puts it back within the same step.
     invariant every before in old @bundles {
-      steps.has(:cancel(before.name)) or any after in @bundles { is_kept(before, after, commit) }
+      steps.has(:cancel(before.name))
+        or any after in @bundles { is_kept(before, after, commit, count) }
     }
 
     match step {

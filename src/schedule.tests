@@ -32,6 +32,20 @@ test "a moved bundle keeps its version, and goes last among those with its time"
   expect summary(waiting.bundles) == "b2@10 a1@10"
 }
 
+test "a bundle ends up where its last step puts it" {
+  var waiting = three_waiting()
+  waiting.apply_at_5(rearrange("x", [
+    :move("b", at_second(6)),
+    :move("a", at_second(40)),
+    :move("b", at_second(30)),
+    :cancel("a"),
+  ]))
+  expect summary(waiting.bundles) == "c3@20 b2@30"
+  expect waiting.apply_at_5(rearrange("y", [:cancel("b"), :move("b", :now)])) fails :not_waiting(
+    "b"
+  )
+}
+
 test "the past and unknown bundles are refused" {
   var waiting = three_waiting()
   expect waiting.apply_at_5(edits("x", at_second(4), [write("x", "")])) fails :time_has_passed(_)
