@@ -53,9 +53,18 @@ pub type Outcome = committed(version: Int) | already_committed(version: Int)
 
 // Sending the same transaction again is harmless, so a script can be rerun after a crash.
 pub fn Engine.commit(edit self, transaction: Transaction) -> Outcome {
-  claim if fails { identical(self, old self) }
+  claim if fails or result is :already_committed(_) { identical(self, old self) }
   claim if (old @timeline.commits).has(transaction.name) { identical(self, old self) }
   claim if succeeds { @timeline.commits.has(transaction.name) }
+
+  // A transaction that's reported as committed is queued whole, after those before it.
+  claim if succeeds and result is :committed(_) {
+    identical(@unsaved, old @unsaved + [Event.committed(Commit { made_at: @now, transaction })])
+  }
+
+  claim if succeeds and result is :already_committed(number) {
+    @timeline.commits.values().get(number - 1)?.transaction == transaction
+  }
 
   // A commit can't rewrite the past, or release a bundle early.
   claim @now == old @now and @timeline.released.size >= old @timeline.released.size

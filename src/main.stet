@@ -2,12 +2,14 @@
 import cli
 import io
 import printf
-import ./engine { InvalidHistory }
-import ./journal { OpenError }
+import ./engine { Engine, InvalidHistory }
+import ./journal { Journal, OpenError }
 import ./report { Lines }
 import ./script { Mistake, ScriptError }
 import ./site { Site }
 import ./store
+import ./timeline { Event }
+import ./transaction { Transaction }
 
 // Keeps a newsroom's pages, and the bundles of changes that are scheduled for them.
 type Command =
@@ -43,26 +45,52 @@ fn print(lines: Lines) {
   io.with_stdout(add => add(text))
 }
 
+spec fn has_every_reported_commit(events: [Event]) -> Bool {
+  every report.outcome(reported, verdict, _) returned _ {
+    if verdict is :committed(_) {
+      any event in events {
+        event is :committed(commit) and identical(commit.transaction, reported)
+      }
+    }
+  }
+}
+
 // Stops at the first refusal, since the transactions after it may depend on the refused one.
+fn commit_each(edit current: Engine, transactions: [Transaction], edit lines: Lines) -> u8 {
+  claim has_every_reported_commit(current.unsaved)
+
+  var exit_code: u8 = 0
+  for transaction in transactions {
+    invariant has_every_reported_commit(current.unsaved)
+
+    if exit_code != 0 {
+      lines.push("{transaction.name}: not tried")
+      continue
+    }
+
+    outcome = current.commit(transaction) catch refusal {
+      lines += report.refusal(transaction.name, refusal)
+      exit_code = exit_refused
+      continue
+    }
+
+    lines.push(report.outcome(transaction, outcome, current.now))
+  }
+
+  exit_code
+}
+
 fn run_script(folder: Path, source: Path?) -> u8 {
+  // Nothing is printed until every transaction that it calls committed has been saved.
+  claim before print(_) {
+    any Journal.append(_, saved) returned _ { has_every_reported_commit(saved) }
+  }
+
   text = read_script(source) catch cause { fail UnreadableScript { cause } }
   transactions = script.parse(text)
   var lines = Lines(), exit_code: u8 = 0
   _ = store.change(folder, (edit current) => {
-    for transaction in transactions {
-      if exit_code != 0 {
-        lines.push("{transaction.name}: not tried")
-        continue
-      }
-
-      outcome = current.commit(transaction) catch refusal {
-        lines += report.refusal(transaction.name, refusal)
-        exit_code = exit_refused
-        continue
-      }
-
-      lines.push(report.outcome(transaction, outcome, current.now))
-    }
+    exit_code = commit_each(edit current, transactions, edit lines)
   })
 
   print(lines)

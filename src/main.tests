@@ -94,6 +94,34 @@ test "a large bundle is printed with all of its pages, lines and links" with sce
   })
 }
 
+test "every step of a long transaction is saved and takes effect" with scenarios {
+  with_newsroom(() => {
+    names = List.filled_by(40, number => "x{number.zero_pad(2)}")
+    bundles = names.flat_map(name => ["drop", "keep"].map(kind => {
+      "begin {kind}-{name} by bob at +1h; write {name}-{kind} Scheduled; commit"
+    }))
+
+    expect submit(bundles.join("; ")).exit_code == 0
+
+    steps = names.map(name => {
+      "cancel drop-{name}; move keep-{name} to +3h; write {name}-keep Corrected; "
+        + "confirm keep-{name} over shuffle on {name}-keep"
+    })
+
+    shuffle = "begin shuffle by cy; {steps.join("; ")}; commit"
+    expect submit(shuffle) == printed(["shuffle: committed as version 83"])
+    scenarios.power_loss()
+
+    for (hour, text) in [(2h, "Corrected"), (4h, "Scheduled")] {
+      set_clock(hour)
+      kept = names.map(name => "{name}-keep\n  | {text}\n").join("")
+      expect run_command("read news") == CommandResult { stdout: tonight + kept }
+    }
+
+    expect submit(shuffle) == printed(["shuffle: already committed as version 83"])
+  })
+}
+
 test "a refusal says how to confirm the overwrite" with scenarios {
   with_newsroom(() => {
     expect submit("begin fix by bob; write storm Three hurt; commit") == refused([

@@ -6,6 +6,10 @@ import ./journal { Journal }
 
 // Catches up, lets `action` commit, and saves all of that in one step.
 pub fn change(folder: Path, action: fn(edit Engine)) -> Engine {
+  claim if succeeds {
+    any Journal.append(_, saved) returned _ { identical(saved, result.unsaved) }
+  }
+
   var files = Journal.open(folder, :writer)
   var current = Engine.open(files.events(), Clock.now())
   action(edit current)
