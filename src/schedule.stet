@@ -1,6 +1,6 @@
 // The bundles that are waiting, in the order in which they'll be released.
 import ./site { Bundle }
-import ./transaction { Commit, Refusal, Transaction }
+import ./transaction { Commit, Refusal, Step, Transaction }
 
 pub type Schedule { pub readonly bundles: List<Bundle> }
   claim is_in_order(@bundles)
@@ -23,7 +23,7 @@ pub fn Schedule.new() -> Schedule { Schedule { bundles: [] } }
 
 // Returns how many bundles are due by this moment. They're the first ones.
 pub fn Schedule.count_due(self, moment: Moment) -> Int {
-  claim 0 <= result <= @bundles.size
+  claim 0 <= result <= @bundles.size and result == due_by(@bundles, moment)
   claim every index, bundle in @bundles { (index < result) == (bundle.at <= moment) }
 
   @bundles.partition_point(bundle => bundle.at <= moment)
@@ -99,14 +99,64 @@ pub spec fn follows_commit(was: [Bundle], plan: [Bundle], commit: Commit, versio
   none_altered and none_lost and canceled_are_gone and has_own
 }
 
+pub spec fn due_by(bundles: [Bundle], moment: Moment) -> Int {
+  claim 0 <= result <= bundles.size
+
+  bundles.find_where(bundle => bundle.at > moment) else bundles.size
+}
+
+spec fn with_bundle(bundles: [Bundle], bundle: Bundle, now: Moment) -> [Bundle]? {
+  if bundle.at < now { return none }
+  index = due_by(bundles, bundle.at)
+  bundles[..index] + [bundle] + bundles[index..]
+}
+
+spec fn position_of(bundles: [Bundle], name: Str) -> Int? {
+  bundles.find_where(bundle => bundle.name == name)
+}
+
+spec fn after_step(bundles: [Bundle], step: Step, now: Moment) -> [Bundle]? {
+  match step {
+    :cancel(name) => bundles.without(try position_of(bundles, name))
+    :move(name, to) => {
+      index = try position_of(bundles, name)
+      with_bundle(bundles.without(index), Bundle { ..bundles[index], at: to.moment(now) }, now)
+    }
+    :confirm(_) => bundles
+  }
+}
+
+spec fn after_steps(bundles: [Bundle], steps: [Step], now: Moment) -> [Bundle]? {
+  first = steps.first() else return bundles
+  after_steps(try after_step(bundles, first, now), steps[1..], now)
+}
+
+// The exact schedule that a commit asks for, down to the order of bundles that have the same time.
+// It's none if the commit names a time that has passed, or a bundle that isn't waiting.
+pub spec fn planned(was: [Bundle], commit: Commit, version: Int) -> [Bundle]? {
+  now = commit.made_at
+  Transaction { name, when, writes, steps, .. } = commit.transaction
+  rearranged = try after_steps(was, steps, now)
+  if writes.is_empty() { return rearranged }
+  with_bundle(rearranged, Bundle { name, version, at: when.moment(now), writes }, now)
+}
+
 // Takes the commit's steps, and then adds its own bundle. A refusal may leave some of that done.
 pub fn Schedule.apply(edit self, commit: Commit, version: Int) {
   proved require not has_name(@bundles, commit.transaction.name)
   claim if succeeds { follows_commit(old @bundles, @bundles, commit, version) }
+  claim match planned(old @bundles, commit, version) {
+    some(plan) => succeeds and identical(@bundles, plan)
+    none => fails
+  }
 
   now = commit.made_at
   Transaction { name, when, writes, steps, .. } = commit.transaction
   for count, step in steps {
+    invariant identical(
+      after_steps(@bundles, steps[count..], now),
+      after_steps(old @bundles, steps, now),
+    )
     invariant every after in @bundles {
       any before in old @bundles { is_kept(before, after, commit, count) }
     }
