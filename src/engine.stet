@@ -10,8 +10,11 @@ import ./transaction { Commit, Refusal, Transaction }
 pub type Engine {
   pub readonly timeline: Timeline,
   pub readonly now: Moment,
-  pub readonly unsaved: List<Event>,  // These have happened since it was opened.
+  pub readonly unsaved: List<Event>,           // These have happened since it was opened.
+  pub readonly saved: ProofOnly<List<Event>>,  // It was opened with these.
 }
+  // Whatever it knows has been saved, or is queued to be.
+  claim @timeline.is_built_from(@saved + @unsaved)
   // No bundle is late.
   claim every bundle in @timeline.waiting.bundles { bundle.at > @now }
   claim rules.links_hold(@timeline.present, @timeline.waiting.bundles)
@@ -22,6 +25,16 @@ pub data InvalidHistory {}
 
 // Rebuilds the store, and releases every bundle whose time has come since it last ran.
 pub fn Engine.open(events: [Event], now: Moment) -> Engine {
+  claim if succeeds { identical(result.saved, events) }
+
+  // The events that an engine leaves always open, whatever the clock then says. They give back its
+  // bundles, versions and confirmations, and only what has come due is released.
+  claim every earlier: Engine {
+    if identical(events, earlier.saved + earlier.unsaved) {
+      succeeds and result.timeline.continues(earlier.timeline, now)
+    }
+  }
+
   // No bundle is early: the clock has reached its time, on this run or on an earlier one.
   claim if succeeds {
     result.now == now and every bundle in result.timeline.released {
@@ -32,16 +45,51 @@ pub fn Engine.open(events: [Event], now: Moment) -> Engine {
   var restored = Timeline.replay(events) catch _ { fail InvalidHistory {} }
   var unsaved = List<Event>()
   if restored.waiting.count_due(now) > 0 { unsaved.push(:released(now)) }
+  spec replayed = restored
   restored.release_due(now)
+  prove every earlier: Engine {
+    if identical(events, earlier.saved + earlier.unsaved) {
+      restored.continues(earlier.timeline, now) and rules_hold(restored)
+    }
+  } by {
+    replay_continues(earlier.timeline, replayed, restored, now)
+  }
+
   if not is_safe(restored) { fail InvalidHistory {} }
-  Engine { timeline: restored, now, unsaved }
+  Engine { timeline: restored, now, unsaved, saved: proof_only(events) }
+}
+
+spec fn rules_hold(state: Timeline) -> Bool {
+  rules.links_hold(state.present, state.waiting.bundles)
+    and rules.corrections_hold(state.present, state.waiting.bundles, state.confirmed)
+}
+
+proof fn replay_continues(
+  original: Timeline,
+  replayed: Timeline,
+  caught_up: Timeline,
+  now: Moment,
+) {
+  require identical(original.ledger(), replayed.ledger()), rules_hold(original)
+  require caught_up.continues(replayed, now)
+
+  claim caught_up.continues(original, now) and rules_hold(caught_up)
+
+  prove every overwrite: Overwrite {
+    original.confirmed.has(overwrite) == replayed.confirmed.has(overwrite)
+  }
+
+  prove caught_up.continues(original, now)
+
+  done = caught_up.released.size - original.released.size
+  rules.release_is_safe(
+    original.present, original.waiting.bundles, done, caught_up.present, caught_up.confirmed,
+  )
 }
 
 // Replaying doesn't check each commit again, so this checks where they ended up.
 fn is_safe(restored: Timeline) -> Bool {
-  claim result
-    == (rules.links_hold(restored.present, restored.waiting.bundles)
-      and rules.corrections_hold(restored.present, restored.waiting.bundles, restored.confirmed))
+  claim result == rules_hold(restored)
 
   findings = forecast.review(restored.present, restored.waiting.bundles)
   not forecast.has_broken_link(restored.present)
@@ -56,6 +104,8 @@ pub fn Engine.commit(edit self, transaction: Transaction) -> Outcome {
   claim if fails or result is :already_committed(_) { identical(self, old self) }
   claim if (old @timeline.commits).has(transaction.name) { identical(self, old self) }
   claim if succeeds { @timeline.commits.has(transaction.name) }
+
+  claim identical(@saved, old @saved)
 
   // A transaction that's reported as committed is queued whole, after those before it.
   claim if succeeds and result is :committed(_) {
@@ -191,9 +241,20 @@ spec fn count_shown(released: [Bundle], moment: Moment) -> Int {
 // If the clock was ever set back, the released bundles' times aren't in order. Taking all of them
 // up to the last one that fits still gives a site that really existed.
 fn Engine.past_site(self, moment: Moment) -> Site {
+  spec shown = count_shown(@timeline.released, moment)
+  claim every field: Field {
+    result.cells.get(field) == cell_after(none, field, @timeline.released, shown)
+  }
+
   var past = Site.new()
   if @timeline.released.find_last_where(bundle => bundle.at <= moment) is some(last) {
     past.apply_all(@timeline.released[..last + 1])
+    prove shown == last + 1
+    prove every field: Field {
+      past.cells.get(field) == cell_after(none, field, @timeline.released, shown)
+    } by {
+      site.resume(none, field, @timeline.released, 0, @timeline.released[..last + 1], shown)
+    }
   }
 
   past

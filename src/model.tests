@@ -157,5 +157,6 @@ test "the engine accepts, refuses and shows what the model does" (seed: u32) {
     time = rng.below(now + max_delay + 1)
     expect real.preview(second(time)).pages() == model.pages_at(time)
     events += real.unsaved
+    expect Engine.open(events, second(now)).timeline == real.timeline
   }
 }

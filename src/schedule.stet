@@ -138,6 +138,9 @@ pub spec fn planned(was: [Bundle], commit: Commit, version: Int) -> [Bundle]? {
   Transaction { name, when, writes, steps, .. } = commit.transaction
   rearranged = try after_steps(was, steps, now)
   if writes.is_empty() { return rearranged }
+
+  // A proof's numbers have no limit. A real version always fits.
+  if version < Int.min_value() or version > Int.max_value() { return none }
   with_bundle(rearranged, Bundle { name, version, at: when.moment(now), writes }, now)
 }
 

@@ -2,6 +2,7 @@
 // here checks links or corrections. That's the engine's job.
 import bytes { Bytes }
 import ./forecast { Overwrite }
+import ./ledger { Ledger, ledger_of }
 import ./schedule { Schedule }
 import ./site { Bundle, Field, Site, cell_after, resume }
 import ./transaction { Commit, Refusal }
@@ -31,6 +32,20 @@ pub type Timeline {
     @present.cells.get(field) == cell_after(none, field, @released, @released.size)
   }
   claim every bundle in @waiting.bundles { @commits.has(bundle.name) }
+  claim every name, commit in @commits { commit.transaction.name == name }
+  // An overwrite is confirmed only by a commit, and stays confirmed.
+  claim every overwrite: Overwrite {
+    @confirmed.has(overwrite)
+      == any _, commit in @commits { commit.transaction.steps.has(:confirm(overwrite)) }
+  }
+
+pub spec fn Timeline.ledger(self) -> Ledger {
+  Ledger { released: @released, waiting: @waiting.bundles, commits: @commits.values() }
+}
+
+pub spec fn Timeline.is_built_from(self, events: [Event]) -> Bool {
+  ledger_of(events) is some(expected) and identical(@ledger(), expected)
+}
 
 pub fn Timeline.next_version(self) -> Int { @commits.size + 1 }
 
@@ -46,9 +61,17 @@ pub spec fn Timeline.has_caught_up(self, before: Timeline, plan: [Bundle], now: 
     }
 }
 
+// Nothing has happened since `before`, except that the clock has reached `now`.
+pub spec fn Timeline.continues(self, before: Timeline, now: Moment) -> Bool {
+  @has_caught_up(before, before.waiting.bundles, now)
+    and identical(@commits.values(), before.commits.values())
+    and every overwrite: Overwrite { @confirmed.has(overwrite) == before.confirmed.has(overwrite) }
+}
+
 pub fn Timeline.release_due(edit self, now: Moment) {
   claim @has_caught_up(old self, old @waiting.bundles, now)
   claim identical(@confirmed, old @confirmed) and identical(@commits, old @commits)
+  claim identical(@ledger(), (old self).ledger().caught_up(now))
 
   spec before = self
   due = @waiting.take_due(now)
@@ -66,11 +89,13 @@ pub fn Timeline.release_due(edit self, now: Moment) {
 
 // `plan` is the schedule with the commit applied to it.
 pub fn Timeline.record(edit self, commit: Commit, take plan: Schedule) {
+  proved require not @commits.has(commit.transaction.name)
   proved require every bundle in plan.bundles {
     @commits.has(bundle.name) or bundle.name == commit.transaction.name
   }
 
   claim @has_caught_up(old self, old plan.bundles, commit.made_at)
+  claim identical(@ledger(), (old self).ledger().with_commit(commit, old plan.bundles))
   claim every overwrite: Overwrite {
     @confirmed.has(overwrite)
       == ((old @confirmed).has(overwrite) or commit.transaction.steps.has(:confirm(overwrite)))
@@ -83,10 +108,16 @@ pub fn Timeline.record(edit self, commit: Commit, take plan: Schedule) {
 }
 
 pub fn Timeline.replay(events: [Event]) -> Timeline {
-  claim if succeeds { result.is_on_time(events) }
+  claim if succeeds { result.is_on_time(events) and result.is_built_from(events) }
+  claim succeeds == (ledger_of(events) is not none)
 
   var timeline = Timeline {}
-  for event in events {
+  for count, event in events {
+    invariant timeline.is_built_from(events[..count])
+
+    prove identical(ledger_of(events[..count + 1]), timeline.ledger().after(event))
+    proof ledger.prefix_is_valid(events, count + 1)
+
     match event {
       :released(through) => timeline.release_due(through)
       :committed(commit) => {
