@@ -31,13 +31,21 @@ pub type Timeline {
   claim every field: Field {
     @present.cells.get(field) == cell_after(none, field, @released, @released.size)
   }
-  claim every bundle in @waiting.bundles { @commits.has(bundle.name) }
+  // A higher version means a later commit, which is what the rule on corrections goes by.
+  claim every bundle in @released + @waiting.bundles { comes_from(bundle, @commits.values()) }
   claim every name, commit in @commits { commit.transaction.name == name }
   // An overwrite is confirmed only by a commit, and stays confirmed.
   claim every overwrite: Overwrite {
     @confirmed.has(overwrite)
       == any _, commit in @commits { commit.transaction.steps.has(:confirm(overwrite)) }
   }
+
+// The bundle has the name and the writes of the commit that its version counts to.
+spec fn comes_from(bundle: Bundle, commits: [Commit]) -> Bool {
+  commits.get(bundle.version - 1) is some(commit)
+    and commit.transaction.name == bundle.name
+    and identical(commit.transaction.writes, bundle.writes)
+}
 
 pub spec fn Timeline.ledger(self) -> Ledger {
   Ledger { released: @released, waiting: @waiting.bundles, commits: @commits.values() }
@@ -90,9 +98,7 @@ pub fn Timeline.release_due(edit self, now: Moment) {
 // `plan` is the schedule with the commit applied to it.
 pub fn Timeline.record(edit self, commit: Commit, take plan: Schedule) {
   proved require not @commits.has(commit.transaction.name)
-  proved require every bundle in plan.bundles {
-    @commits.has(bundle.name) or bundle.name == commit.transaction.name
-  }
+  proved require every bundle in plan.bundles { comes_from(bundle, @commits.values() + [commit]) }
 
   claim @has_caught_up(old self, old plan.bundles, commit.made_at)
   claim identical(@ledger(), (old self).ledger().with_commit(commit, old plan.bundles))
