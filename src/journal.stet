@@ -15,6 +15,10 @@ Head is Json { is_saved = true }
 
 const empty_head = Head { size: 0, checksum: 0 }
 
+spec fn Head.covers(self, committed: [u8]) -> Bool {
+  @size == committed.size and @checksum == crc.crc32c_of(0, committed)
+}
+
 pub type OpenError = no_store | damaged
 
 // Makes an empty store, unless the folder has a store already.
@@ -55,6 +59,22 @@ pub fn Journal.open(folder: Path, access: Access) -> Journal {
 pub fn Journal.unlock(edit self) { @lock = none }
 
 pub fn Journal.events(self) -> List<Event> {
+  claim never uses files except [files.read]
+
+  // If the disk gives back the bytes that were written, no event is lost, added or changed.
+  claim every contents: List<u8> {
+    every saved: List<Event> {
+      if succeeds
+          and @head.covers(contents)
+          and spells(contents, saved)
+          and every io.File.read_exact(_, at, size) returned got {
+            got == contents.slice(at, at + size)
+          } {
+        are_copies(result, saved)
+      }
+    }
+  }
+
   if @head == empty_head { return [] }
   file = io.open("{@folder}/journal") catch io.Error { reason: :missing, .. } {
     fail OpenError.damaged
@@ -62,9 +82,43 @@ pub fn Journal.events(self) -> List<Event> {
 
   committed = file.read_exact(0, @head.size) else fail OpenError.damaged
   if crc.crc32c(0, committed) != @head.checksum { fail OpenError.damaged }
+  decode(committed)
+}
+
+spec fn encoding(events: [Event]) -> [u8] { events.flat_map(event => bytes.written(event)) }
+
+spec fn spells(encoded: [u8], events: [Event]) -> Bool {
+  encoded == encoding(events) and every event in events { bytes.fits(event) }
+}
+
+spec fn are_copies(found: [Event], saved: [Event]) -> Bool {
+  found.size == saved.size and every index, event in found { bytes.is_copy(event, saved[index]) }
+}
+
+fn encode(events: [Event]) -> List<u8> {
+  claim spells(result, events)
+
+  var encoded = List<u8>()
+  for event in events { bytes.encode_to(event, edit encoded) }
+  encoded
+}
+
+fn decode(committed: [u8]) -> List<Event> {
+  claim every saved: List<Event> {
+    if spells(committed, saved) { succeeds and are_copies(result, saved) }
+  }
 
   var events = List<Event>(), offset = 0
   while offset < committed.size {
+    invariant every saved: List<Event> {
+      if spells(committed, saved) {
+        events.size <= saved.size
+          and 0 <= offset <= committed.size
+          and are_copies(events, saved[..events.size])
+          and committed[offset..] == encoding(saved[events.size..])
+      }
+    }
+
     events.push(bytes.try_decode_at<Event>(committed, edit offset) else fail OpenError.damaged)
   }
 
@@ -75,9 +129,24 @@ pub fn Journal.events(self) -> List<Event> {
 pub fn Journal.append(edit self, events: [Event]) {
   require @access is :writer and @lock is not none
 
+  // The head is replaced only once all of the events are on the disk, after the committed ones.
+  claim before save_head(_, head) {
+    io.File.sync returned _ and any io.File.write_at(_, at, added) returned _ {
+      spells(added, events)
+        and at == old @head.size
+        and head.size == at + added.size
+        and head.checksum == crc.crc32c_of(old @head.checksum, added)
+    }
+  }
+
+  claim before io.File.write_at(_, at, _) { at == old @head.size and io.File.sync never called }
+  claim before io.File.resize(_, size) { size == old @head.size and io.File.write_at never called }
+  claim if succeeds and not events.is_empty() {
+    any save_head(folder, head) returned _ { folder == @folder and head == @head }
+  }
+
   if events.is_empty() { return sync(@folder) }
-  var encoded = List<u8>()
-  for event in events { bytes.encode_to(event, edit encoded) }
+  encoded = encode(events)
 
   file = io.open_to_write("{@folder}/journal")
   file.resize(@head.size)

@@ -28,6 +28,12 @@ test "events read back, and creating the store again keeps them" {
   expect saved_events() == [event("a"), :released(second(2)), event("b")]
 }
 
+test "any events read back, however they're split among appends" (batches: List<List<Event>>) {
+  create("news")
+  for batch in batches { add(batch) }
+  expect saved_events() == batches.join([])
+}
+
 test "what a crash left past the head is ignored, and then written over" {
   create_with_one_event()
   io.save("news/journal", io.read("news/journal") + bytes.encode(event("never acknowledged")))
