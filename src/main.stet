@@ -22,6 +22,14 @@ type Command =
 
 Command is cli.Cli
 
+// Every command works from the whole journal and the real time.
+claim before Engine.open(events, now) {
+  last Clock.now returned reading
+    and reading == now
+    and last Journal.events returned saved
+    and identical(saved, events)
+}
+
 const exit_refused: u8 = 1
 const exit_bad_input: u8 = 2
 const exit_failed: u8 = 3
