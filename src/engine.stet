@@ -4,7 +4,7 @@ import ./forecast { Overwrite }
 import ./rules
 import ./schedule { follows_commit, is_in_order }
 import ./site { Bundle, Field, Site, cell_after }
-import ./timeline { Event, Timeline }
+import ./timeline { Event, Timeline, clock_never_went_back }
 import ./transaction { Commit, Refusal, Transaction }
 
 pub type Engine {
@@ -34,6 +34,9 @@ pub fn Engine.open(events: [Event], now: Moment) -> Engine {
       succeeds and result.timeline.continues(earlier.timeline, now)
     }
   }
+
+  // This makes a preview of the past exact. See `count_shown`.
+  claim if succeeds and clock_never_went_back(events) { is_in_order(result.timeline.released) }
 
   // No bundle is early: the clock has reached its time, on this run or on an earlier one.
   claim if succeeds {

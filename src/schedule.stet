@@ -153,6 +153,11 @@ pub fn Schedule.apply(edit self, commit: Commit, version: Int) {
     none => fails
   }
 
+  // Nothing is given a time in the past.
+  claim every bundle in @bundles {
+    bundle.at >= commit.made_at or any before in old @bundles { identical(before, bundle) }
+  }
+
   now = commit.made_at
   Transaction { name, when, writes, steps, .. } = commit.transaction
   for count, step in steps {

@@ -3,7 +3,7 @@
 import bytes { Bytes }
 import ./forecast { Overwrite }
 import ./ledger { Ledger, ledger_of }
-import ./schedule { Schedule }
+import ./schedule { Schedule, is_in_order }
 import ./site { Bundle, Field, Site, cell_after, resume }
 import ./transaction { Commit, Refusal }
 
@@ -17,6 +17,12 @@ pub spec fn Event.moment(self) -> Moment {
   match self {
     :committed(commit) => commit.made_at
     :released(through) => through
+  }
+}
+
+pub spec fn clock_never_went_back(events: [Event]) -> Bool {
+  every later in 0..events.size {
+    every earlier in 0..later { events[earlier].moment() <= events[later].moment() }
   }
 }
 
@@ -116,10 +122,14 @@ pub fn Timeline.record(edit self, commit: Commit, take plan: Schedule) {
 pub fn Timeline.replay(events: [Event]) -> Timeline {
   claim if succeeds { result.is_on_time(events) and result.is_built_from(events) }
   claim succeeds == (ledger_of(events) is not none)
+  claim if succeeds and clock_never_went_back(events) { result.is_in_order() }
 
   var timeline = Timeline {}
   for count, event in events {
     invariant timeline.is_built_from(events[..count])
+
+    invariant timeline.is_on_time(events[..count])
+    invariant if clock_never_went_back(events) { timeline.is_in_order() }
 
     prove identical(ledger_of(events[..count + 1]), timeline.ledger().after(event))
     proof ledger.prefix_is_valid(events, count + 1)
@@ -144,3 +154,5 @@ pub spec fn Timeline.is_on_time(self, events: [Event]) -> Bool {
     any event in events { bundle.at <= event.moment() }
   }
 }
+
+pub spec fn Timeline.is_in_order(self) -> Bool { is_in_order(@released + @waiting.bundles) }
