@@ -5,7 +5,7 @@ import ./rules
 import ./schedule { follows_commit, is_in_order }
 import ./site { Bundle, Field, Site, cell_after }
 import ./timeline { Event, Timeline, clock_never_went_back }
-import ./transaction { Commit, Refusal, Transaction }
+import ./transaction { Commit, Refusal, Step, Transaction }
 
 pub type Engine {
   pub readonly timeline: Timeline,
@@ -143,6 +143,13 @@ pub fn Engine.commit(edit self, transaction: Transaction) -> Outcome {
       and rules.corrections_hold(was.present, ahead, @timeline.confirmed)
   }
 
+  // A conflict is only reported if the schedule that was asked for has one.
+  claim if fails Refusal.conflicts(_) {
+    asked = Commit { made_at: @now, transaction }
+    schedule.planned(@timeline.waiting.bundles, asked, @timeline.commits.size + 1) is some(wanted)
+      and not @allows(wanted, transaction.steps)
+  }
+
   if @timeline.commits.position(transaction.name) is some(index) {
     if @timeline.commits.value_at(index).transaction != transaction { fail Refusal.name_taken }
     return :already_committed(index + 1)
@@ -157,7 +164,7 @@ pub fn Engine.commit(edit self, transaction: Transaction) -> Outcome {
     fail Refusal.missing(field)
   }
 
-  @check_plan(plan.bundles, transaction.confirmations())
+  @check_plan(plan.bundles, transaction)
 
   spec before = @timeline
   spec planned = plan.bundles
@@ -168,18 +175,26 @@ pub fn Engine.commit(edit self, transaction: Transaction) -> Outcome {
   :committed(version)
 }
 
-fn Engine.check_plan(self, plan: [Bundle], confirmations: [Overwrite]) {
-  spec is_allowed = rules.links_hold(@timeline.present, plan) and every index in 0..plan.size {
+spec fn Engine.allows(self, plan: [Bundle], steps: [Step]) -> Bool {
+  rules.links_hold(@timeline.present, plan) and every index in 0..plan.size {
     every overwrite: Overwrite {
       if rules.overwrites(@timeline.present, plan, index, overwrite) {
-        @timeline.confirmed.has(overwrite) or confirmations.has(overwrite)
+        @timeline.confirmed.has(overwrite) or steps.has(:confirm(overwrite))
       }
     }
   }
+}
 
-  claim if succeeds { is_allowed }
-  claim if fails Refusal.conflicts(_) { not is_allowed }
+fn Engine.check_plan(self, plan: [Bundle], transaction: Transaction) {
+  claim if succeeds { @allows(plan, transaction.steps) }
+  claim if fails Refusal.conflicts(_) { not @allows(plan, transaction.steps) }
 
+  // `review` needs today's links to hold, and they do.
+  prove rules.links_hold_in(@timeline.present, plan, 0) by {
+    prove rules.links_hold_in(@timeline.present, @timeline.waiting.bundles, 0)
+  }
+
+  confirmations = transaction.confirmations()
   var findings = forecast.review(@timeline.present, plan)
 
   // Nobody can confirm an overwrite in advance, before there's a correction to look at.

@@ -150,7 +150,7 @@ pub fn Schedule.apply(edit self, commit: Commit, version: Int) {
   claim if succeeds { follows_commit(old @bundles, @bundles, commit, version) }
   claim match planned(old @bundles, commit, version) {
     some(plan) => succeeds and identical(@bundles, plan)
-    none => fails
+    none => fails Refusal.time_has_passed(_) or fails Refusal.not_waiting(_)
   }
 
   // Nothing is given a time in the past.
