@@ -91,6 +91,9 @@ test "a large bundle is printed with all of its pages, lines and links" with sce
     set_clock(2h)
     expect run_command("read news wire") == CommandResult { stdout: wire }
     expect run_command("read news") == CommandResult { stdout: everything }
+    for listing in ["timeline news", "timeline news wire", "log news"] {
+      expect run_command(listing).stdout.count("link wire:") == names.size
+    }
   })
 }
 
@@ -119,6 +122,8 @@ test "every step of a long transaction is saved and takes effect" with scenarios
     }
 
     expect submit(shuffle) == printed(["shuffle: already committed as version 83"])
+    log = run_command("log news").stdout
+    for verb in ["cancel", "move", "confirm"] { expect log.count("  {verb} ") == names.size }
   })
 }
 

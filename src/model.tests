@@ -4,7 +4,7 @@ import random
 import ./engine { Engine }
 import ./forecast { Overwrite }
 import ./samples { at_second, edits, second }
-import ./site { Field, Link, Page }
+import ./site { Bundle, Field, Link, Page }
 import ./timeline { Event }
 import ./transaction { Step }
 
@@ -70,7 +70,7 @@ fn Model.unconfirmed(self, now: Int) -> List<Overwrite> {
 
 // Cancels the entry if there's no time. Like `add`, it returns whether the request makes sense.
 fn Model.move(edit self, name: Str, time: Int?, now: Int) -> Bool {
-  index = @entries.find_where(entry => entry.name == name and entry.time > now) else return false
+  index = @entries.find_where(entry => entry.name == name) else return false
   entry = @entries.remove(index)
   later = time else return true
   @entries.push(Entry { ..entry, time: later })
@@ -110,12 +110,16 @@ fn draw_writes(edit rng: random.Rng) -> List<samples.Write> {
 fn try_transaction(edit rng: random.Rng, edit real: Engine, edit model: Model, made: Int) {
   now = real.now.seconds()
   var next = copy model, steps = List<Step>(), is_allowed = true
-  if rng.below(3) == 0 and rng.choice(model.entries.last_items(4)) is some(chosen) {
+  for _ in 0..[0, 0, 0, 1, 1, 2, 4][rng.below(7)] {
+    // These are mostly waiting ones, so that several steps in a row can succeed.
+    waiting = model.entries.filter(entry => entry.time > now)
+    choices = if rng.below(4) == 0 { model.entries.last_items(4) } else { waiting[..] }
+    chosen = rng.choice(choices) else continue
     time = if rng.below(2) == 0 { some(draw_time(edit rng, now)) } else { none }
     steps.push(
       if time is some(to) { :move(chosen.name, at_second(to)) } else { :cancel(chosen.name) }
     )
-    is_allowed = next.move(chosen.name, time, now)
+    if chosen.time <= now or not next.move(chosen.name, time, now) { is_allowed = false }
   }
 
   entry = Entry {
@@ -158,5 +162,28 @@ test "the engine accepts, refuses and shows what the model does" (seed: u32) {
     expect real.preview(second(time)).pages() == model.pages_at(time)
     events += real.unsaved
     expect Engine.open(events, second(now)).timeline == real.timeline
+  }
+}
+
+test "however the clock jumps, nothing that was released is taken back, and no link breaks" (
+  seed: u32,
+) {
+  var rng = random.new(seed), events = List<Event>(), seen = List<Bundle>(), now = 0
+  for run in 0..40 {
+    now += rng.below(7) - 3
+    var real = Engine.open(events, second(now)), steps = List<Step>()
+    if rng.below(2) == 0 and rng.choice(real.timeline.waiting.bundles) is some(bundle) {
+      steps.push(:move(bundle.name, at_second(draw_time(edit rng, now))))
+    }
+
+    when = at_second(draw_time(edit rng, now))
+    _ = real.commit(edits("t{run}", when, draw_writes(edit rng), steps)) catch _ {}
+    expect real.timeline.released.first_items(seen.size) == seen
+    seen = real.timeline.released
+    events += real.unsaved
+
+    pages = real.preview(second(now + rng.below(21) - 10)).pages()
+    names = pages.map(page => page.name)
+    expect pages.all(page => page.links.all(link => names.has(link.target)))
   }
 }
