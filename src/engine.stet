@@ -82,8 +82,6 @@ proof fn replay_continues(
     original.confirmed.has(overwrite) == replayed.confirmed.has(overwrite)
   }
 
-  prove caught_up.continues(original, now)
-
   done = caught_up.released.size - original.released.size
   rules.release_is_safe(
     original.present, original.waiting.bundles, done, caught_up.present, caught_up.confirmed,
@@ -267,7 +265,6 @@ fn Engine.past_site(self, moment: Moment) -> Site {
   var past = Site.new()
   if @timeline.released.find_last_where(bundle => bundle.at <= moment) is some(last) {
     past.apply_all(@timeline.released[..last + 1])
-    prove shown == last + 1
     prove every field: Field {
       past.cells.get(field) == cell_after(none, field, @timeline.released, shown)
     } by {

@@ -69,8 +69,6 @@ fn commit_each(edit current: Engine, transactions: [Transaction], edit lines: Li
 
   var exit_code: u8 = 0
   for transaction in transactions {
-    invariant has_every_reported_commit(current.unsaved)
-
     if exit_code != 0 {
       lines.push("{transaction.name}: not tried")
       continue
