@@ -11,6 +11,7 @@
 4. A scheduled write never replaces a correction that was made after it, unless someone confirmed that.
 5. A transaction happens whole or not at all, and one that's refused changes nothing.
 6. A transaction that was reported as committed survives a kill or a power cut, and running its script again doesn't commit it twice.
+7. A canceled bundle never comes out, and a moved one comes out at its new time.
 
 ## Other rules
 - A page's text and each of its links are separate fields. Only writes to the same field can overwrite each other.
@@ -27,6 +28,8 @@
 - Whitespace at the ends of a script's lines is dropped. A script with a mistake in its syntax commits nothing.
 - All the transactions of one run have the same "now", and are saved together.
 - A bundle that has been released stays released if the clock is set back. A clock that's wrongly ahead releases bundles for good.
+- After the clock is set back, a preview of the past also has every bundle that came out before one that it shows, even if that bundle's time is later.
+- Times are kept to the microsecond, and anything finer is dropped. One after the year 9999 is printed as the end of that year.
 - A reader that can't write to the store still shows what's due, with a warning. That release isn't recorded, so setting the clock back would hide it again.
 - A damaged store is refused whole, and is never repaired by dropping commits.
 - On a terminal, control characters in stories and names are shown as U+FFFD.

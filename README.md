@@ -113,18 +113,32 @@ Each command reads the whole journal into memory. With 20,000 stories of 1 KB, r
 
 ## What's proved, and what isn't
 
-Proved, of the engine, given the saved events and the time:
+Proved of commits and releases:
 - No bundle is released until the clock has reached its time, and none is still waiting after that.
-- The present site has all of each released bundle, applied in order, and nothing else. A preview of the future adds exactly the bundles that are due by then.
+- An accepted `cancel` removes its bundle, and a moved bundle gets the time of its last `move`. No other bundle is lost or changed.
 - After a commit, no published page links to an unpublished one, now or at any scheduled moment.
-- No bundle that a commit releases or leaves waiting changes a value that has a later version, unless a transaction confirmed that.
-- A transaction is refused for one of those two reasons only if its schedule really breaks one of them.
-- Rearranging the schedule loses only the bundles that are canceled, and changes only the times of those that are moved.
+- No bundle that a commit releases or leaves waiting changes a value that a later commit wrote, unless a transaction confirmed that.
+- A transaction is refused for one of those two reasons only if the schedule that it asks for really breaks one of them.
 - A refused or repeated transaction changes nothing, and no commit changes a bundle that has been released.
 
-Checked at run time: each time a store is opened, its checksum has to match, and the two rules on links and corrections have to hold of what it rebuilt.
+Proved of what's shown:
+- The present site has all of each released bundle, applied in order, and nothing else. A preview of the future adds exactly the bundles that are due by then.
+- A preview of the past has the released bundles up to the last one whose time had come. Unless the clock was ever set back, those are exactly the bundles whose time had come.
+- A page has its stored text and each of its links once, in order of slot, and nothing else. The list of pages has each published page once, whole, in order of name.
+
+Those stop at the pages. Which site a command picks, and what it prints of them, are only tested.
+
+Proved of saving:
+- `run` prints no verdict until every transaction that it reports as newly committed has been appended to the journal. An append writes all of its events after the committed bytes, and syncs them, before it replaces the head.
+- If the disk gives back those bytes, a read of the journal that succeeds gives the same events. Every command that opens the store uses all of them, and the clock's time.
+- The events that a command started with, and those that it adds, always rebuild its store: the same released and waiting bundles, versions and confirmations, except that what has come due since is released.
+
+Those stop at the calls that read and write the files, and each is about one command. That the next command finds the same bytes is only tested.
+
+Checked at run time: each time a store is opened, its checksum has to match, no transaction's name may appear twice, and the two rules on links and corrections have to hold of what it rebuilt.
 
 Only tested:
 - The files: surviving kills, power cuts and a full disk, noticing damage, and commands running at once.
-- That replaying the journal rebuilds the same store, and that versions rise in the order of the commits. Both are compared with a slow model, as are previews of the past.
-- The other refusals, reading scripts, and printing.
+- That a reader records a release before showing it, and that a preview of the past has no broken link.
+- When a transaction is refused for a taken name, a page or a link that isn't there, or a needless confirmation. So that a fair transaction is accepted is only tested, against a slow model.
+- Reading scripts, working out a TIME, and printing, including the timeline and the log.

@@ -35,6 +35,7 @@ pub spec fn ledger_of(events: [Event]) -> Ledger? {
   (try ledger_of(events[..events.size - 1])).after(last)
 }
 
+// Later events can't make up for an impossible one.
 pub proof fn prefix_is_valid(events: [Event], count: Int) {
   require 0 <= count <= events.size
   claim if ledger_of(events) is not none { ledger_of(events[..count]) is not none }
