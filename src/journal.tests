@@ -73,3 +73,28 @@ test "a power cut leaves all of an append or none, and all if it had returned" {
   expect found == [event("a"), event("b"), event("c")]
     or (not has_returned and found == [event("a")])
 }
+
+test "a writer leaves alone a store that has taken its own store's name" {
+  create_with_one_event()
+  var writer = Journal.open("news", :writer)
+  io.rename("news", "archive")
+  create("news")
+  add([event("b"), event("c")])
+
+  writer.append([event("d")])
+  expect saved_events() == [event("b"), event("c")]
+  expect Journal.open("archive", :reader).events() == [event("a"), event("d")]
+}
+
+test "a writer leaves alone a backup that was copied over its store's files" {
+  create_with_one_event()
+  (head, journal) = (io.read("news/head"), io.read("news/journal"))
+  add([event("b")])
+  var writer = Journal.open("news", :writer)
+  io.save("news/head", head)
+  io.save("news/journal", journal)
+
+  expect writer.append([event("c")]) fails io.Error { reason: :changed, .. }
+  _ = take writer
+  expect saved_events() == [event("a")]
+}
