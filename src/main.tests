@@ -1,4 +1,5 @@
 // These tests run the real main on a simulated machine.
+import sim
 import tasks
 import time
 import server/scenarios {
@@ -353,5 +354,38 @@ test "a bundle that's canceled at the last moment is never seen" with scenarios 
     })
 
     expect results[1].stdout == if results[0].exit_code == 0 { tonight } else { tomorrow }
+  })
+}
+
+test "a command works on one store, whenever another is moved into its place" with scenarios {
+  with_newsroom(() => {
+    expect run_command("init other") == CommandResult {}
+    expect run_command("run other", input: script_of("begin a by cy; write a A; commit")).exit_code
+      == 0
+    set_clock(7h)
+
+    command = each("run news", "read news", "init news")
+    operation = each(1..=60)
+    late = script_of("begin late by bob; write late Late; commit")
+    (result, swap) = sim.pause_at_file_operation(
+      operation,
+      1m,
+      () => run_command(command, input: late),
+      _ => {
+        io.rename("news", "archive")
+        io.rename("other", "news")
+      },
+    )
+
+    if operation == 60 { expect swap is none }  // So no operation was left out.
+    if swap is none { return }
+    expect result.exit_code == 0 and result.stderr == ""
+
+    first = run_command("read archive").stdout
+    second = run_command("read news").stdout
+    added = "late\n  | Late\n"
+    expect first.replace(added, "") == tomorrow and second.replace(added, "") == "a\n  | A\n"
+    expect (first + second).count(added) == if command == "run news" { 1 } else { 0 }
+    if command == "read news" { expect result.stdout == first or result.stdout == second }
   })
 }
