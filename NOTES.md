@@ -32,4 +32,5 @@
 - Times are kept to the microsecond, and anything finer is dropped. One after the year 9999 is printed as the end of that year.
 - A reader that can't write to the store still shows what's due, with a warning. That release isn't recorded, so setting the clock back would hide it again.
 - A damaged store is refused whole, and is never repaired by dropping commits.
+- A command stays with the folder that it opened, even if that's moved or another takes its name. A run fails if a backup was copied over the store's files while it was checking its script. `head` and `journal` can't be symbolic links, though the folder can.
 - On a terminal, control characters in stories and names are shown as U+FFFD.

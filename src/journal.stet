@@ -22,18 +22,19 @@ spec fn Head.covers(self, committed: [u8]) -> Bool {
 pub type OpenError = no_store | damaged
 
 // Makes an empty store, unless the folder has a store already.
-pub fn create(folder: Path) {
-  io.make_folders(folder)
-  _lock = io.lock("{folder}/")
+pub fn create(path: Path) {
+  io.make_folders(path)
+  folder = io.Folder.open_to_edit(path)
+  _lock = folder.lock()
   save_head(folder, read_head(folder) else empty_head)
 }
 
-fn save_head(folder: Path, head: Head) { io.save("{folder}/head", "{json.encode(head)}\n") }
+fn save_head(folder: io.Folder, head: Head) { folder.save("head", "{json.encode(head)}\n") }
 
 // Returns none if no store was ever made here.
-fn read_head(folder: Path) -> Head? {
-  saved = io.read("{folder}/head") catch io.Error { reason: :missing, .. } {
-    if io.exists("{folder}/journal") { fail OpenError.damaged }
+fn read_head(folder: io.Folder) -> Head? {
+  saved = folder.read("head") catch io.Error { reason: :missing, .. } {
+    if folder.exists("journal") { fail OpenError.damaged }
     return none
   }
 
@@ -43,14 +44,20 @@ fn read_head(folder: Path) -> Head? {
 // Readers share a store with each other, and a writer has it alone.
 pub type Access = reader | writer
 
-// It holds the store's lock until it's dropped or unlocked.
-pub unique type Journal { folder: Path, head: Head, access: Access, lock: io.Lock? }
+fn open_folder(path: Path, access: Access) -> io.Folder {
+  if access is :reader { io.Folder.open_to_read(path) } else { io.Folder.open_to_edit(path) }
+}
 
-pub fn Journal.open(folder: Path, access: Access) -> Journal {
-  lock = io.lock("{folder}/", shared: access is :reader) catch io.Error { reason: :missing, .. } {
+// It holds the store's lock until it's dropped or unlocked. It keeps the folder open, and not its
+// path, since another store may be moved there.
+pub unique type Journal { folder: io.Folder, head: Head, access: Access, lock: io.Lock? }
+
+pub fn Journal.open(path: Path, access: Access) -> Journal {
+  folder = open_folder(path, access) catch io.Error { reason: :missing, .. } {
     fail OpenError.no_store
   }
 
+  lock = folder.lock(shared: access is :reader)
   head = read_head(folder) else fail OpenError.no_store
   Journal { folder, head, access, lock }
 }
@@ -76,9 +83,7 @@ pub fn Journal.events(self) -> List<Event> {
   }
 
   if @head == empty_head { return [] }
-  file = io.open("{@folder}/journal") catch io.Error { reason: :missing, .. } {
-    fail OpenError.damaged
-  }
+  file = @folder.open("journal") catch io.Error { reason: :missing, .. } { fail OpenError.damaged }
 
   committed = file.read_exact(0, @head.size) else fail OpenError.damaged
   if crc.crc32c(0, committed) != @head.checksum { fail OpenError.damaged }
@@ -142,13 +147,16 @@ pub fn Journal.append(edit self, events: [Event]) {
   claim before io.File.write_at(_, at, _) { at == old @head.size and io.File.sync never called }
   claim before io.File.resize(_, size) { size == old @head.size and io.File.write_at never called }
   claim if succeeds and not events.is_empty() {
-    any save_head(folder, head) returned _ { folder == @folder and head == @head }
+    any save_head(folder, head) returned _ { identical(folder, @folder) and head == @head }
   }
 
-  if events.is_empty() { return sync(@folder) }
+  if events.is_empty() { return @sync() }
   encoded = encode(events)
 
-  file = io.open_to_write("{@folder}/journal")
+  // A backup that's copied over the files doesn't wait for the lock.
+  if read_head(@folder) != @head { fail @folder.error("head", :changed) }
+
+  file = @folder.open_to_write("journal")
   file.resize(@head.size)
   file.write_at(@head.size, encoded)
   file.sync()
@@ -159,4 +167,4 @@ pub fn Journal.append(edit self, events: [Event]) {
 }
 
 // Makes the current head durable, in case its writer was killed just after putting it in place.
-pub fn sync(folder: Path) { io.sync(folder) }
+pub fn Journal.sync(self) { @folder.sync() }

@@ -82,6 +82,7 @@ test "a writer leaves alone a store that has taken its own store's name" {
   add([event("b"), event("c")])
 
   writer.append([event("d")])
+  _ = take writer
   expect saved_events() == [event("b"), event("c")]
   expect Journal.open("archive", :reader).events() == [event("a"), event("d")]
 }

@@ -30,7 +30,7 @@ pub fn read(folder: Path) -> Engine {
       return change(folder, (edit _) => {})
     }
 
-    journal.sync(folder)
+    files.sync()
   } catch io.Error(e) {
     Log.line("embargo: warning: couldn't record what has been released: {e}")
   }
