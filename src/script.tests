@@ -73,3 +73,9 @@ test "a damaged script doesn't panic" (position: u16, byte: u8) {
   damaged[Int(position) % damaged.size] = byte
   _ = error_in(damaged.utf8_lossy())
 }
+
+test "a no-break space after a page's name doesn't send a correction to a new page" {
+  for line in ["write storm\u{a0}Three hurt", "write storm\u{a0} Three hurt"] {
+    expect error_in("begin fix by bob; {line}; commit") is some((2, _))
+  }
+}
