@@ -1,3 +1,4 @@
+import unicode
 import ./samples { at_second, edits, link, rearrange, unlink, withdraw, write }
 
 const whole_language = """
@@ -77,5 +78,27 @@ test "a damaged script doesn't panic" (position: u16, byte: u8) {
 test "a no-break space after a page's name doesn't send a correction to a new page" {
   for line in ["write storm\u{a0}Three hurt", "write storm\u{a0} Three hurt"] {
     expect error_in("begin fix by bob; {line}; commit") is some((2, _))
+  }
+}
+
+// The names that would be added to a store, and not those that have to be in it already.
+fn new_names(made: Transaction) -> List<Text> {
+  var names: List<Text> = [made.name, made.author]
+  for field, value in made.writes {
+    if value is not none { names += [field.page, field.slot else field.page] }
+  }
+
+  names
+}
+
+test "whatever kind of space is put anywhere in a script, each new name is one word" {
+  for code in 0..0x110000 {
+    space = Char.of(u32(code)) else continue
+    if not space.is_space() { continue }
+    for size in 0..whole_language.size {
+      start = whole_language.first_bytes(size)
+      found = parse("{start}{space}{whole_language[start.size..]}") catch _ { continue }
+      for name in found.flat_map(new_names) { expect unicode.words(name) == [name] }
+    }
   }
 }
