@@ -24,7 +24,7 @@
 - Withdrawing a page or removing a link that isn't there at that time is refused, and so is putting a link on an unpublished page. If an edit only becomes pointless later, it's let be.
 - A time in the past is refused, and a released bundle can't be canceled or moved.
 - A transaction's name is used once, even if its bundle is canceled. A different transaction with that name is refused.
-- Names are single words, and are compared exactly. A page's or a slot's can't have a colon.
+- Names are single words, and are compared exactly. A page's or a slot's can't have a colon. A new name with a no-break space, or any other of Unicode's spaces, is a mistake in the script.
 - Whitespace at the ends of a script's lines is dropped. A script with a mistake in its syntax commits nothing.
 - All the transactions of one run have the same "now", and are saved together.
 - A bundle that has been released stays released if the clock is set back. A clock that's wrongly ahead releases bundles for good.

@@ -9,6 +9,7 @@ pub table Mistake | message: Str {
   bad_time        | "a time is now, a delay such as +90m, or a date such as 2030-01-31T06:00:00Z"
   bad_page        | "a page's name can't be empty or have a colon"
   bad_link        | "a link is named PAGE:SLOT"
+  odd_space       | "a name has an unusual space in it or beside it, such as a no-break space"
   written_twice   | "this transaction already changes that"
   stray_text      | "a line that starts with | has to follow a write"
   not_begun       | "this line has to come between begin and commit"
@@ -59,6 +60,12 @@ fn parse_link(word: Str) -> Field {
   Field { ..parse_page(page), slot }
 }
 
+// Words are split at ASCII spaces, so any other kind would end up unseen in a name. This is only
+// for new names, so that a store that has such a name can still be rid of it.
+fn check_new_name(name: Str) {
+  if name.char_list().any(c => c.is_space()) { fail Mistake.odd_space }
+}
+
 // A transaction whose commit hasn't been read yet. A `|` line adds to the field in `continued`.
 type Draft {
   first_line: Int,
@@ -71,6 +78,7 @@ type Draft {
 }
 
 fn Draft.begin(words: [Str], first_line: Int) -> Draft {
+  for word in words { check_new_name(word) }
   match words {
     [_, name, "by", author] => Draft { first_line, name, author, when: :now }
     [_, name, "by", author, "at", when] => Draft {
@@ -84,6 +92,7 @@ fn Draft.begin(words: [Str], first_line: Int) -> Draft {
 }
 
 fn Draft.set(edit self, field: Field, take value: Text?) {
+  if value is not none { check_new_name("{field}") }
   if @writes.has(field) { fail Mistake.written_twice }
   @writes[field] = value
 }

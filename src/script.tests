@@ -77,9 +77,11 @@ test "a damaged script doesn't panic" (position: u16, byte: u8) {
 
 test "a no-break space after a page's name doesn't send a correction to a new page" {
   for line in ["write storm\u{a0}Three hurt", "write storm\u{a0} Three hurt"] {
-    expect error_in("begin fix by bob; {line}; commit") is some((2, _))
+    expect error_in("begin fix by bob; {line}; commit") == (2, :mistake(:odd_space))
   }
 }
+
+expect error_in("begin t by ann; write a 5\u{a0}km; withdraw b\u{a0}c; commit") is none
 
 // The names that would be added to a store, and not those that have to be in it already.
 fn new_names(made: Transaction) -> List<Text> {
