@@ -1,6 +1,7 @@
 // A store as of one moment: it has caught up with the clock, and takes only those transactions that
 // leave every scheduled state safe. It uses no clock and no files of its own.
 import ./forecast { Overwrite }
+import ./outline { Outline }
 import ./rules
 import ./schedule { follows_commit, is_in_order }
 import ./site { Bundle, Field, Site, cell_after }
@@ -12,7 +13,9 @@ pub type Engine {
   pub readonly now: Moment,
   pub readonly unsaved: List<Event>,           // These have happened since it was opened.
   pub readonly saved: ProofOnly<List<Event>>,  // It was opened with these.
+  outline: Outline,
 }
+  claim @outline.describes(@timeline.waiting.bundles)
   // Whatever it knows has been saved, or is queued to be.
   claim @timeline.is_built_from(@saved + @unsaved)
   // No bundle is late.
@@ -59,7 +62,8 @@ pub fn Engine.open(events: [Event], now: Moment) -> Engine {
   }
 
   if not is_safe(restored) { fail InvalidHistory {} }
-  Engine { timeline: restored, now, unsaved, saved: proof_only(events) }
+  summary = Outline.of(restored.waiting.bundles)
+  Engine { timeline: restored, now, unsaved, saved: proof_only(events), outline: summary }
 }
 
 spec fn rules_hold(state: Timeline) -> Bool {
@@ -153,24 +157,80 @@ pub fn Engine.commit(edit self, transaction: Transaction) -> Outcome {
     return :already_committed(index + 1)
   }
 
-  // A bundle that takes effect now is checked as the first of the plan, like any other.
+  // The outline settles most new bundles, and the rest get the full check.
   commit = Commit { made_at: @now, transaction }
   version = @timeline.next_version()
+  Transaction { name, when, writes, steps, .. } = transaction
+  own = Bundle { name, version, at: when.moment(@now), writes }
+  only_adds = steps.is_empty() and not writes.is_empty() and own.at >= @now
+  if only_adds and @outline.clears(@timeline.present, own) {
+    proof newest_is_safe(self, own)
+  } else {
+    @check(commit, version)
+  }
+
+  spec before = @timeline
+  spec planned = schedule.planned(before.waiting.bundles, commit, version) else []
+  @timeline.record(commit)
+  if not only_adds {
+    @outline = Outline.of(@timeline.waiting.bundles)
+  } else if own.at > @now {
+    spec place = schedule.due_by(before.waiting.bundles, own.at)
+    prove identical(
+      planned,
+      before.waiting.bundles[..place] + [own] + before.waiting.bundles[place..],
+    )
+    prove identical(@timeline.waiting.bundles, planned)
+    @outline.add(own)
+    prove @outline.describes(planned)
+  } else {
+    prove identical(planned, [own] + before.waiting.bundles)
+    prove identical(@timeline.waiting.bundles, before.waiting.bundles)
+  }
+
+  spec done = @timeline.released.size - before.released.size
+  proof rules.release_is_safe(before.present, planned, done, @timeline.present, @timeline.confirmed)
+  @unsaved.push(:committed(commit))
+  :committed(version)
+}
+
+proof fn newest_is_safe(current: Engine, own: Bundle) {
+  spec state = current.timeline
+  spec was = state.waiting.bundles
+  spec place = schedule.due_by(was, own.at)
+
+  require own.version == state.commits.size + 1, current.outline.clears(state.present, own)
+
+  claim rules.links_hold(state.present, was[..place] + [own] + was[place..])
+  claim rules.corrections_hold(state.present, was[..place] + [own] + was[place..], state.confirmed)
+
+  prove every field: Field {
+    if rules.cell_in(state.present, was, place, field) is some(cell) { cell.version <= own.version }
+  } by {
+    site.no_newer_than(own.version, none, field, state.released, state.released.size)
+    site.no_newer_than(own.version, state.present.cells.get(field), field, was, place)
+  }
+
+  outline.cleared_is_safe(current.outline, state.present, was, own, state.confirmed)
+}
+
+// Plays the whole schedule forward. A bundle that takes effect now is checked as the first of the
+// plan, like any other.
+fn Engine.check(self, commit: Commit, version: Int) {
+  proved require not @timeline.commits.has(commit.transaction.name)
+  claim match schedule.planned(@timeline.waiting.bundles, commit, version) {
+    some(wanted) => (if succeeds { @allows(wanted, commit.transaction.steps) })
+      and if fails Refusal.conflicts(_) { not @allows(wanted, commit.transaction.steps) }
+    none => fails Refusal.time_has_passed(_) or fails Refusal.not_waiting(_)
+  }
+
   var plan = copy @timeline.waiting
   plan.apply(commit, version)
   if forecast.find_missing(@timeline.present, plan.bundles, version) is some(field) {
     fail Refusal.missing(field)
   }
 
-  @check_plan(plan.bundles, transaction)
-
-  spec before = @timeline
-  spec planned = plan.bundles
-  @timeline.record(commit, plan)
-  spec done = @timeline.released.size - before.released.size
-  proof rules.release_is_safe(before.present, planned, done, @timeline.present, @timeline.confirmed)
-  @unsaved.push(:committed(commit))
-  :committed(version)
+  @check_plan(plan.bundles, commit.transaction)
 }
 
 spec fn Engine.allows(self, plan: [Bundle], steps: [Step]) -> Bool {

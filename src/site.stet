@@ -46,6 +46,22 @@ pub spec fn cell_after(start: Cell?, field: Field, bundles: [Bundle], count: Int
   written(bundles[count - 1], before, value)
 }
 
+// A cell is never newer than all of the bundles that were applied to it.
+pub proof fn no_newer_than(
+  version: Int,
+  start: Cell?,
+  field: Field,
+  bundles: [Bundle],
+  count: Int,
+) {
+  require if start is some(cell) { cell.version <= version }
+  require every bundle in bundles { bundle.version <= version }
+
+  claim if cell_after(start, field, bundles, count) is some(cell) { cell.version <= version }
+
+  if count > 0 { no_newer_than(version, start, field, bundles, count - 1) }
+}
+
 // Bundles can be applied in two goes, with the same outcome.
 pub proof fn resume(
   start: Cell?,

@@ -3,7 +3,7 @@
 import bytes { Bytes }
 import ./forecast { Overwrite }
 import ./ledger { Ledger, ledger_of }
-import ./schedule { Schedule, is_in_order }
+import ./schedule { Schedule, follows_commit, is_in_order, planned }
 import ./site { Bundle, Field, Site, cell_after, resume }
 import ./transaction { Commit, Refusal }
 
@@ -101,18 +101,33 @@ pub fn Timeline.release_due(edit self, now: Moment) {
   }
 }
 
-// `plan` is the schedule with the commit applied to it.
-pub fn Timeline.record(edit self, commit: Commit, take plan: Schedule) {
+// If it fails, the timeline is left without its waiting bundles, and mustn't be used.
+pub fn Timeline.record(edit self, commit: Commit) {
   proved require not @commits.has(commit.transaction.name)
-  proved require every bundle in plan.bundles { comes_from(bundle, @commits.values() + [commit]) }
 
-  claim @has_caught_up(old self, old plan.bundles, commit.made_at)
-  claim identical(@ledger(), (old self).ledger().with_commit(commit, old plan.bundles))
-  claim every overwrite: Overwrite {
-    @confirmed.has(overwrite)
-      == ((old @confirmed).has(overwrite) or commit.transaction.steps.has(:confirm(overwrite)))
+  spec asked = planned((old @waiting).bundles, commit, (old @commits).size + 1)
+  claim succeeds == (asked is not none)
+  claim if asked is some(plan) {
+    @has_caught_up(old self, plan, commit.made_at)
+      and follows_commit(old @waiting.bundles, plan, commit, old @commits.size + 1)
+      and identical(@ledger(), (old self).ledger().with_commit(commit, plan))
   }
 
+  claim if succeeds
+      and (old self).is_in_order()
+      and every bundle in old @released { bundle.at <= commit.made_at } {
+    @is_in_order()
+  }
+
+  claim every overwrite: Overwrite {
+    if succeeds {
+      @confirmed.has(overwrite)
+        == ((old @confirmed).has(overwrite) or commit.transaction.steps.has(:confirm(overwrite)))
+    }
+  }
+
+  var plan = replace(edit @waiting, Schedule.new())
+  plan.apply(commit, @next_version())
   @waiting = plan
   @confirmed.extend(commit.transaction.confirmations())
   @commits[commit.transaction.name] = commit
@@ -138,9 +153,7 @@ pub fn Timeline.replay(events: [Event]) -> Timeline {
       :released(through) => timeline.release_due(through)
       :committed(commit) => {
         if timeline.commits.has(commit.transaction.name) { fail Refusal.name_taken }
-        var plan = replace(edit timeline.waiting, Schedule.new())
-        plan.apply(commit, timeline.next_version())
-        timeline.record(commit, plan)
+        timeline.record(commit)
       }
     }
   }
