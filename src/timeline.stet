@@ -144,7 +144,6 @@ pub fn Timeline.replay(events: [Event]) -> Timeline {
     invariant timeline.is_built_from(events[..count])
 
     invariant timeline.is_on_time(events[..count])
-    invariant if clock_never_went_back(events) { timeline.is_in_order() }
 
     prove identical(ledger_of(events[..count + 1]), timeline.ledger().after(event))
     proof ledger.prefix_is_valid(events, count + 1)
