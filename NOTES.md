@@ -3,6 +3,10 @@
 ## Open questions
 - **Should a correction go through while a waiting bundle would overwrite it?** The spec only says that someone has to confirm. Here the correction is refused until its transaction confirms the overwrite or cancels the bundle. The other choice, to hold the bundle back, could miss a release while nobody is watching.
 - **Who may preview or confirm?** The spec has no accounts. Anyone who can read the store's folder can preview, and an author's name is taken on trust. Give ordinary readers only the output of `read`.
+- **Should every older bundle need confirming over a correction, or just the first?** Just the first does. So if `morning` is confirmed over a corrected death toll, an equally old `noon` can put the wrong figure back with no warning. The other choice is a `confirm` for each of them.
+- **Should a clock that jumps far ahead be believed?** It is: one command on such a machine, even `log`, releases every bundle up to that time for good. The other choice is to refuse a large jump until someone allows it, which would also stop a store that was merely idle.
+- **Should an older `head` beside a newer `journal` be refused?** It looks just like a crash, so the later commits are dropped without a word, and a bundle that they canceled comes out. Restore both files together. The other choice is a third write for each run, which marks the journal as committed.
+- **Should names that look alike be the same name?** They aren't, so a correction to `café` with its accent typed another way makes a second page. The other choice, to normalize names, could merge pages that a store already has.
 
 ## Rules that must always hold
 1. A reader never sees a bundle before its time.

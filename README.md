@@ -111,7 +111,7 @@ The folder has a `journal` that only grows, and a small `head` that says how muc
 
 Each command reads the whole journal into memory. With 20,000 stories of 1 KB, reading a page or committing takes about 0.05 s and 80 MB, and with 200,000 about 0.4 s and 750 MB.
 
-Readers wait while a script is checked. Most transactions that only add a bundle are checked at once: 20,000 of them take under a second, with as many waiting. The others replay the whole schedule, which takes about 1 ms for each 1,000 waiting bundles. They include any with a `cancel`, a `move` or a `confirm`, and any that withdraws or brings back a page that has had links on it or to it. So put a large batch of those in one transaction.
+Readers wait while a script is checked. Most transactions that only add a bundle are checked at once: 20,000 of them take under a second, with as many waiting. The others replay the whole schedule, which takes about 1 ms for each 1,000 waiting bundles. They include any with a `cancel`, a `move` or a `confirm`, and any that withdraws or brings back a page that has had links on it or to it. So put a large batch of those in one transaction. A long schedule also slows later commands a little: 20,000 commits that took effect while 20,000 bundles were waiting add about half a second to each.
 
 ## What's proved, and what isn't
 
@@ -119,7 +119,7 @@ Proved of commits and releases:
 - No bundle is released until the clock has reached its time, and none is still waiting after that.
 - An accepted `cancel` removes its bundle, and a moved bundle gets the time of its last `move`. No other bundle is lost or changed.
 - After a commit, no published page links to an unpublished one, now or at any scheduled moment.
-- No bundle that a commit releases or leaves waiting changes a value that a later commit wrote, unless a transaction confirmed that.
+- No bundle that a commit releases or leaves waiting changes a value that a later commit wrote, unless a transaction confirmed that. Once a confirmed bundle has replaced that value, it's no longer protected from the bundles that follow.
 - A transaction is refused for one of those two reasons only if the schedule that it asks for really breaks one of them.
 - A refused or repeated transaction changes nothing, and no commit changes a bundle that has been released.
 
@@ -140,7 +140,7 @@ Those stop at the calls that read and write the files, and each is about one com
 Checked at run time: each time a store is opened, its checksum has to match, no transaction's name may appear twice, and the two rules on links and corrections have to hold of what it rebuilt.
 
 Only tested:
-- The files: surviving kills, power cuts and a full disk, noticing damage, and commands running at once.
+- The files: surviving kills, power cuts and a full disk, noticing damage, commands running at once, and a store that's replaced while in use.
 - That a reader records a release before showing it, and that a preview of the past has no broken link.
 - When a transaction is refused for a taken name, a page or a link that isn't there, or a needless confirmation. So that a fair transaction is accepted is only tested, against a slow model.
 - Reading scripts, working out a TIME, and printing, including the timeline and the log.
