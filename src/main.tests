@@ -142,6 +142,81 @@ test "a refusal says how to confirm the overwrite" with scenarios {
   })
 }
 
+// The lines of a refusal that ask for one confirmation.
+fn asks(bundle: Str, correction: Str, field: Str = "storm") -> Text {
+  "  {bundle} would overwrite the correction of {field} that {correction} made after it\n"
+    + "    to allow that, add: confirm {bundle} over {correction} on {field}"
+}
+
+const old_bundles = """
+  begin launch by ann; write storm Two hurt; commit
+  begin morning by ann at 2040-03-01T06:00:00Z; write storm Storm passes; commit
+  begin noon by ann at 2040-03-01T12:00:00Z; write storm Two hurt, roads open; commit
+  begin evening by ann at 2040-03-01T18:00:00Z; write storm Two hurt, roads open; commit
+  begin night by ann at 2040-03-01T23:00:00Z; write storm Three hurt; commit
+  """
+
+const old_links = """
+  begin desk by ann; write front The Daily; write vote Passed; write budget Out; commit
+  begin early by ann at 2040-03-02T01:00:00Z; link front:lead vote; commit
+  begin later by ann at 2040-03-02T06:00:00Z; link front:lead budget; commit
+  """
+
+test "each old bundle that would undo a correction needs confirming" with scenarios {
+  scenarios.run(main, autostart: false, () => {
+    set_clock(0h)
+    expect run_command("init news") == CommandResult {}
+    toll = "begin toll by bob; write storm Three hurt"
+    morning = "confirm morning over toll on storm"
+    noon = "confirm noon over toll on storm"
+    expect submit("{old_bundles}; {toll}; {morning}; commit") == refused([
+      "launch: committed as version 1",
+      "morning: committed as version 2, waiting until 2040-03-01T06:00:00Z",
+      "noon: committed as version 3, waiting until 2040-03-01T12:00:00Z",
+      "evening: committed as version 4, waiting until 2040-03-01T18:00:00Z",
+      "night: committed as version 5, waiting until 2040-03-01T23:00:00Z",
+      "toll: refused",
+      asks("noon", "toll"),
+    ])
+    expect submit("{toll}; commit")
+      == refused(["toll: refused", asks("morning", "toll"), asks("noon", "toll")])
+    expect submit("{toll}; {morning}; {noon}; confirm night over toll on storm; commit")
+      == refused(["toll: refused", "  nothing to confirm: night wouldn't overwrite toll on storm"])
+
+    // Evening only repeats noon, until a move or a cancel parts them.
+    sooner = "begin sooner by cy; move evening to 2040-03-01T09:00:00Z; commit"
+    expect submit("{toll}; {morning}; {noon}; commit; {sooner}")
+      == refused(["toll: committed as version 6", "sooner: refused", asks("evening", "toll")])
+    hurry = "begin hurry by cy; move morning to now; commit"
+    expect submit("{hurry}; begin drop by cy; cancel noon; commit")
+      == refused(["hurry: committed as version 7", "drop: refused", asks("evening", "toll")])
+
+    lead = "begin lead by bob; link front:lead storm; move early to 2040-03-02T12:00:00Z"
+    expect submit("{old_links}; {lead}; commit") == refused([
+      "desk: committed as version 8",
+      "early: committed as version 9, waiting until 2040-03-02T01:00:00Z",
+      "later: committed as version 10, waiting until 2040-03-02T06:00:00Z",
+      "lead: refused",
+      asks("later", "lead", "front:lead"),
+      asks("early", "later", "front:lead"),
+      asks("early", "lead", "front:lead"),
+    ])
+
+    confirmations = ["later over lead", "early over later", "early over lead"].map(
+      pair => "confirm {pair} on front:lead"
+    )
+    pull = "begin pull by bob; withdraw storm; unlink front:lead; commit"
+    expect submit("{lead}; {confirmations.join("; ")}; commit; {pull}") == refused([
+      "lead: committed as version 11",
+      "pull: refused",
+      asks("noon", "pull"),
+      asks("night", "pull"),
+      asks("later", "pull", "front:lead"),
+      asks("early", "pull", "front:lead"),
+    ])
+  })
+}
+
 test "a script keeps what came before a refusal, and tries nothing after it" with scenarios {
   with_newsroom(() => {
     noon = "begin noon by bob at 2030-01-01T12:00:00Z; link storm:also vote; commit"
