@@ -145,6 +145,16 @@ pub fn Engine.commit(edit self, transaction: Transaction) -> Outcome {
       and rules.corrections_hold(was.present, ahead, @timeline.confirmed)
   }
 
+  // However many bundles come between, none undoes a correction unless that very bundle was
+  // confirmed. An older store may have had one already, and then it's left as it was.
+  claim every overwrite: Overwrite {
+    if succeeds and result is :committed(_) and rules.has_undoing(@timeline.history(), overwrite) {
+      @timeline.confirmed.has(overwrite)
+        or (rules.has_undoing((old @timeline).history(), overwrite)
+          and not transaction.moves(overwrite.bundle))
+    }
+  }
+
   // A conflict is only reported if the schedule that was asked for has one.
   claim if fails Refusal.conflicts(_) {
     asked = Commit { made_at: @now, transaction }

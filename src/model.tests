@@ -47,21 +47,24 @@ fn Model.links_hold_from(self, now: Int) -> Bool {
   true
 }
 
-// Each time a field changes, looks back for the newest of the entries that wrote its old value.
+// Each time a field changes, looks back for the newest of the entries that wrote its old value, and
+// then for the newest of all that wrote the field.
 fn Model.unconfirmed(self, now: Int) -> List<Overwrite> {
   var found = List<Overwrite>(), writers = Map<Field, List<(Entry, Text?)>>()
   for entry in @entries.sorted_by(entry => entry.time) {
     for (field, value) in entry.writes {
-      edit standing = writers.get_or_insert(field, [])
-      if standing.max_by(writer => writer.0.made) is some((newest, before)) and before != value {
-        if newest.made > entry.made and entry.time >= now {
-          found.push(Overwrite { bundle: entry.name, correction: newest.name, field })
+      edit earlier = writers.get_or_insert(field, [])
+      if earlier.last() is some((_, before)) and before != value and entry.time >= now {
+        since = (earlier.find_last_where(writer => writer.1 != before) else -1) + 1
+        for start in [since, 0] {
+          (newest, corrected) = earlier[start..].max_by(writer => writer.0.made) else continue
+          if newest.made > entry.made and corrected != value {
+            found.push_unique(Overwrite { bundle: entry.name, correction: newest.name, field })
+          }
         }
-
-        standing.clear()
       }
 
-      standing.push((entry, value))
+      earlier.push((entry, value))
     }
   }
 
@@ -106,7 +109,7 @@ fn draw_writes(edit rng: random.Rng) -> List<samples.Write> {
   writes.into_list()
 }
 
-// Makes a random transaction on both, and expects the same verdict.
+// Makes a random transaction on both, and expects the same verdict and missing confirmations.
 fn try_transaction(edit rng: random.Rng, edit real: Engine, edit model: Model, made: Int) {
   now = real.now.seconds()
   var next = copy model, steps = List<Step>(), is_allowed = true
@@ -130,9 +133,10 @@ fn try_transaction(edit rng: random.Rng, edit real: Engine, edit model: Model, m
   }
 
   if not entry.writes.is_empty() and not next.add(entry, now) { is_allowed = false }
+  var left_out = List<Overwrite>()
   for overwrite in next.unconfirmed(now) {
     if rng.below(4) == 0 {
-      is_allowed = false
+      left_out.push(overwrite)
     } else {
       steps.push(:confirm(overwrite))
       next.confirmed.push(overwrite)
@@ -140,11 +144,12 @@ fn try_transaction(edit rng: random.Rng, edit real: Engine, edit model: Model, m
   }
 
   var is_accepted = true
-  _ = real.commit(edits(entry.name, at_second(entry.time), entry.writes, steps)) catch _ {
+  _ = real.commit(edits(entry.name, at_second(entry.time), entry.writes, steps)) catch refusal {
     is_accepted = false
+    if refusal is :conflicts(findings) { expect findings.overwrites == left_out }
   }
 
-  expect is_accepted == (is_allowed and next.links_hold_from(now))
+  expect is_accepted == (is_allowed and left_out.is_empty() and next.links_hold_from(now))
   if is_accepted { model = next }
 }
 

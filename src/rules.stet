@@ -56,6 +56,42 @@ pub spec fn corrections_hold(present: Site, plan: [Bundle], confirmed: Set<Overw
   }
 }
 
+// Of the first `count` bundles that write the field, the one that was made last.
+pub spec fn newest_writer(history: [Bundle], count: Int, field: Field) -> Bundle? {
+  claim if result is some(newest) { newest.writes.has(field) }
+  claim if count <= history.size {
+    every index in 0..count {
+      if history[index].writes.has(field) {
+        result is some(newest) and newest.version >= history[index].version
+      }
+    }
+  }
+
+  if count <= 0 or count > history.size { return none }
+  earlier = newest_writer(history, count - 1, field)
+  last = history[count - 1]
+  if not last.writes.has(field) { return earlier }
+  if earlier is some(newest) and newest.version > last.version { earlier } else { last }
+}
+
+// The harm, told from all of a store's bundles in order of effect: one of them changes a field that
+// was corrected after it was made, and to something other than the newest correction.
+pub spec fn undoes(history: [Bundle], index: Int, overwrite: Overwrite) -> Bool {
+  history.get(index) is some(bundle)
+    and bundle.writes.get(overwrite.field) is some(value)
+    and cell_after(none, overwrite.field, history, index) is some(before)
+    and before.value != value
+    and newest_writer(history, index, overwrite.field) is some(correction)
+    and correction.version > bundle.version
+    and correction.writes.get(overwrite.field) != some(value)
+    and overwrite.bundle == bundle.name
+    and overwrite.correction == correction.name
+}
+
+pub spec fn has_undoing(history: [Bundle], overwrite: Overwrite) -> Bool {
+  any index in 0..history.size { undoes(history, index, overwrite) }
+}
+
 // Releasing the first `done` bundles of a safe plan leaves a safe plan, so time passing needs no
 // check.
 pub proof fn release_is_safe(

@@ -57,6 +57,9 @@ pub spec fn Timeline.ledger(self) -> Ledger {
   Ledger { released: @released, waiting: @waiting.bundles, commits: @commits.values() }
 }
 
+// Every bundle that has come out or is going to, in order of effect.
+pub spec fn Timeline.history(self) -> [Bundle] { @released + @waiting.bundles }
+
 pub spec fn Timeline.is_built_from(self, events: [Event]) -> Bool {
   ledger_of(events) is some(expected) and identical(@ledger(), expected)
 }

@@ -31,6 +31,10 @@ pub fn Transaction.confirmations(self) -> List<Overwrite> {
   @steps.filter_map(step => if step is :confirm(overwrite) { some(overwrite) } else { none })
 }
 
+pub fn Transaction.moves(self, bundle: Str) -> Bool {
+  @steps.any(step => step is :move(name, _) and name == bundle)
+}
+
 pub data Commit { made_at: Moment, transaction: Transaction }
 
 pub type Refusal =
