@@ -1,9 +1,9 @@
 # Notes
 
 ## Open questions
+- **Does moving a bundle leave an older store's overwrite "as it is"?** Here it doesn't, so the move is refused until it confirms the overwrite. The other choice would let `move noon to now` put a corrected mistake back with no warning.
 - **Should a correction go through while a waiting bundle would overwrite it?** The spec only says that someone has to confirm. Here the correction is refused until its transaction confirms the overwrite or cancels the bundle. The other choice, to hold the bundle back, could miss a release while nobody is watching.
 - **Who may preview or confirm?** The spec has no accounts. Anyone who can read the store's folder can preview, and an author's name is taken on trust. Give ordinary readers only the output of `read`.
-- **Should every older bundle need confirming over a correction, or just the first?** Just the first does. So if `morning` is confirmed over a corrected death toll, an equally old `noon` can put the wrong figure back with no warning. The other choice is a `confirm` for each of them.
 - **Should a clock that jumps far ahead be believed?** It is: one command on such a machine, even `log`, releases every bundle up to that time for good. The other choice is to refuse a large jump until someone allows it, which would also stop a store that was merely idle.
 - **Should an older `head` beside a newer `journal` be refused?** It looks just like a crash, so the later commits are dropped without a word, and a bundle that they canceled comes out. Restore both files together. The other choice is a third write for each run, which marks the journal as committed.
 - **Should names that look alike be the same name?** They aren't, so a correction to `café` with its accent typed another way makes a second page. The other choice, to normalize names, could merge pages that a store already has.
@@ -12,16 +12,19 @@
 1. A reader never sees a bundle before its time.
 2. From its time on, a reader sees all of a bundle, even if nothing was running when that time came.
 3. No page links to an unpublished story, now or at any scheduled moment.
-4. A scheduled write never replaces a correction that was made after it, unless someone confirmed that.
+4. A scheduled write never replaces a correction that was made after it, unless someone confirmed that. However many older bundles are waiting, none changes a corrected field to anything but its newest correction unless someone confirmed that very bundle. The one exception is an overwrite that an older store already had, as below.
 5. A transaction happens whole or not at all, and one that's refused changes nothing.
 6. A transaction that was reported as committed survives a kill or a power cut, and running its script again doesn't commit it twice.
 7. A canceled bundle never comes out, and a moved one comes out at its new time.
+8. A store that an earlier version could open still opens, with the same pages at every moment.
 
 ## Other rules
 - A page's text and each of its links are separate fields. Only writes to the same field can overwrite each other.
 - Any write, withdrawal or unlink counts as a correction to a bundle that was committed before it, even if it's itself scheduled. Moving a bundle doesn't make it newer.
-- Writing the value that's already there overwrites nothing, and the correction stays protected from the bundles after it.
-- Only the bundle that directly replaces a correction needs confirming. If that one is canceled or moved, the next one needs it.
+- A bundle needs confirming over the correction that it directly replaces, and over the field's newest correction: the write with the highest version among those that come out before it, released or waiting, if that version is higher than its own. This is judged again after a `cancel` or a `move`.
+- Writing the value that's already there needs neither confirmation, and the correction stays protected from the bundles after it. Writing the newest correction's own value needs none over that correction.
+- A refusal lists each missing confirmation once, in the order in which the bundles come out. Where a bundle needs two on one field, the direct one is first.
+- An older store may have an unconfirmed overwrite of a newest correction, behind another bundle. It's released as scheduled, and can be confirmed. It blocks only a transaction that moves its bundle, or makes it a direct overwrite. Once it has gone from the schedule, it can't come back unconfirmed.
 - A confirmation covers one bundle, one correction and one field, and still holds if the bundle is moved. One for an overwrite that wouldn't happen is refused.
 - Bundles with the same time come out together, in the order in which they were given that time. Links are judged after the last of them.
 - A withdrawn page keeps its links, hidden. They come back, and are checked, when it's written again.

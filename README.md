@@ -100,7 +100,7 @@ The exit code is 1 for a refusal or a page that isn't published, 2 for a bad com
 | `unlink PAGE:SLOT` | Removes that link |
 | `cancel BUNDLE` | Drops a waiting bundle |
 | `move BUNDLE to TIME` | Reschedules a waiting bundle. `now` releases it |
-| `confirm BUNDLE over CORRECTION on PAGE[:SLOT]` | Lets a bundle replace a text or a link that was written after it was made |
+| `confirm BUNDLE over CORRECTION on PAGE[:SLOT]` | Lets a bundle undo a text, a withdrawal or a link that was written after it was made. Each old bundle needs its own, even behind one that's confirmed |
 | `commit` | Ends the transaction, which is checked as a whole |
 
 `cancel`, `move` and `confirm` act at once, whatever the transaction's TIME. A line that starts with `#` is a comment. NOTES.md has the finer rules.
@@ -111,7 +111,7 @@ The folder has a `journal` that only grows, and a small `head` that says how muc
 
 Each command reads the whole journal into memory. With 20,000 stories of 1 KB, reading a page or committing takes about 0.05 s and 80 MB, and with 200,000 about 0.4 s and 750 MB.
 
-Readers wait while a script is checked. Most transactions that only add a bundle are checked at once: 20,000 of them take under a second, with as many waiting. The others replay the whole schedule, which takes about 1 ms for each 1,000 waiting bundles. They include any with a `cancel`, a `move` or a `confirm`, and any that withdraws or brings back a page that has had links on it or to it. So put a large batch of those in one transaction. A long schedule also slows later commands a little: 20,000 commits that took effect while 20,000 bundles were waiting add about half a second to each.
+Readers wait while a script is checked. Most transactions that only add a bundle are checked at once: 20,000 of them take under a second, with as many waiting. The others replay the whole schedule, which takes about 1 ms for each 1,000 waiting bundles. They include any with a `cancel`, a `move` or a `confirm`, and any that withdraws or brings back a page that has had links on it or to it. So put a large batch of those in one transaction. They replay it twice while an older store has an unconfirmed overwrite waiting. A long schedule also slows later commands a little: 20,000 commits that took effect while 20,000 bundles were waiting add about half a second to each.
 
 ## What's proved, and what isn't
 
@@ -119,8 +119,9 @@ Proved of commits and releases:
 - No bundle is released until the clock has reached its time, and none is still waiting after that.
 - An accepted `cancel` removes its bundle, and a moved bundle gets the time of its last `move`. No other bundle is lost or changed.
 - After a commit, no published page links to an unpublished one, now or at any scheduled moment.
-- No bundle that a commit releases or leaves waiting changes a value that a later commit wrote, unless a transaction confirmed that. Once a confirmed bundle has replaced that value, it's no longer protected from the bundles that follow.
-- A transaction is refused for one of those two reasons only if the schedule that it asks for really breaks one of them.
+- No bundle that a commit releases or leaves waiting changes a value that a later commit wrote, unless a transaction confirmed that.
+- However many bundles come between, no commit lets an older bundle change a field to anything but its newest correction, unless that very bundle was confirmed over it. The exception is such an overwrite that an older store already had, if the commit doesn't move its bundle.
+- A transaction is refused for a broken link or an overwrite only if the schedule that it asks for really breaks one of them.
 - A refused or repeated transaction changes nothing, and no commit changes a bundle that has been released.
 
 Proved of what's shown:
@@ -137,10 +138,11 @@ Proved of saving:
 
 Those stop at the calls that read and write the files, and each is about one command. That the next command finds the same bytes is only tested.
 
-Checked at run time: each time a store is opened, its checksum has to match, no transaction's name may appear twice, and the two rules on links and corrections have to hold of what it rebuilt.
+Checked at run time: each time a store is opened, its checksum has to match, no transaction's name may appear twice, and what it rebuilt can have no broken link and no unconfirmed direct overwrite. An overwrite behind another bundle isn't checked then, so that older stores open.
 
 Only tested:
 - The files: surviving kills, power cuts and a full disk, noticing damage, commands running at once, and a store that's replaced while in use.
 - That a reader records a release before showing it, and that a preview of the past has no broken link.
 - When a transaction is refused for a taken name, a page or a link that isn't there, or a needless confirmation. So that a fair transaction is accepted is only tested, against a slow model.
+- The order of a refusal's confirmations, and that a store from an earlier version opens.
 - Reading scripts, working out a TIME, and printing, including the timeline and the log.

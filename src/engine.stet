@@ -1,6 +1,6 @@
 // A store as of one moment: it has caught up with the clock, and takes only those transactions that
 // leave every scheduled state safe. It uses no clock and no files of its own.
-import ./forecast { Overwrite }
+import ./forecast { Loss, Overwrite }
 import ./outline { Outline }
 import ./rules
 import ./schedule { follows_commit, is_in_order }
@@ -92,14 +92,16 @@ proof fn replay_continues(
   )
 }
 
-// Replaying doesn't check each commit again, so this checks where they ended up.
+// Replaying doesn't check each commit again, so this checks where they ended up. Only direct
+// overwrites count, since an older store may have others that nobody was asked to confirm.
 fn is_safe(restored: Timeline) -> Bool {
   claim result == rules_hold(restored)
 
+  proof rules.direct_losses(restored.present, restored.waiting.bundles, restored.confirmed)
   findings = forecast.review(restored.present, restored.waiting.bundles)
   not forecast.has_broken_link(restored.present)
     and findings.broken_links.is_empty()
-    and findings.overwrites.all(overwrite => restored.confirmed.has(overwrite))
+    and findings.losses.all(loss => not loss.is_direct or restored.confirmed.has(loss.overwrite))
 }
 
 pub type Outcome = committed(version: Int) | already_committed(version: Int)
@@ -151,7 +153,8 @@ pub fn Engine.commit(edit self, transaction: Transaction) -> Outcome {
     if succeeds and result is :committed(_) and rules.has_undoing(@timeline.history(), overwrite) {
       @timeline.confirmed.has(overwrite)
         or (rules.has_undoing((old @timeline).history(), overwrite)
-          and not transaction.moves(overwrite.bundle))
+          and (rules.has_undoing(old @timeline.released, overwrite)
+            or not transaction.moved().has(overwrite.bundle)))
     }
   }
 
@@ -159,7 +162,7 @@ pub fn Engine.commit(edit self, transaction: Transaction) -> Outcome {
   claim if fails Refusal.conflicts(_) {
     asked = Commit { made_at: @now, transaction }
     schedule.planned(@timeline.waiting.bundles, asked, @timeline.commits.size + 1) is some(wanted)
-      and not @allows(wanted, transaction.steps)
+      and not @allows(wanted, transaction)
   }
 
   if @timeline.commits.position(transaction.name) is some(index) {
@@ -175,12 +178,14 @@ pub fn Engine.commit(edit self, transaction: Transaction) -> Outcome {
   only_adds = steps.is_empty() and not writes.is_empty() and own.at >= @now
   if only_adds and @outline.clears(@timeline.present, own) {
     proof newest_is_safe(self, own)
+    proof rules.direct_losses(@timeline.present, @timeline.waiting.bundles, @timeline.confirmed)
   } else {
     @check(commit, version)
   }
 
   spec before = @timeline
   spec planned = schedule.planned(before.waiting.bundles, commit, version) else []
+  prove @allows(planned, transaction)
   @timeline.record(commit)
   if not only_adds {
     @outline = Outline.of(@timeline.waiting.bundles)
@@ -198,10 +203,42 @@ pub fn Engine.commit(edit self, transaction: Transaction) -> Outcome {
     prove identical(@timeline.waiting.bundles, before.waiting.bundles)
   }
 
+  proof allowed_is_safe(old self, planned, transaction, @timeline.confirmed)
+  prove identical(@timeline.history(), before.released + planned)
   spec done = @timeline.released.size - before.released.size
   proof rules.release_is_safe(before.present, planned, done, @timeline.present, @timeline.confirmed)
   @unsaved.push(:committed(commit))
   :committed(version)
+}
+
+proof fn allowed_is_safe(
+  current: Engine,
+  plan: [Bundle],
+  transaction: Transaction,
+  confirmed: Set<Overwrite>,
+) {
+  spec state = current.timeline
+
+  require current.allows(plan, transaction)
+  require every overwrite: Overwrite {
+    confirmed.has(overwrite)
+      == (state.confirmed.has(overwrite) or transaction.steps.has(:confirm(overwrite)))
+  }
+
+  claim rules.corrections_hold(state.present, plan, confirmed)
+  claim every overwrite: Overwrite {
+    if rules.has_undoing(state.released + plan, overwrite) {
+      confirmed.has(overwrite)
+        or (rules.has_undoing(state.history(), overwrite)
+          and (rules.has_undoing(state.released, overwrite)
+            or not transaction.moved().has(overwrite.bundle)))
+    }
+  } by {
+    rules.undoings_are_losses(state.released, state.present, plan, overwrite)
+    rules.undoings_are_losses(state.released, state.present, state.waiting.bundles, overwrite)
+  }
+
+  rules.direct_losses(state.present, plan, confirmed)
 }
 
 proof fn newest_is_safe(current: Engine, own: Bundle) {
@@ -213,9 +250,16 @@ proof fn newest_is_safe(current: Engine, own: Bundle) {
 
   claim rules.links_hold(state.present, was[..place] + [own] + was[place..])
   claim rules.corrections_hold(state.present, was[..place] + [own] + was[place..], state.confirmed)
+  claim every loss: Loss {
+    if rules.has_loss(state.present, was[..place] + [own] + was[place..], loss) {
+      rules.has_loss(state.present, was, loss)
+    }
+  }
 
   prove every field: Field {
-    if rules.cell_in(state.present, was, place, field) is some(cell) { cell.version <= own.version }
+    if rules.cell_in(state.present, was, place, field) is some(cell) {
+      cell.version <= own.version and cell.newest().version <= own.version
+    }
   } by {
     site.no_newer_than(own.version, none, field, state.released, state.released.size)
     site.no_newer_than(own.version, state.present.cells.get(field), field, was, place)
@@ -229,8 +273,8 @@ proof fn newest_is_safe(current: Engine, own: Bundle) {
 fn Engine.check(self, commit: Commit, version: Int) {
   proved require not @timeline.commits.has(commit.transaction.name)
   claim match schedule.planned(@timeline.waiting.bundles, commit, version) {
-    some(wanted) => (if succeeds { @allows(wanted, commit.transaction.steps) })
-      and if fails Refusal.conflicts(_) { not @allows(wanted, commit.transaction.steps) }
+    some(wanted) => (if succeeds { @allows(wanted, commit.transaction) })
+      and if fails Refusal.conflicts(_) { not @allows(wanted, commit.transaction) }
     none => fails Refusal.time_has_passed(_) or fails Refusal.not_waiting(_)
   }
 
@@ -243,19 +287,40 @@ fn Engine.check(self, commit: Commit, version: Int) {
   @check_plan(plan.bundles, commit.transaction)
 }
 
-spec fn Engine.allows(self, plan: [Bundle], steps: [Step]) -> Bool {
-  rules.links_hold(@timeline.present, plan) and every index in 0..plan.size {
-    every overwrite: Overwrite {
-      if rules.overwrites(@timeline.present, plan, index, overwrite) {
-        @timeline.confirmed.has(overwrite) or steps.has(:confirm(overwrite))
-      }
+// An older store may have indirect losses that nobody was asked to confirm. One of those is let be,
+// unless its bundle is moved.
+spec fn Engine.inherits(self, loss: Loss, transaction: Transaction) -> Bool {
+  not loss.is_direct
+    and rules.has_loss(@timeline.present, @timeline.waiting.bundles, loss)
+    and not transaction.moved().has(loss.overwrite.bundle)
+}
+
+fn Engine.drop_inherited(self, edit losses: List<Loss>, transaction: Transaction) {
+  claim every loss: Loss {
+    losses.has(loss) == ((old losses).has(loss) and not @inherits(loss, transaction))
+  }
+
+  if losses.all(loss => loss.is_direct) { return }
+  existing = Set.of(forecast.review(@timeline.present, @timeline.waiting.bundles).losses)
+  moved = Set.of(transaction.moved())
+  losses.retain(
+    loss => loss.is_direct or not existing.has(loss) or moved.has(loss.overwrite.bundle)
+  )
+}
+
+spec fn Engine.allows(self, plan: [Bundle], transaction: Transaction) -> Bool {
+  rules.links_hold(@timeline.present, plan) and every loss: Loss {
+    if rules.has_loss(@timeline.present, plan, loss) {
+      @timeline.confirmed.has(loss.overwrite)
+        or transaction.steps.has(:confirm(loss.overwrite))
+        or @inherits(loss, transaction)
     }
   }
 }
 
 fn Engine.check_plan(self, plan: [Bundle], transaction: Transaction) {
-  claim if succeeds { @allows(plan, transaction.steps) }
-  claim if fails Refusal.conflicts(_) { not @allows(plan, transaction.steps) }
+  claim if succeeds { @allows(plan, transaction) }
+  claim if fails Refusal.conflicts(_) { not @allows(plan, transaction) }
 
   // `review` needs today's links to hold, and they do.
   prove rules.links_hold_in(@timeline.present, plan, 0) by {
@@ -266,15 +331,20 @@ fn Engine.check_plan(self, plan: [Bundle], transaction: Transaction) {
   var findings = forecast.review(@timeline.present, plan)
 
   // Nobody can confirm an overwrite in advance, before there's a correction to look at.
-  found = Set.of(findings.overwrites)
+  found = Set.of(findings.losses.map(loss => loss.overwrite))
   if confirmations.first_where(overwrite => not found.has(overwrite)) is some(needless) {
     fail Refusal.nothing_to_confirm(needless)
   }
 
   confirmed_now = Set.of(confirmations)
-  findings.overwrites.retain(overwrite => {
-    not confirmed_now.has(overwrite) and not @timeline.confirmed.has(overwrite)
+  findings.losses.retain(loss => {
+    not confirmed_now.has(loss.overwrite) and not @timeline.confirmed.has(loss.overwrite)
   })
+
+  @drop_inherited(edit findings.losses, transaction)
+  prove if findings.losses.first() is some(loss) {
+    findings.losses.has(loss) and rules.has_loss(@timeline.present, plan, loss)
+  }
 
   if not findings.is_empty() { fail Refusal.conflicts(findings) }
 }

@@ -119,7 +119,7 @@ test "moving a bundle past a later-made write needs confirming" {
 
 test "canceling a bundle exposes the correction to the next one" {
   var room = newsroom()
-  room.commit(edits("noon", at_second(20), [write("storm", "Cleared")]))
+  room.commit(edits("noon", at_second(20), [write("storm", "Over")]))  // This repeats morning.
   expect room.commit(fix([
     confirm("morning", "fix"),
     confirm("noon", "fix"),
@@ -128,6 +128,57 @@ test "canceling a bundle exposes the correction to the next one" {
   expect room.commit(rearrange("x", [:cancel("morning")])) fails Refusal.conflicts(_)
   expect room.commit(rearrange("x", [:move("noon", :now)])) fails Refusal.conflicts(_)
   room.commit(rearrange("x", [:cancel("morning"), confirm("noon", "fix")]))
+}
+
+// As it was saved when only the first old bundle needed confirming. Noon undoes the fix.
+fn older_newsroom() -> Newsroom {
+  var room = newsroom()
+  room.commit(edits("noon", at_second(20), [write("storm", "Two")]))
+  transaction = fix([confirm("morning", "fix")])
+  room.events.push(:committed(Commit { made_at: second(0), transaction }))
+  room
+}
+
+fn Newsroom.asks(self, transaction: Transaction) -> List<Step> {
+  var engine = @open()
+  _ = engine.commit(transaction) catch Refusal.conflicts(findings) {
+    return findings.losses.map(loss => Step.confirm(loss.overwrite))
+  }
+
+  []
+}
+
+test "an older store opens, and releases as it was scheduled" {
+  var room = older_newsroom()
+  for (clock, text) in [(9, "Three"), (10, "Over"), (19, "Over"), (20, "Two")] {
+    expect room.read_at(clock, "storm") == text
+  }
+}
+
+test "an older store's overwrite doesn't block a transaction that leaves it as it is" {
+  var room = older_newsroom()
+  room.commit(edits("sport", at_second(30), [write("sport", "Won")]))
+  room.commit(rearrange("drop", [:cancel("sport")]))
+  room.commit(rearrange("hurry", [:move("morning", :now)]))
+  room.commit(edits("night", at_second(30), [write("storm", "Calm")]))
+  room.commit(rearrange("delay", [:move("night", at_second(40))]))
+  room.commit(rearrange("allow", [confirm("noon", "fix")]))
+}
+
+test "an older store's overwrite needs confirming once it's changed" {
+  room = older_newsroom()
+  noon = [confirm("noon", "fix")]
+  expect room.asks(rearrange("x", [:cancel("morning")])) == noon
+  expect room.asks(rearrange("x", [:move("morning", at_second(30))])).has(noon[0])
+  expect room.asks(rearrange("x", [:move("noon", at_second(each(0, 15, 30)))])).has(noon[0])
+  expect room.asks(edits("x", :now, [write("storm", "Four")]))
+    == [confirm("morning", "x"), confirm("noon", "x")]
+}
+
+test "an older store's overwrite that has gone can't come back unconfirmed" {
+  var engine = older_newsroom().open()
+  _ = engine.commit(edits("shield", at_second(15), [write("storm", "Two")]))
+  expect engine.commit(rearrange("x", [:cancel("shield")])) fails Refusal.conflicts(_)
 }
 
 test "a saved history that breaks a rule isn't opened" {

@@ -9,9 +9,13 @@ pub data BrokenLink { at: Moment, link: Field, target: Text }
 // `bundle` would replace what `correction` put in `field`, though the correction was made after it.
 pub data Overwrite { bundle: Text, correction: Text, field: Field }
 
-pub data Findings { broken_links: List<BrokenLink> = [], overwrites: List<Overwrite> = [] }
+// An overwrite is direct if the field still holds the correction. Otherwise it's of the field's
+// newest correction, which another old bundle has already replaced.
+pub data Loss { overwrite: Overwrite, is_direct: Bool }
 
-pub fn Findings.is_empty(self) -> Bool { @broken_links.is_empty() and @overwrites.is_empty() }
+pub data Findings { broken_links: List<BrokenLink> = [], losses: List<Loss> = [] }
+
+pub fn Findings.is_empty(self) -> Bool { @broken_links.is_empty() and @losses.is_empty() }
 
 // A future site, kept as its differences from the present one.
 type Forecast { present: read Site, changes: Site }
@@ -90,30 +94,36 @@ fn Forecast.broken_among(self, suspects: Set<Field>, at: Moment) -> List<BrokenL
   broken
 }
 
-spec fn Forecast.loses(self, bundle: Bundle, overwrite: Overwrite) -> Bool {
-  bundle.writes.get(overwrite.field) is some(value)
-    and @cell(overwrite.field) is some(cell)
-    and cell.version > bundle.version
-    and cell.value != value
-    and overwrite.bundle == bundle.name
-    and overwrite.correction == cell.bundle
+spec fn Forecast.loses(self, bundle: Bundle, loss: Loss) -> Bool {
+  rules.loses(bundle, @cell(loss.overwrite.field), loss)
 }
 
-fn Forecast.overwritten_by(self, bundle: Bundle) -> List<Overwrite> {
-  claim every overwrite: Overwrite { result.has(overwrite) == @loses(bundle, overwrite) }
+// Where a field has two losses, the direct one is first.
+fn Forecast.lost_to(self, bundle: Bundle) -> List<Loss> {
+  claim every loss: Loss { result.has(loss) == @loses(bundle, loss) }
 
-  var overwrites = List<Overwrite>()
+  var losses = List<Loss>()
   for field, value in bundle.writes {
-    invariant every overwrite: Overwrite {
-      overwrites.has(overwrite) == (@loses(bundle, overwrite) and not _rest.has(overwrite.field))
+    invariant every loss: Loss {
+      losses.has(loss) == (@loses(bundle, loss) and not _rest.has(loss.overwrite.field))
     }
 
-    if @cell(field) is some(cell) and cell.version > bundle.version and cell.value != value {
-      overwrites.push(Overwrite { bundle: bundle.name, correction: cell.bundle, field })
+    cell = @cell(field) else continue
+    if cell.value == value { continue }
+    if cell.version > bundle.version {
+      overwrite = Overwrite { bundle: bundle.name, correction: cell.bundle, field }
+      losses.push(Loss { overwrite, is_direct: true })
+    }
+
+    if cell.displaced is some(newest)
+        and newest.version > bundle.version
+        and newest.wrote != value {
+      overwrite = Overwrite { bundle: bundle.name, correction: newest.bundle, field }
+      losses.push(Loss { overwrite, is_direct: false })
     }
   }
 
-  overwrites
+  losses
 }
 
 fn Forecast.apply(edit self, bundle: Bundle) {
@@ -135,9 +145,8 @@ pub fn review(present: Site, plan: [Bundle]) -> Findings {
     result.broken_links.is_empty() == rules.links_hold(present, plan)
   }
 
-  claim every overwrite: Overwrite {
-    result.overwrites.has(overwrite)
-      == any index in 0..plan.size { rules.overwrites(present, plan, index, overwrite) }
+  claim every loss: Loss {
+    result.losses.has(loss) == rules.has_loss(present, plan, loss)
   }
 
   var forecast = Forecast { present, changes: Site.new() }
@@ -147,9 +156,9 @@ pub fn review(present: Site, plan: [Bundle]) -> Findings {
       forecast.cell(field) == rules.cell_in(present, plan, index, field)
     }
 
-    invariant every overwrite: Overwrite {
-      findings.overwrites.has(overwrite)
-        == any earlier in 0..index { rules.overwrites(present, plan, earlier, overwrite) }
+    invariant every loss: Loss {
+      findings.losses.has(loss)
+        == any earlier in 0..index { rules.loses_at(present, plan, earlier, loss) }
     }
 
     invariant if rules.links_hold(present, plan) { findings.broken_links.is_empty() }
@@ -162,7 +171,7 @@ pub fn review(present: Site, plan: [Bundle]) -> Findings {
         }
     }
 
-    findings.overwrites += forecast.overwritten_by(bundle)
+    findings.losses += forecast.lost_to(bundle)
     forecast.add_suspects(bundle, edit suspects)
     spec before = forecast
     forecast.apply(bundle)
@@ -170,8 +179,8 @@ pub fn review(present: Site, plan: [Bundle]) -> Findings {
       forecast.cell(field) == rules.cell_in(present, plan, index + 1, field)
     }
 
-    prove every overwrite: Overwrite {
-      before.loses(bundle, overwrite) == rules.overwrites(present, plan, index, overwrite)
+    prove every loss: Loss {
+      before.loses(bundle, loss) == rules.loses_at(present, plan, index, loss)
     }
 
     prove every link: Field {

@@ -14,7 +14,8 @@ fn broken_lead(at: Int, target: Str) -> Findings {
 
 fn storm_overwritten(bundle_name: Str, correction: Str) -> Findings {
   field = Field { page: "storm" }
-  Findings { overwrites: [Overwrite { bundle: bundle_name, correction, field }] }
+  overwrite = Overwrite { bundle: bundle_name, correction, field }
+  Findings { losses: [Loss { overwrite, is_direct: true }] }
 }
 
 test "a link is broken even if its story follows a second later" {

@@ -146,7 +146,9 @@ fn try_transaction(edit rng: random.Rng, edit real: Engine, edit model: Model, m
   var is_accepted = true
   _ = real.commit(edits(entry.name, at_second(entry.time), entry.writes, steps)) catch refusal {
     is_accepted = false
-    if refusal is :conflicts(findings) { expect findings.overwrites == left_out }
+    if refusal is :conflicts(findings) {
+      expect findings.losses.map(loss => loss.overwrite) == left_out
+    }
   }
 
   expect is_accepted == (is_allowed and left_out.is_empty() and next.links_hold_from(now))

@@ -1,6 +1,6 @@
 // A summary of the waiting bundles. It shows that most new bundles are safe without playing the
 // schedule forward, so a script's time doesn't grow with its length times the schedule's.
-import ./forecast { Overwrite }
+import ./forecast { Loss, Overwrite }
 import ./rules { cell_in }
 import ./schedule { due_by, is_in_order }
 import ./site { Bundle, Field, Site, written }
@@ -160,7 +160,7 @@ pub proof fn cleared_is_safe(
   require rules.links_hold(present, was), rules.corrections_hold(present, was, confirmed)
   require every field: Field {
     if cell_in(present, was, due_by(was, bundle.at), field) is some(cell) {
-      cell.version <= bundle.version
+      cell.version <= bundle.version and cell.newest().version <= bundle.version
     }
   }
 
@@ -168,6 +168,9 @@ pub proof fn cleared_is_safe(
   spec plan = was[..place] + [bundle] + was[place..]
   claim rules.links_hold(present, plan)
   claim rules.corrections_hold(present, plan, confirmed)
+  claim every loss: Loss {
+    if rules.has_loss(present, plan, loss) { rules.has_loss(present, was, loss) }
+  }
 
   prove every count in 0..=plan.size {
     every field: Field {
@@ -182,6 +185,14 @@ pub proof fn cleared_is_safe(
     }
   } by {
     insertion(present, was, place, bundle, count, field)
+  }
+
+  prove every index in 0..plan.size {
+    every loss: Loss {
+      if rules.loses_at(present, plan, index, loss) {
+        rules.loses_at(present, was, if index < place { index } else { index - 1 }, loss)
+      }
+    }
   }
 
   prove every count in place..=was.size {

@@ -42,8 +42,8 @@ pub fn refusal(name: Str, reason: Refusal) -> Lines {
     :nothing_to_confirm(Overwrite { bundle, correction, field }) => [
       "nothing to confirm: {bundle} wouldn't overwrite {correction} on {field}",
     ]
-    :conflicts(findings) =>
-      findings.broken_links.map(broken_link) + findings.overwrites.flat_map(overwrite)
+    :conflicts(findings) => findings.broken_links.map(broken_link)
+      + findings.losses.flat_map(loss => overwrite(loss.overwrite))
   }
 
   ["{name}: refused"] + details.map(line => "  {line}")

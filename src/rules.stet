@@ -1,7 +1,7 @@
 // What it means for a plan to be safe. These definitions are only for proofs, so they can speak of
 // every field in every state. State `count` is the present site after the plan's first `count`
 // bundles.
-import ./forecast { Overwrite }
+import ./forecast { Loss, Overwrite }
 import ./site { Bundle, Cell, Field, Site, cell_after }
 
 pub spec fn cell_in(present: Site, plan: [Bundle], count: Int, field: Field) -> Cell? {
@@ -47,13 +47,38 @@ pub spec fn overwrites(present: Site, plan: [Bundle], index: Int, overwrite: Ove
     and overwrite.correction == before.bundle
 }
 
-// A scheduled write never replaces a later-made correction without someone confirming it.
+// A scheduled write never directly replaces a later-made correction without someone confirming it.
 pub spec fn corrections_hold(present: Site, plan: [Bundle], confirmed: Set<Overwrite>) -> Bool {
   every index in 0..plan.size {
     every overwrite: Overwrite {
       if overwrites(present, plan, index, overwrite) { confirmed.has(overwrite) }
     }
   }
+}
+
+// The bundle changes a field that holds `before`, against a correction that was made after it.
+pub spec fn loses(bundle: Bundle, before: Cell?, loss: Loss) -> Bool {
+  cell = before else return false
+  value = bundle.writes.get(loss.overwrite.field) else return false
+  cell.value != value
+    and loss.overwrite.bundle == bundle.name
+    and if loss.is_direct {
+      cell.version > bundle.version and loss.overwrite.correction == cell.bundle
+    } else {
+      cell.displaced is some(newest)
+        and newest.version > bundle.version
+        and newest.wrote != value
+        and loss.overwrite.correction == newest.bundle
+    }
+}
+
+pub spec fn loses_at(present: Site, plan: [Bundle], index: Int, loss: Loss) -> Bool {
+  plan.get(index) is some(bundle)
+    and loses(bundle, cell_in(present, plan, index, loss.overwrite.field), loss)
+}
+
+pub spec fn has_loss(present: Site, plan: [Bundle], loss: Loss) -> Bool {
+  any index in 0..plan.size { loses_at(present, plan, index, loss) }
 }
 
 // Of the first `count` bundles that write the field, the one that was made last.
@@ -90,6 +115,112 @@ pub spec fn undoes(history: [Bundle], index: Int, overwrite: Overwrite) -> Bool 
 
 pub spec fn has_undoing(history: [Bundle], overwrite: Overwrite) -> Bool {
   any index in 0..history.size { undoes(history, index, overwrite) }
+}
+
+// What a cell remembers as its newest write is the newest in the whole history.
+proof fn cell_knows_newest(history: [Bundle], count: Int, field: Field) {
+  require 0 <= count <= history.size
+
+  claim match cell_after(none, field, history, count) {
+    none => newest_writer(history, count, field) is none
+    some(cell) => newest_writer(history, count, field) is some(writer)
+      and writer.writes.get(field) == some(cell.newest().wrote)
+      and writer.name == cell.newest().bundle
+      and writer.version == cell.newest().version
+      and writer.version >= cell.version
+  }
+
+  if count > 0 { cell_knows_newest(history, count - 1, field) }
+}
+
+// Later bundles don't change what the earlier ones did.
+proof fn past_is_fixed(released: [Bundle], plan: [Bundle], count: Int, field: Field) {
+  require 0 <= count <= released.size
+
+  claim cell_after(none, field, released + plan, count) == cell_after(none, field, released, count)
+  claim identical(
+    newest_writer(released + plan, count, field),
+    newest_writer(released, count, field),
+  )
+
+  if count > 0 { past_is_fixed(released, plan, count - 1, field) }
+}
+
+// Whatever a plan would undo is among its losses, and each indirect loss undoes something.
+pub proof fn undoings_are_losses(
+  released: [Bundle],
+  present: Site,
+  plan: [Bundle],
+  overwrite: Overwrite,
+) {
+  require present.cells.get(overwrite.field)
+    == cell_after(none, overwrite.field, released, released.size)
+
+  spec history = released + plan
+  spec direct = Loss { overwrite, is_direct: true }
+  spec indirect = Loss { overwrite, is_direct: false }
+  claim if has_undoing(history, overwrite) {
+    has_undoing(released, overwrite)
+      or has_loss(present, plan, direct)
+      or has_loss(present, plan, indirect)
+  }
+
+  claim if has_undoing(released, overwrite) or has_loss(present, plan, indirect) {
+    has_undoing(history, overwrite)
+  }
+
+  prove every index in 0..released.size {
+    undoes(history, index, overwrite) == undoes(released, index, overwrite)
+  } by {
+    past_is_fixed(released, plan, index, overwrite.field)
+  }
+
+  prove every index in 0..plan.size {
+    cell_in(present, plan, index, overwrite.field)
+      == cell_after(none, overwrite.field, history, released.size + index)
+  } by {
+    past_is_fixed(released, plan, released.size, overwrite.field)
+    site.resume(none, overwrite.field, history, released.size, plan, index)
+  }
+
+  prove every index in released.size..history.size {
+    if undoes(history, index, overwrite) {
+      loses_at(present, plan, index - released.size, direct)
+        or loses_at(present, plan, index - released.size, indirect)
+    }
+  } by {
+    cell_knows_newest(history, index, overwrite.field)
+  }
+
+  prove every index in 0..plan.size {
+    if loses_at(present, plan, index, indirect) {
+      undoes(history, released.size + index, overwrite)
+    }
+  } by {
+    cell_knows_newest(history, released.size + index, overwrite.field)
+  }
+}
+
+// The plan's direct losses are exactly its overwrites.
+pub proof fn direct_losses(present: Site, plan: [Bundle], confirmed: Set<Overwrite>) {
+  claim corrections_hold(present, plan, confirmed) == every loss: Loss {
+    if loss.is_direct and has_loss(present, plan, loss) { confirmed.has(loss.overwrite) }
+  }
+
+  prove every index in 0..plan.size {
+    every overwrite: Overwrite {
+      overwrites(present, plan, index, overwrite)
+        == loses_at(present, plan, index, Loss { overwrite, is_direct: true })
+    }
+  }
+
+  prove every index in 0..plan.size {
+    every loss: Loss {
+      if loss.is_direct {
+        loses_at(present, plan, index, loss) == overwrites(present, plan, index, loss.overwrite)
+      }
+    }
+  }
 }
 
 // Releasing the first `done` bundles of a safe plan leaves a safe plan, so time passing needs no

@@ -19,22 +19,37 @@ pub type Writes = Map<Field, Text?>
 // effect. Moving a bundle changes only `at`, so it can't make old words pass for new ones.
 pub data Bundle { name: Text, version: Int, at: Moment, writes: Frozen<Writes> }
 
-// A field's value, with the name and the version of the bundle that it came from.
-pub data Cell { value: Text?, bundle: Text, version: Int }
+// What a bundle wrote to a field.
+pub data Correction { wrote: Text?, bundle: Text, version: Int }
+
+// A field's value, with the name and the version of the bundle that it came from. If an older
+// bundle has replaced the field's newest correction, `displaced` keeps that correction.
+pub data Cell { value: Text?, bundle: Text, version: Int, displaced: Frozen<Correction>? = none }
+
+// Of all the writes that the field has had, the one with the highest version.
+pub fn Cell.newest(self) -> Frozen<Correction> {
+  @displaced else Frozen.of(Correction { wrote: @value, bundle: @bundle, version: @version })
+}
 
 // Returns what a field holds once this bundle has written `value` over `before`. A bundle that only
 // repeats a later-made correction leaves it in place, so that it's still protected from the next.
 pub fn Bundle.write_over(self, before: read Cell?, value: Text?) -> Cell {
   claim result == written(self, before, value)
 
-  if before is some(cell) and cell.version > @version and cell.value == value { return cell }
-  Cell { value, bundle: @name, version: @version }
+  var after = Cell { value, bundle: @name, version: @version }
+  cell = before else return after
+  if cell.version > @version and cell.value == value { return cell }
+  newest_version = cell.displaced?.version else cell.version
+  if newest_version > @version { after.displaced = cell.newest() }
+  after
 }
 
 pub spec fn written(bundle: Bundle, before: Cell?, value: Text?) -> Cell {
+  own = Cell { value, bundle: bundle.name, version: bundle.version }
   match before {
     some(cell) if cell.value == value and cell.version > bundle.version => cell
-    else => Cell { value, bundle: bundle.name, version: bundle.version }
+    some(cell) if cell.newest().version > bundle.version => Cell { ..own, displaced: cell.newest() }
+    else => own
   }
 }
 
@@ -54,10 +69,12 @@ pub proof fn no_newer_than(
   bundles: [Bundle],
   count: Int,
 ) {
-  require if start is some(cell) { cell.version <= version }
+  require if start is some(cell) { cell.version <= version and cell.newest().version <= version }
   require every bundle in bundles { bundle.version <= version }
 
-  claim if cell_after(start, field, bundles, count) is some(cell) { cell.version <= version }
+  claim if cell_after(start, field, bundles, count) is some(cell) {
+    cell.version <= version and cell.newest().version <= version
+  }
 
   if count > 0 { no_newer_than(version, start, field, bundles, count - 1) }
 }

@@ -31,8 +31,9 @@ pub fn Transaction.confirmations(self) -> List<Overwrite> {
   @steps.filter_map(step => if step is :confirm(overwrite) { some(overwrite) } else { none })
 }
 
-pub fn Transaction.moves(self, bundle: Str) -> Bool {
-  @steps.any(step => step is :move(name, _) and name == bundle)
+// Returns the names of the bundles that it moves.
+pub fn Transaction.moved(self) -> List<Text> {
+  @steps.filter_map(step => if step is :move(bundle, _) { some(bundle) } else { none })
 }
 
 pub data Commit { made_at: Moment, transaction: Transaction }
