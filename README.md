@@ -129,7 +129,7 @@ Proved of what's shown:
 - A preview of the past has the released bundles up to the last one whose time had come. Unless the clock was ever set back, those are exactly the bundles whose time had come.
 - A page has its stored text and each of its links once, in order of slot, and nothing else. The list of pages has each published page once, whole, in order of name.
 
-Those stop at the pages. Which site a command picks, and what it prints of them, are only tested.
+Those stop at the pages. `read` is proved to print from the present site, and never from a preview. Which moment `preview` picks, and what either prints of the pages, are only tested.
 
 Proved of saving:
 - `run` prints no verdict until every transaction that it reports as newly committed has been appended to the journal. An append writes all of its events after the committed bytes, and syncs them, before it replaces the head.

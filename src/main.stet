@@ -114,6 +114,12 @@ fn print_pages(pages: Site, only: Text?) {
 }
 
 fn run(command: Command) -> u8 {
+  // A reader is shown the present site, and never a preview.
+  claim before print_pages(pages, _) {
+    command is :preview(_, _, _)
+      or any store.read(_) returned current { identical(pages, current.timeline.present) }
+  }
+
   match command {
     :init(folder) => journal.create(folder.path())
     :run(folder, source) => return run_script(folder.path(), source?.path())

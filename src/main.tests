@@ -1,5 +1,7 @@
 // These tests run the real main on a simulated machine.
+import clock { FakeClock }
 import sim
+import system { FakeDisk, FakeEnv, FakeStdout }
 import tasks
 import time
 import server/scenarios {
@@ -76,6 +78,24 @@ test "readers see none of a bundle before its time, and then all of it" with sce
     set_clock(5h)
     expect run_command("read news") == CommandResult { stdout: tomorrow }
   })
+}
+
+// A scenario's clock runs on while a command works, so this calls main with one that stands still.
+test "a read shows none of a bundle a microsecond before its time, and all of it on time"
+    with Fs, Disk, FileInfo, FileControl = FakeDisk.new(),
+      Clock = FakeClock { ms: 0, frozen: true },
+      Env = FakeEnv { arguments: ["read", "news"], trusts_arguments: true },
+      Stdout, Console = FakeStdout.new() {
+  (due, shown) = each(("06:00:00.000001Z", tonight), ("06:00:00Z", tomorrow))
+  transactions = script.parse(launch.replace("06:00:00Z", due))
+  journal.create("news")
+  _ = store.change("news", (edit current) => {
+    for transaction in transactions { _ = current.commit(transaction) }
+  })
+
+  Clock.ms = (time.Date { year: 2030, month: 1, day: 1 }.start_of_day() + 6h).ms()
+  expect main() == 0
+  expect Stdout.out.utf8() == shown
 }
 
 test "a large bundle is printed with all of its pages, lines and links" with scenarios {
