@@ -452,6 +452,22 @@ test "a bundle that's canceled at the last moment is never seen" with scenarios 
   })
 }
 
+test "a cancel that's still waiting for the lock at its bundle's time is refused" with scenarios {
+  with_newsroom(() => {
+    set_clock(6h - 1s)
+    lock = io.lock("news/")
+    canceler =
+      scenarios.start_command("run news", piped_input: script_of(Rival.canceler.lines).bytes)
+    scenarios.wait(2s)
+    expect canceler.exit_code() is none
+    _ = take lock
+
+    expect canceler.wait_for_exit(1m) == 1
+    expect canceler.stdout() == "kill: refused\n  no bundle named morning is waiting\n"
+    expect run_command("read news") == CommandResult { stdout: tomorrow }
+  })
+}
+
 test "a command works on one store, whenever another is moved into its place" with scenarios {
   with_newsroom(() => {
     expect run_command("init other") == CommandResult {}

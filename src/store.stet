@@ -6,6 +6,10 @@ import ./journal { Journal }
 
 // Catches up, lets `action` commit, and saves all of that in one step.
 pub fn change(folder: Path, action: fn(edit Engine)) -> Engine {
+  claim before Clock.now() {
+    Journal.open(_, :writer) returned _ and Journal.unlock never called
+  }
+
   claim if succeeds {
     any Journal.append(_, saved) returned _ { identical(saved, result.unsaved) }
   }
@@ -20,6 +24,10 @@ pub fn change(folder: Path, action: fn(edit Engine)) -> Engine {
 // Returns the store as of now, having recorded any release before a reader can see it. What's due
 // follows from the journal and the clock alone, so a disk that can't be written delays nothing.
 pub fn read(folder: Path) -> Engine {
+  claim before Clock.now() {
+    Journal.open returned _ and Journal.open.calls.size > Journal.unlock.calls.size
+  }
+
   var files = Journal.open(folder, :reader)
   now = Clock.now()
   files.unlock()
