@@ -133,6 +133,7 @@ Those stop at the pages. `read` is proved to print from the present site, and ne
 
 Proved of saving:
 - `run` prints no verdict until every transaction that it reports as newly committed has been appended to the journal. An append writes all of its events after the committed bytes, and syncs them, before it replaces the head.
+- A command that only reads the store syncs its folder or appends to it, or else warns, before it has anything to show.
 - If the disk gives back those bytes, a read of the journal that succeeds gives the same events. Every command that opens the store uses all of them, and the clock's time. It reads the clock after it has opened and locked the store, and before it unlocks it.
 - The events that a command started with, and those that it adds, always rebuild its store: the same released and waiting bundles, versions and confirmations, except that what has come due since is released.
 

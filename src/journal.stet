@@ -150,6 +150,8 @@ pub fn Journal.append(edit self, events: [Event]) {
     any save_head(folder, head) returned _ { identical(folder, @folder) and head == @head }
   }
 
+  claim if succeeds and events.is_empty() { Journal.sync returned _ }
+
   if events.is_empty() { return @sync() }
   encoded = encode(events)
 
@@ -167,4 +169,8 @@ pub fn Journal.append(edit self, events: [Event]) {
 }
 
 // Makes the current head durable, in case its writer was killed just after putting it in place.
-pub fn Journal.sync(self) { @folder.sync() }
+pub fn Journal.sync(self) {
+  claim if succeeds { io.Folder.sync returned _ }
+
+  @folder.sync()
+}

@@ -414,6 +414,26 @@ test "a reader that's killed while catching up loses no release, and repeats non
   })
 }
 
+test "a release that a second reader shows lasts, wherever the first reader was killed"
+    with scenarios {
+  with_newsroom(() => {
+    set_clock(7h)
+    operation = each(1..=60)
+    (_, killed) = sim.pause_at_file_operation(
+      operation,
+      1m,
+      () => run_command("read news"),
+      reader => sim.kill(reader),
+    )
+
+    if operation == 60 { expect killed is none }  // So no operation was left out.
+    expect run_command("read news") == CommandResult { stdout: tomorrow }
+    scenarios.power_loss()
+    set_clock(1h)
+    expect run_command("read news") == CommandResult { stdout: tomorrow }
+  })
+}
+
 table Rival | arguments: Str | lines: Str {
   reader    | "read news"    | ""
   creator   | "init news"    | ""

@@ -28,6 +28,11 @@ pub fn read(folder: Path) -> Engine {
     Journal.open returned _ and Journal.open.calls.size > Journal.unlock.calls.size
   }
 
+  // Unless it warns, it makes what it shows durable, even if another command recorded that.
+  claim if succeeds {
+    Journal.sync returned _ or Journal.append returned _ or Log.line called
+  }
+
   var files = Journal.open(folder, :reader)
   now = Clock.now()
   files.unlock()
