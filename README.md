@@ -109,6 +109,8 @@ The exit code is 1 for a refusal or a page that isn't published, 2 for a bad com
 
 The folder has a `journal` that only grows, and a small `head` that says how much of it is committed, with a checksum. There's no daemon: each command first releases whatever has come due. Any number of commands can run at once.
 
+To restore a backup, restore `head` and `journal` together. An older `head` alone is taken for a crash: the later commits are dropped without a word, and a bundle that they canceled comes out.
+
 Each command reads the whole journal into memory. With 20,000 stories of 1 KB, reading a page or committing takes about 0.05 s and 80 MB, and with 200,000 about 0.4 s and 750 MB.
 
 Readers wait while a script is checked. Most transactions that only add a bundle are checked at once: 20,000 of them take under a second, with as many waiting. The others replay the whole schedule, which takes about 1 ms for each 1,000 waiting bundles. They include any with a `cancel`, a `move` or a `confirm`, and any that withdraws or brings back a page that has had links on it or to it. So put a large batch of those in one transaction. They replay it twice while an older store has an unconfirmed overwrite waiting. A long schedule also slows later commands a little: 20,000 commits that took effect while 20,000 bundles were waiting add about half a second to each.
