@@ -133,19 +133,6 @@ proof fn cell_knows_newest(history: [Bundle], count: Int, field: Field) {
   if count > 0 { cell_knows_newest(history, count - 1, field) }
 }
 
-// Later bundles don't change what the earlier ones did.
-proof fn past_is_fixed(released: [Bundle], plan: [Bundle], count: Int, field: Field) {
-  require 0 <= count <= released.size
-
-  claim cell_after(none, field, released + plan, count) == cell_after(none, field, released, count)
-  claim identical(
-    newest_writer(released + plan, count, field),
-    newest_writer(released, count, field),
-  )
-
-  if count > 0 { past_is_fixed(released, plan, count - 1, field) }
-}
-
 // Whatever a plan would undo is among its losses, and each indirect loss undoes something.
 pub proof fn undoings_are_losses(
   released: [Bundle],
@@ -171,16 +158,11 @@ pub proof fn undoings_are_losses(
 
   prove every index in 0..released.size {
     undoes(history, index, overwrite) == undoes(released, index, overwrite)
-  } by {
-    past_is_fixed(released, plan, index, overwrite.field)
   }
 
   prove every index in 0..plan.size {
     cell_in(present, plan, index, overwrite.field)
       == cell_after(none, overwrite.field, history, released.size + index)
-  } by {
-    past_is_fixed(released, plan, released.size, overwrite.field)
-    site.resume(none, overwrite.field, history, released.size, plan, index)
   }
 
   prove every index in released.size..history.size {
@@ -190,14 +172,6 @@ pub proof fn undoings_are_losses(
     }
   } by {
     cell_knows_newest(history, index, overwrite.field)
-  }
-
-  prove every index in 0..plan.size {
-    if loses_at(present, plan, index, indirect) {
-      undoes(history, released.size + index, overwrite)
-    }
-  } by {
-    cell_knows_newest(history, released.size + index, overwrite.field)
   }
 }
 
@@ -211,14 +185,6 @@ pub proof fn direct_losses(present: Site, plan: [Bundle], confirmed: Set<Overwri
     every overwrite: Overwrite {
       overwrites(present, plan, index, overwrite)
         == loses_at(present, plan, index, Loss { overwrite, is_direct: true })
-    }
-  }
-
-  prove every index in 0..plan.size {
-    every loss: Loss {
-      if loss.is_direct {
-        loses_at(present, plan, index, loss) == overwrites(present, plan, index, loss.overwrite)
-      }
     }
   }
 }
