@@ -123,7 +123,7 @@ Proved of commits and releases:
 - After a commit, no published page links to an unpublished one, now or at any scheduled moment.
 - No bundle that a commit releases or leaves waiting changes a value that a later commit wrote, unless a transaction confirmed that.
 - However many bundles come between, no commit lets an older bundle change a field to anything but its newest correction, unless that very bundle was confirmed over it. The exception is such an overwrite that an older store already had, if the commit doesn't move its bundle.
-- A transaction is refused for a broken link or an overwrite only if the schedule that it asks for really breaks one of them.
+- A transaction is refused for a broken link or an overwrite only if the schedule that it asks for really has one. An overwrite that an older store already had doesn't count, unless the transaction moves its bundle or makes it direct.
 - A refused or repeated transaction changes nothing, and no commit changes a bundle that has been released.
 
 Proved of what's shown:

@@ -33,6 +33,10 @@ pub fn Transaction.confirmations(self) -> List<Overwrite> {
 
 // Returns the names of the bundles that it moves.
 pub fn Transaction.moved(self) -> List<Text> {
+  claim every step in @steps {
+    if step is :move(bundle, _) { result.has(bundle) }
+  }
+
   @steps.filter_map(step => if step is :move(bundle, _) { some(bundle) } else { none })
 }
 
