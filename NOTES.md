@@ -1,7 +1,8 @@
 # Notes
 
 ## Open questions
-- **Does moving a bundle leave an older store's overwrite "as it is"?** Here it doesn't, so the move is refused until it confirms the overwrite. The other choice would let `move noon to now` put a corrected mistake back with no warning.
+- **If several amended bundles are at fault, does the refusal name them all?** Here it gives one reason, as other refusals of that kind do: that of the bundle which the script amends first. The amended bundles are checked after the transaction's own time, and before its own pages and links.
+- **Is a page there "at the bundle's time" if a later bundle with the same time publishes it?** Here it is, for an amendment that puts a link on it, since nobody sees the moment between them. What an amendment withdraws or unlinks has to be there just before its own bundle, or it would remove nothing.
 
 ## Rules that must always hold
 1. A reader never sees a bundle before its time.
@@ -11,22 +12,30 @@
 5. A transaction happens whole or not at all, and one that's refused changes nothing.
 6. A transaction that was reported as committed survives a kill or a power cut, and running its script again doesn't commit it twice.
 7. A canceled bundle never comes out, and a moved one comes out at its new time.
-8. A store that an earlier version could open still opens, with the same pages at every moment.
+8. A store that an earlier version could open still opens, with the same pages at every moment. One from before amendments gets the same answers until something is amended.
+9. An amendment changes only the field that it names, in a bundle that's still waiting. Readers see it with the rest of that bundle and never sooner, and the edit that it displaced never comes out.
+10. No older write replaces an amendment unless someone confirmed exactly that, and amending one field never excuses an overwrite on another. The amending transaction's own edit needs no confirming.
 
 ## Other rules
-- A correction is refused until its overwrites are dealt with, by confirming, canceling or moving the bundles. No bundle is held back.
+- A correction is refused until its overwrites are dealt with, by confirming, amending, canceling or moving the bundles. No bundle is held back.
 - There are no accounts. Anyone who can read the store's folder can preview, and an author's name is taken on trust. Give ordinary readers only the output of `read`.
 - A page's text and each of its links are separate fields, even for a withdrawal. Only writes to the same field can overwrite each other.
 - Any write, withdrawal or unlink counts as a correction to a bundle that was committed before it, even if it's itself scheduled. Moving a bundle doesn't make it newer.
-- A bundle needs confirming over the correction that it directly replaces, and over the field's newest correction: the write with the highest version among those that come out before it, released or waiting, if that version is higher than its own. This is judged again after a `cancel` or a `move`.
+- A write is as old as its transaction's version. An amended field has the amending transaction's, and the bundle's other fields stay as old as they were. Among one transaction's writes to a field, its own edit is the oldest, and its amendments follow by their bundles' versions. Its own edit never needs confirming over them, even after a move.
+- Each amended field is a correction of its own, such as `toll in morning`, which no confirmation over another write covers. A `drop` leaves no write, so it's no correction.
+- A bundle needs confirming over the correction that it directly replaces, and over the field's newest correction: the newest write among those that come out before it, released or waiting, if that's newer than its own. This is judged again after a `cancel` or a `move`.
 - Writing the value that's already there needs neither confirmation, and the correction stays protected from the bundles after it. Writing the newest correction's own value needs none over that correction.
 - A refusal lists each missing confirmation once, in the order in which the bundles come out. Where a bundle needs two on one field, the direct one is first.
-- An older store may have an unconfirmed overwrite of a newest correction, behind another bundle. It's released as scheduled, and can be confirmed. It blocks only a transaction that moves its bundle, or makes it a direct overwrite. Once it has gone from the schedule, it can't come back unconfirmed.
+- An older store may have an unconfirmed overwrite of a newest correction, behind another bundle. It's released as scheduled, and can be confirmed. It blocks only a transaction that moves its bundle, or makes it a direct overwrite, and not one that amends the bundle's other fields. Once it has gone from the schedule, it can't come back unconfirmed.
 - A confirmation covers one bundle, one correction and one field, and still holds if the bundle is moved. One for an overwrite that wouldn't happen is refused.
 - Bundles with the same time come out together, in the order in which they were given that time. Links are judged after the last of them.
 - A withdrawn page keeps its links, hidden. They come back, and are checked, when it's written again.
 - Withdrawing a page or removing a link that isn't there at that time is refused, and so is putting a link on an unpublished page. If an edit only becomes pointless later, it's let be.
-- A time in the past is refused, and a released bundle can't be canceled or moved.
+- A time in the past is refused, and a released bundle can't be canceled, moved or amended. One that's moved to `now` is waiting until that transaction's `commit`.
+- An amended bundle keeps its name, version, author, time, and place among bundles with that time. A changed edit keeps its place, and an added one goes last, as does one that's dropped and then set again.
+- An amendment is refused at its line if its bundle isn't waiting or is the transaction's own, if there's no edit to `drop`, or if OLD doesn't occur exactly once. Overlapping occurrences count.
+- Then each amended bundle that wasn't canceled is refused if a field that the amendments name ends up as it was, if the bundle ends up empty, or if an edit that this transaction amended needs a page or a link that isn't there, in that order. Those come before needless confirmations, broken links and overwrites.
+- A bundle's heading in `timeline` names each transaction that amended it once, in order, even in one page's history, and even if its amendment was later replaced. `log` keeps the bundle's original edits.
 - A transaction's name is used once, even if its bundle is canceled. A different transaction with that name is refused.
 - Names are single words, and are compared exactly. Names that only look alike, such as two spellings of `café`, are different names. A page's or a slot's can't have a colon. A new name with a no-break space, or any other of Unicode's spaces, is a mistake in the script.
 - Whitespace at the ends of a script's lines is dropped. A script with a mistake in its syntax commits nothing.
