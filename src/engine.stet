@@ -246,7 +246,8 @@ proof fn newest_is_safe(current: Engine, own: Bundle) {
   spec was = state.waiting.bundles
   spec place = schedule.due_by(was, own.at)
 
-  require own.version == state.commits.size + 1, current.outline.clears(state.present, own)
+  require own.version == state.commits.size + 1, own.amended.is_empty()
+  require current.outline.clears(state.present, own)
 
   claim rules.links_hold(state.present, was[..place] + [own] + was[place..])
   claim rules.corrections_hold(state.present, was[..place] + [own] + was[place..], state.confirmed)
@@ -258,11 +259,11 @@ proof fn newest_is_safe(current: Engine, own: Bundle) {
 
   prove every field: Field {
     if rules.cell_in(state.present, was, place, field) is some(cell) {
-      cell.version <= own.version and cell.newest().version <= own.version
+      cell.origin.version < own.version and cell.newest().origin.version < own.version
     }
   } by {
-    site.no_newer_than(own.version, none, field, state.released, state.released.size)
-    site.no_newer_than(own.version, state.present.cells.get(field), field, was, place)
+    site.no_newer_than(state.commits.size, none, field, state.released, state.released.size)
+    site.no_newer_than(state.commits.size, state.present.cells.get(field), field, was, place)
   }
 
   outline.cleared_is_safe(current.outline, state.present, was, own, state.confirmed)

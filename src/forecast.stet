@@ -1,13 +1,23 @@
 // Plays the waiting bundles forward from the present site, and reports what would go wrong. The
 // work grows with what's waiting and the links that it touches, and not with the size of the site.
 import ./rules
-import ./site { Bundle, Cell, Field, Site, written }
+import ./site { Bundle, Cell, Field, Origin, Site, written }
 
 // From `at` on, a published page would link to `target`, which wouldn't be published.
 pub data BrokenLink { at: Moment, link: Field, target: Text }
 
 // `bundle` would replace what `correction` put in `field`, though the correction was made after it.
-pub data Overwrite { bundle: Text, correction: Text, field: Field }
+// If the correction is an amendment, `host` names the bundle that it was made in.
+pub data Overwrite { bundle: Text, correction: Text, field: Field, host: Text? = none }
+
+fn Overwrite.of(bundle: Bundle, correction: Origin, field: Field) -> Overwrite {
+  Overwrite {
+    bundle: bundle.name,
+    correction: correction.transaction,
+    field,
+    host: correction.host?.name,
+  }
+}
 
 // An overwrite is direct if the field still holds the correction. Otherwise it's of the field's
 // newest correction, which another old bundle has already replaced.
@@ -110,16 +120,15 @@ fn Forecast.lost_to(self, bundle: Bundle) -> List<Loss> {
 
     cell = @cell(field) else continue
     if cell.value == value { continue }
-    if cell.version > bundle.version {
-      overwrite = Overwrite { bundle: bundle.name, correction: cell.bundle, field }
-      losses.push(Loss { overwrite, is_direct: true })
+    origin = bundle.origin(field)
+    if cell.origin.is_protected_from(origin) {
+      losses.push(Loss { overwrite: Overwrite.of(bundle, cell.origin, field), is_direct: true })
     }
 
     if cell.displaced is some(newest)
-        and newest.version > bundle.version
+        and newest.origin.is_protected_from(origin)
         and newest.wrote != value {
-      overwrite = Overwrite { bundle: bundle.name, correction: newest.bundle, field }
-      losses.push(Loss { overwrite, is_direct: false })
+      losses.push(Loss { overwrite: Overwrite.of(bundle, newest.origin, field), is_direct: false })
     }
   }
 
@@ -129,12 +138,14 @@ fn Forecast.lost_to(self, bundle: Bundle) -> List<Loss> {
 fn Forecast.apply(edit self, bundle: Bundle) {
   claim every field: Field {
     @cell(field) == match bundle.writes.get(field) {
-      some(value) => some(written(bundle, (old self).cell(field), value))
+      some(value) => some(written(bundle.origin(field), (old self).cell(field), value))
       none => (old self).cell(field)
     }
   }
 
-  for field, value in bundle.writes { @changes.put(field, bundle.write_over(@cell(field), value)) }
+  for field, value in bundle.writes {
+    @changes.put(field, bundle.write_over(field, @cell(field), value))
+  }
 }
 
 // `plan` is in the order of release. Bundles with the same time come out together, so links are

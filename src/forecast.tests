@@ -65,3 +65,45 @@ test "a bundle that repeats a correction doesn't hide it from the next" {
   plan = [bundle(2, 10, [write("storm", "Three")]), bundle(3, 20, [write("storm", "Over")])]
   expect review(today(), plan) == storm_overwritten("v3", "v5")
 }
+
+// The bundle's text for the storm is an amendment, which version 9 made.
+fn amended_by_v9(version: Int, at: Int, take others: List<samples.Write> = []) -> Bundle {
+  made = bundle(version, at, [write("storm", "Amended in v{version}")] + others)
+  origin = Origin {
+    transaction: "v9",
+    version: 9,
+    host: Frozen.of(site.Host { name: made.name, version }),
+  }
+
+  Bundle { ..made, amended: Frozen.of(Map.of_pairs([(Field { page: "storm" }, origin)])) }
+}
+
+fn overwrites_in(plan: [Bundle]) -> List<Text> {
+  review(today(), plan).losses.map(loss => {
+    Overwrite { bundle: name, correction, host, .. } = loss.overwrite
+    "{name} over {correction} in {host else "itself"}"
+  })
+}
+
+test "an amended field is as new as its amendment, and the others stay old" {
+  expect overwrites_in([amended_by_v9(2, 20)]).is_empty()
+  plan = [bundle(6, 10, [write("front", "Fixed")]), amended_by_v9(2, 20, [write("front", "Old")])]
+  expect overwrites_in(plan) == ["v2 over v6 in itself"]
+}
+
+test "an amendment is a correction to each older write that follows it" {
+  rest = [bundle(6, 20, [write("storm", "Over")]), bundle(7, 30, [write("storm", "Calm")])]
+  expect overwrites_in([amended_by_v9(2, 10)] + rest) == ["v6 over v9 in v2", "v7 over v9 in v2"]
+}
+
+test "one transaction's amendments rank by their bundles' versions" {
+  expect overwrites_in([amended_by_v9(2, 10), amended_by_v9(3, 20)]).is_empty()
+  expect overwrites_in([amended_by_v9(3, 10), amended_by_v9(2, 20)]) == ["v2 over v9 in v3"]
+}
+
+test "a transaction's own edit may follow its amendment, which is still the newest correction" {
+  plan = [amended_by_v9(2, 10), bundle(9, 20, [write("storm", "Over")])]
+  expect overwrites_in(plan).is_empty()
+  expect overwrites_in(plan + [bundle(6, 30, [write("storm", "Calm")])])
+    == ["v6 over v9 in itself", "v6 over v9 in v2"]
+}

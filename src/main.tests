@@ -262,6 +262,7 @@ test "each other refusal gives its reason" with scenarios {
       ("x", "withdraw vote", "vote isn't published at that time"),
       ("x", "unlink front:top", "there's no link front:top at that time"),
       ("x", "confirm a over b on c", "nothing to confirm: a wouldn't overwrite b on c"),
+      ("x", "confirm a over b in c on d", "nothing to confirm: a wouldn't overwrite b in c on d"),
     ] {
       expect submit("begin {name} by bob; {line}; commit")
         == refused(["{name}: refused", "  {reason}"])

@@ -140,7 +140,7 @@ proof fn insertion(
     == if count <= place {
       cell_in(present, was, count, field)
     } else if bundle.writes.get(field) is some(value) {
-      some(written(bundle, cell_in(present, was, place, field), value))
+      some(written(bundle.origin(field), cell_in(present, was, place, field), value))
     } else {
       cell_in(present, was, count - 1, field)
     }
@@ -148,7 +148,7 @@ proof fn insertion(
   if count > 0 { insertion(present, was, place, bundle, count - 1, field) }
 }
 
-// Adding a cleared bundle to a safe plan leaves a safe plan, if nothing in its way is newer.
+// Adding a cleared bundle to a safe plan leaves a safe plan, if all that's in its way is older.
 pub proof fn cleared_is_safe(
   summary: Outline,
   present: Site,
@@ -157,10 +157,11 @@ pub proof fn cleared_is_safe(
   confirmed: Set<Overwrite>,
 ) {
   require summary.describes(was), is_in_order(was), summary.clears(present, bundle)
+  require bundle.amended.is_empty()
   require rules.links_hold(present, was), rules.corrections_hold(present, was, confirmed)
   require every field: Field {
     if cell_in(present, was, due_by(was, bundle.at), field) is some(cell) {
-      cell.version <= bundle.version and cell.newest().version <= bundle.version
+      cell.origin.version < bundle.version and cell.newest().origin.version < bundle.version
     }
   }
 
@@ -178,7 +179,7 @@ pub proof fn cleared_is_safe(
         == if count <= place {
           cell_in(present, was, count, field)
         } else if bundle.writes.get(field) is some(value) {
-          some(written(bundle, cell_in(present, was, place, field), value))
+          some(written(bundle.origin(field), cell_in(present, was, place, field), value))
         } else {
           cell_in(present, was, count - 1, field)
         }

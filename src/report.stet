@@ -39,8 +39,8 @@ pub fn refusal(name: Str, reason: Refusal) -> Lines {
     :not_waiting(bundle) => ["no bundle named {bundle} is waiting"]
     :missing(field) if field.slot is none => ["{field} isn't published at that time"]
     :missing(field) => ["there's no link {field} at that time"]
-    :nothing_to_confirm(Overwrite { bundle, correction, field }) => [
-      "nothing to confirm: {bundle} wouldn't overwrite {correction} on {field}",
+    :nothing_to_confirm(asked) => [
+      "nothing to confirm: {asked.bundle} wouldn't overwrite {correction(asked)} on {asked.field}",
     ]
     :conflicts(findings) => findings.broken_links.map(broken_link)
       + findings.losses.flat_map(loss => overwrite(loss.overwrite))
@@ -55,13 +55,19 @@ fn broken_link(broken: BrokenLink) -> Text {
 
 fn overwrite(found: Overwrite) -> Lines {
   [
-    "{found.bundle} would overwrite the correction of {found.field} that {found.correction} made after it",
+    "{found.bundle} would overwrite the correction of {found.field} that {found.correction} made{in_host(found)} after it",
     "  to allow that, add: {confirmation(found)}",
   ]
 }
 
 fn confirmation(allowed: Overwrite) -> Text {
-  "confirm {allowed.bundle} over {allowed.correction} on {allowed.field}"
+  "confirm {allowed.bundle} over {correction(allowed)} on {allowed.field}"
+}
+
+fn correction(named: Overwrite) -> Text { "{named.correction}{in_host(named)}" }
+
+fn in_host(named: Overwrite) -> Text {
+  if named.host is some(host) { " in {host}" } else { "" }
 }
 
 // Lists the bundles in the order in which they take effect. With a page, it's that page's history.

@@ -2,7 +2,7 @@
 // every field in every state. State `count` is the present site after the plan's first `count`
 // bundles.
 import ./forecast { Loss, Overwrite }
-import ./site { Bundle, Cell, Field, Site, cell_after }
+import ./site { Bundle, Cell, Field, Origin, Site, cell_after, is_newer, is_protected }
 
 pub spec fn cell_in(present: Site, plan: [Bundle], count: Int, field: Field) -> Cell? {
   cell_after(present.cells.get(field), field, plan, count)
@@ -36,15 +36,22 @@ pub spec fn links_hold(present: Site, plan: [Bundle]) -> Bool {
   }
 }
 
+// The overwrite names this bundle and exactly this correction, which was made after the bundle's
+// write of that field.
+pub spec fn is_over(overwrite: Overwrite, bundle: Bundle, correction: Origin) -> Bool {
+  is_protected(correction, bundle.origin(overwrite.field))
+    and overwrite.bundle == bundle.name
+    and overwrite.correction == correction.transaction
+    and overwrite.host == correction.host?.name
+}
+
 // The bundle at `index` changes a value that was made after it.
 pub spec fn overwrites(present: Site, plan: [Bundle], index: Int, overwrite: Overwrite) -> Bool {
   plan.get(index) is some(bundle)
     and cell_in(present, plan, index, overwrite.field) is some(before)
     and cell_in(present, plan, index + 1, overwrite.field) is some(after)
     and after.value != before.value
-    and before.version > bundle.version
-    and overwrite.bundle == bundle.name
-    and overwrite.correction == before.bundle
+    and is_over(overwrite, bundle, before.origin)
 }
 
 // A scheduled write never directly replaces a later-made correction without someone confirming it.
@@ -61,14 +68,12 @@ pub spec fn loses(bundle: Bundle, before: Cell?, loss: Loss) -> Bool {
   cell = before else return false
   value = bundle.writes.get(loss.overwrite.field) else return false
   cell.value != value
-    and loss.overwrite.bundle == bundle.name
     and if loss.is_direct {
-      cell.version > bundle.version and loss.overwrite.correction == cell.bundle
+      is_over(loss.overwrite, bundle, cell.origin)
     } else {
       cell.displaced is some(newest)
-        and newest.version > bundle.version
         and newest.wrote != value
-        and loss.overwrite.correction == newest.bundle
+        and is_over(loss.overwrite, bundle, newest.origin)
     }
 }
 
@@ -81,13 +86,13 @@ pub spec fn has_loss(present: Site, plan: [Bundle], loss: Loss) -> Bool {
   any index in 0..plan.size { loses_at(present, plan, index, loss) }
 }
 
-// Of the first `count` bundles that write the field, the one that was made last.
+// Of the first `count` bundles that write the field, the one whose write was made last.
 pub spec fn newest_writer(history: [Bundle], count: Int, field: Field) -> Bundle? {
   claim if result is some(newest) { newest.writes.has(field) }
   claim if count <= history.size {
     every index in 0..count {
       if history[index].writes.has(field) {
-        result is some(newest) and newest.version >= history[index].version
+        result is some(newest) and not is_newer(history[index].origin(field), newest.origin(field))
       }
     }
   }
@@ -96,7 +101,11 @@ pub spec fn newest_writer(history: [Bundle], count: Int, field: Field) -> Bundle
   earlier = newest_writer(history, count - 1, field)
   last = history[count - 1]
   if not last.writes.has(field) { return earlier }
-  if earlier is some(newest) and newest.version > last.version { earlier } else { last }
+  if earlier is some(newest) and is_newer(newest.origin(field), last.origin(field)) {
+    earlier
+  } else {
+    last
+  }
 }
 
 // The harm, told from all of a store's bundles in order of effect: one of them changes a field that
@@ -107,10 +116,8 @@ pub spec fn undoes(history: [Bundle], index: Int, overwrite: Overwrite) -> Bool 
     and cell_after(none, overwrite.field, history, index) is some(before)
     and before.value != value
     and newest_writer(history, index, overwrite.field) is some(correction)
-    and correction.version > bundle.version
     and correction.writes.get(overwrite.field) != some(value)
-    and overwrite.bundle == bundle.name
-    and overwrite.correction == correction.name
+    and is_over(overwrite, bundle, correction.origin(overwrite.field))
 }
 
 pub spec fn has_undoing(history: [Bundle], overwrite: Overwrite) -> Bool {
@@ -125,9 +132,8 @@ proof fn cell_knows_newest(history: [Bundle], count: Int, field: Field) {
     none => newest_writer(history, count, field) is none
     some(cell) => newest_writer(history, count, field) is some(writer)
       and writer.writes.get(field) == some(cell.newest().wrote)
-      and writer.name == cell.newest().bundle
-      and writer.version == cell.newest().version
-      and writer.version >= cell.version
+      and writer.origin(field) == cell.newest().origin
+      and not is_newer(cell.origin, writer.origin(field))
   }
 
   if count > 0 { cell_knows_newest(history, count - 1, field) }

@@ -26,7 +26,7 @@ pub table Verb | usage: Str {
   unlink       | "unlink PAGE:SLOT"
   cancel       | "cancel BUNDLE"
   move         | "move BUNDLE to TIME"
-  confirm      | "confirm BUNDLE over CORRECTION on PAGE[:SLOT]"
+  confirm      | "confirm BUNDLE over CORRECTION [in BUNDLE] on PAGE[:SLOT]"
   commit       | "commit"
 }
 
@@ -58,6 +58,10 @@ fn parse_link(word: Str) -> Field {
   (page, some(slot)) = word.cut(':') else fail Mistake.bad_link
   if slot.is_empty() or slot.has(':') { fail Mistake.bad_link }
   Field { ..parse_page(page), slot }
+}
+
+fn parse_field(word: Str) -> Field {
+  if word.has(':') { parse_link(word) } else { parse_page(word) }
 }
 
 // Words are split at ASCII spaces, so any other kind would end up unseen in a name. This is only
@@ -110,10 +114,10 @@ fn Draft.add(edit self, verb: Verb, words: [Str], line: Str) {
     ["unlink", link] => @set(parse_link(link), none)
     ["cancel", bundle] => @steps.push(:cancel(bundle))
     ["move", bundle, "to", when] => @steps.push(:move(bundle, parse_when(when)))
-    ["confirm", bundle, "over", correction, "on", name] => {
-      field = if name.has(':') { parse_link(name) } else { parse_page(name) }
-      @steps.push(:confirm(Overwrite { bundle, correction, field }))
-    }
+    ["confirm", bundle, "over", correction, "on", name] =>
+      @steps.push(:confirm(Overwrite { bundle, correction, field: parse_field(name) }))
+    ["confirm", bundle, "over", correction, "in", host, "on", name] =>
+      @steps.push(:confirm(Overwrite { bundle, correction, field: parse_field(name), host }))
     else => fail verb
   }
 }

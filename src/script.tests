@@ -17,6 +17,7 @@ const whole_language = """
     move morning to +1h30m
     move night to now
     confirm morning over fix on front:lead
+    confirm night over fix in morning on front:lead
   commit
   """
 
@@ -34,6 +35,7 @@ test "every kind of line" {
       :move("morning", :after(90m)),
       :move("night", :now),
       :confirm(Overwrite { bundle: "morning", correction: "fix", field: lead }),
+      :confirm(Overwrite { bundle: "night", correction: "fix", field: lead, host: "morning" }),
     ]),
   ]
 }

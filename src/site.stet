@@ -15,40 +15,88 @@ pub Field is Shown {
 // of none withdraws the page, or removes the link.
 pub type Writes = Map<Field, Text?>
 
+// The bundle that an amendment was made in.
+pub data Host { name: Text, version: Int }
+
+// The transaction that made a write. Only an amendment has a host.
+pub data Origin { transaction: Text, version: Int, host: Frozen<Host>? = none }
+
+// Among one transaction's writes to a field, its own edit is the oldest, and its amendments follow
+// in the order of their bundles' versions.
+pub spec fn is_newer(first: Origin, second: Origin) -> Bool {
+  if first.version != second.version { return first.version > second.version }
+  match (first.host, second.host) {
+    (none, _) => false
+    (some(_), none) => true
+    (some(one), some(other)) => one.version > other.version
+  }
+}
+
+// `write` needs confirming to replace `correction`. A transaction's own edit never does over that
+// transaction's amendments.
+pub spec fn is_protected(correction: Origin, write: Origin) -> Bool {
+  is_newer(correction, write) and not (write.host is none and write.version == correction.version)
+}
+
+fn Origin.is_newer_than(self, other: Origin) -> Bool {
+  claim result == is_newer(self, other)
+
+  if @version != other.version { return @version > other.version }
+  host = @host else return false
+  other_host = other.host else return true
+  host.version > other_host.version
+}
+
+pub fn Origin.is_protected_from(self, write: Origin) -> Bool {
+  claim result == is_protected(self, write)
+
+  if write.host is none { @version > write.version } else { @is_newer_than(write) }
+}
+
 // Writes that take effect together. `version` says when they were made, and `at` when they take
 // effect. Moving a bundle changes only `at`, so it can't make old words pass for new ones.
-pub data Bundle { name: Text, version: Int, at: Moment, writes: Frozen<Writes> }
+pub data Bundle {
+  name: Text,
+  version: Int,
+  at: Moment,
+  writes: Frozen<Writes>,
+  amended: Frozen<Map<Field, Origin>> = Frozen.of(Map()),  // This has each field's last amendment.
+}
 
-// What a bundle wrote to a field.
-pub data Correction { wrote: Text?, bundle: Text, version: Int }
+pub fn Bundle.origin(self, field: Field) -> Origin {
+  @amended.get(field) else Origin { transaction: @name, version: @version }
+}
 
-// A field's value, with the name and the version of the bundle that it came from. If an older
-// bundle has replaced the field's newest correction, `displaced` keeps that correction.
-pub data Cell { value: Text?, bundle: Text, version: Int, displaced: Frozen<Correction>? = none }
+// What was written to a field.
+pub data Correction { wrote: Text?, origin: Origin }
 
-// Of all the writes that the field has had, the one with the highest version.
+// A field's value, and where it came from. If an older write has replaced the field's newest
+// correction, `displaced` keeps that correction.
+pub data Cell { value: Text?, origin: Origin, displaced: Frozen<Correction>? = none }
+
+// The newest of all the writes that the field has had.
 pub fn Cell.newest(self) -> Frozen<Correction> {
-  @displaced else Frozen.of(Correction { wrote: @value, bundle: @bundle, version: @version })
+  @displaced else Frozen.of(Correction { wrote: @value, origin: @origin })
 }
 
 // Returns what a field holds once this bundle has written `value` over `before`. A bundle that only
 // repeats a later-made correction leaves it in place, so that it's still protected from the next.
-pub fn Bundle.write_over(self, before: read Cell?, value: Text?) -> Cell {
-  claim result == written(self, before, value)
+pub fn Bundle.write_over(self, field: Field, before: read Cell?, value: Text?) -> Cell {
+  claim result == written(@origin(field), before, value)
 
-  var after = Cell { value, bundle: @name, version: @version }
+  var after = Cell { value, origin: @origin(field) }
   cell = before else return after
-  if cell.version > @version and cell.value == value { return cell }
-  newest_version = cell.displaced?.version else cell.version
-  if newest_version > @version { after.displaced = cell.newest() }
+  if cell.origin.is_newer_than(after.origin) and cell.value == value { return cell }
+  newest = cell.displaced?.origin else cell.origin
+  if newest.is_newer_than(after.origin) { after.displaced = cell.newest() }
   after
 }
 
-pub spec fn written(bundle: Bundle, before: Cell?, value: Text?) -> Cell {
-  own = Cell { value, bundle: bundle.name, version: bundle.version }
+pub spec fn written(origin: Origin, before: Cell?, value: Text?) -> Cell {
+  own = Cell { value, origin }
   match before {
-    some(cell) if cell.value == value and cell.version > bundle.version => cell
-    some(cell) if cell.newest().version > bundle.version => Cell { ..own, displaced: cell.newest() }
+    some(cell) if cell.value == value and is_newer(cell.origin, origin) => cell
+    some(cell) if is_newer(cell.newest().origin, origin) => Cell { ..own, displaced: cell.newest() }
     else => own
   }
 }
@@ -58,7 +106,7 @@ pub spec fn cell_after(start: Cell?, field: Field, bundles: [Bundle], count: Int
   if count <= 0 or count > bundles.size { return start }
   before = cell_after(start, field, bundles, count - 1)
   value = bundles[count - 1].writes.get(field) else return before
-  written(bundles[count - 1], before, value)
+  written(bundles[count - 1].origin(field), before, value)
 }
 
 // A cell is never newer than all of the bundles that were applied to it.
@@ -69,11 +117,14 @@ pub proof fn no_newer_than(
   bundles: [Bundle],
   count: Int,
 ) {
-  require if start is some(cell) { cell.version <= version and cell.newest().version <= version }
-  require every bundle in bundles { bundle.version <= version }
+  require if start is some(cell) {
+    cell.origin.version <= version and cell.newest().origin.version <= version
+  }
+
+  require every bundle in bundles { bundle.origin(field).version <= version }
 
   claim if cell_after(start, field, bundles, count) is some(cell) {
-    cell.version <= version and cell.newest().version <= version
+    cell.origin.version <= version and cell.newest().origin.version <= version
   }
 
   if count > 0 { no_newer_than(version, start, field, bundles, count - 1) }
@@ -134,12 +185,14 @@ pub fn Site.put(edit self, field: Field, take cell: Cell) {
 pub fn Site.apply(edit self, bundle: Bundle) {
   claim every field: Field {
     @cells.get(field) == match bundle.writes.get(field) {
-      some(value) => some(written(bundle, (old @cells).get(field), value))
+      some(value) => some(written(bundle.origin(field), (old @cells).get(field), value))
       none => (old @cells).get(field)
     }
   }
 
-  for field, value in bundle.writes { @put(field, bundle.write_over(@cells.get(field), value)) }
+  for field, value in bundle.writes {
+    @put(field, bundle.write_over(field, @cells.get(field), value))
+  }
 }
 
 pub fn Site.apply_all(edit self, bundles: [Bundle]) {

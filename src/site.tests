@@ -30,5 +30,5 @@ test "a withdrawn page is hidden, and comes back with the links that it still ha
 
 test "repeating a correction leaves it as the field's source" {
   site = site_of([bundle(2, 0, [write("storm", "Two hurt")]), launch()])
-  expect site.cells[Field { page: "storm" }].bundle == "v2"
+  expect site.cells[Field { page: "storm" }].origin.transaction == "v2"
 }
