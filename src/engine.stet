@@ -276,7 +276,9 @@ fn Engine.check(self, commit: Commit, version: Int) {
   claim match schedule.planned(@timeline.waiting.bundles, commit, version) {
     some(wanted) => (if succeeds { @allows(wanted, commit.transaction) })
       and if fails Refusal.conflicts(_) { not @allows(wanted, commit.transaction) }
-    none => fails Refusal.time_has_passed(_) or fails Refusal.not_waiting(_)
+    none => fails Refusal.time_has_passed(_)
+      or fails Refusal.not_waiting(_)
+      or fails Refusal.no_edit(_, _)
   }
 
   var plan = copy @timeline.waiting

@@ -1,4 +1,4 @@
-import ./samples { at_second, edits, link, rearrange, second, unlink, withdraw, write }
+import ./samples { amend, at_second, drop, edits, link, rearrange, second, unlink, withdraw, write }
 import ./site { Field }
 import ./transaction { Step }
 
@@ -32,8 +32,8 @@ fn newsroom() -> Newsroom {
   room
 }
 
-fn confirm(bundle: Str, correction: Str) -> Step {
-  :confirm(forecast.Overwrite { bundle, correction, field: Field { page: "storm" } })
+fn confirm(bundle: Str, correction: Str, host: Text? = none) -> Step {
+  :confirm(forecast.Overwrite { bundle, correction, field: Field { page: "storm" }, host })
 }
 
 fn fix(take steps: List<Step>) -> Transaction {
@@ -186,6 +186,7 @@ test "a saved history that breaks a rule isn't opened" {
     fix([]),
     edits("x", :now, [link("storm", "next", "vote")]),
     rearrange("x", [:cancel("y")]),
+    rearrange("x", [drop("morning", "sport")]),
     edits("morning", at_second(20), [write("sport", "Won")]),
   ] {
     events = newsroom().events + [:committed(Commit { made_at: second(1), transaction })]
@@ -207,4 +208,59 @@ test "an edit of something that isn't there at its time is refused" {
   }
 
   room.commit(edits("x", at_second(10), [withdraw("vote"), unlink("vote", "also")]))
+}
+
+test "an amendment comes out with its bundle, and never after it" {
+  var room = newsroom()
+  room.commit(rearrange("x", [amend("morning", write("vote", "No")), drop("morning", "storm")]))
+  expect room.read_at(9, "vote") is none
+  expect room.read_at(10, "vote") == "No" and room.read_at(10, "storm") == "Two"
+  room.clock = each(9, 10)
+  late = rearrange("y", [amend("morning", write("vote", "Tied"))])
+  expect room.commit(late) fails Refusal.not_waiting("morning")
+}
+
+test "amendments act in order with cancels and moves" {
+  var room = newsroom()
+  no = amend("morning", write("vote", "No"))
+  expect room.commit(rearrange("x", [:cancel("morning"), no])) fails Refusal.not_waiting("morning")
+  own = edits("x", at_second(5), [write("sport", "Won")], [amend("x", write("sport", "Lost"))])
+  expect room.commit(own) fails Refusal.not_waiting("x")
+
+  steps: List<Step> = [no, :move("morning", :now)]
+  room.commit(rearrange("x", if each(true, false) { steps } else { steps.reversed() }))
+  expect room.read_at(0, "vote") == "No"
+}
+
+test "amending a field carries a correction, and excuses no other field" {
+  room = newsroom()
+  expect room.asks(fix([amend("morning", write("storm", "Over, three"))])).is_empty()
+  expect room.asks(fix([amend("morning", write("vote", "No"))])) == [confirm("morning", "fix")]
+}
+
+test "no confirmation over another write covers an amendment" {
+  var room = newsroom()
+  room.commit(edits("noon", at_second(20), [write("storm", "Calm")]))
+  room.commit(fix([
+    amend("morning", write("storm", "Over, three")),
+    :move("noon", at_second(5)),
+    confirm("noon", "fix"),
+  ]))
+  delay = Step.move("noon", at_second(20))
+  expect room.asks(rearrange("x", [delay])) == [confirm("noon", "fix", "morning")]
+  expect room.commit(rearrange("x", [
+    delay,
+    confirm("noon", each("fix", "morning")),
+  ])) fails Refusal.nothing_to_confirm(_)
+  room.commit(rearrange("x", [delay, confirm("noon", "fix", "morning")]))
+  expect room.asks(rearrange("y", [amend("morning", write("storm", "Over, four"))]))
+    == [confirm("noon", "y", "morning")]
+}
+
+test "an older store's overwrite doesn't block amending its bundle's other fields" {
+  var room = older_newsroom()
+  room.commit(rearrange("x", [amend("noon", write("sport", "Won"))]))
+  for step in [Step.move("noon", at_second(30)), drop("morning", "storm")] {
+    expect room.asks(rearrange("y", [step])) == [confirm("noon", "fix")]
+  }
 }

@@ -1,5 +1,6 @@
 // The words that the command prints. Each function returns whole lines.
 import time
+import ./amendment { Amendment }
 import ./engine { Outcome }
 import ./forecast { BrokenLink, Overwrite }
 import ./site { Bundle, Field, Page }
@@ -37,6 +38,7 @@ pub fn refusal(name: Str, reason: Refusal) -> Lines {
     :name_taken => ["a different transaction already has this name"]
     :time_has_passed(moment) => ["{stamp(moment)} has already passed"]
     :not_waiting(bundle) => ["no bundle named {bundle} is waiting"]
+    :no_edit(bundle, field) => ["{bundle} has no edit of {field}"]
     :missing(field) if field.slot is none => ["{field} isn't published at that time"]
     :missing(field) => ["there's no link {field} at that time"]
     :nothing_to_confirm(asked) => [
@@ -77,7 +79,9 @@ pub fn bundles(history: Timeline, only: Text?) -> Lines {
 }
 
 fn bundle(history: Timeline, shown: Bundle, state: Str, only: Text?) -> Lines {
-  edits = shown.writes.filter((field, _) => only is none or only == field.page).map(edit_lines)
+  edits = shown.writes
+    .filter((field, _) => only is none or only == field.page)
+    .map((field, value) => edit_lines(field, value))
   if edits.is_empty() { return [] }
   author = history.commits[shown.name].transaction.author
   heading = "{stamp(shown.at)} {state} {shown.name} (version {shown.version}, by {author})"
@@ -94,31 +98,41 @@ pub fn log(history: Timeline) -> Lines {
     var heading = "{stamp(commit.made_at)} {name} (version {version}, by {author})"
     if when is not :now { heading += " for {stamp(when.moment(commit.made_at))}" }
     lines.push(heading)
-    lines += steps.map(step => step_line(step, commit.made_at))
-    lines += writes.map(edit_lines).join([])
+    lines += steps.flat_map(step => step_lines(step, commit.made_at))
+    lines += writes.map((field, value) => edit_lines(field, value)).join([])
   }
 
   lines
 }
 
-fn step_line(step: Step, made_at: Moment) -> Text {
+fn step_lines(step: Step, made_at: Moment) -> Lines {
   match step {
-    :cancel(name) => "  cancel {name}"
-    :move(name, to) => "  move {name} to {stamp(to.moment(made_at))}"
-    :confirm(allowed) => "  {confirmation(allowed)}"
+    :cancel(name) => ["  cancel {name}"]
+    :move(name, to) => ["  move {name} to {stamp(to.moment(made_at))}"]
+    :confirm(allowed) => ["  {confirmation(allowed)}"]
+    :amend(made) => amendment_lines(made)
+  }
+}
+
+fn amendment_lines(made: Amendment) -> Lines {
+  start = "  amend {made.bundle} "
+  match made.change {
+    :set(value) => edit_lines(made.field, value, start)
+    :drop => ["{start}drop {made.field}"]
   }
 }
 
 // These are a script's lines, so that an editor can copy a bundle in order to replace it.
-fn edit_lines(field: Field, value: Text?) -> Lines {
+fn edit_lines(field: Field, value: Text?, start: Str = "  ") -> Lines {
   if field.slot is not none {
-    return [if value is some(target) { "  link {field} {target}" } else { "  unlink {field}" }]
+    target = value else return ["{start}unlink {field}"]
+    return ["{start}link {field} {target}"]
   }
 
-  text = value else return ["  withdraw {field}"]
+  text = value else return ["{start}withdraw {field}"]
   var lines = Lines()
   for line in text.split('\n') {
-    lines.push(if lines.is_empty() { "  write {field} {line}" } else { text_line(line) })
+    lines.push(if lines.is_empty() { "{start}write {field} {line}" } else { text_line(line) })
   }
 
   lines

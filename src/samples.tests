@@ -1,4 +1,5 @@
 // Short ways for tests to build bundles and transactions.
+import ./amendment { Amendment }
 import ./site { Bundle, Field, Site }
 import ./transaction { Step, Transaction, When }
 
@@ -34,3 +35,11 @@ pub fn edits(
 }
 
 pub fn rearrange(name: Str, take steps: List<Step>) -> Transaction { edits(name, :now, [], steps) }
+
+pub fn amend(name: Str, new: Write) -> Step {
+  :amend(Amendment { bundle: name, field: new.0, change: :set(new.1) })
+}
+
+pub fn drop(name: Str, page: Str, slot: Text? = none) -> Step {
+  :amend(Amendment { bundle: name, field: Field { page, slot }, change: :drop })
+}

@@ -1,4 +1,4 @@
-import ./samples { at_second, edits, rearrange, second, write }
+import ./samples { amend, at_second, drop, edits, rearrange, second, write }
 
 fn Schedule.apply_at_5(edit self, take transaction: Transaction, version: Int = 9) {
   @apply(Commit { made_at: second(5), transaction }, version)
@@ -51,4 +51,21 @@ test "the past and unknown bundles are refused" {
   expect waiting.apply_at_5(edits("x", at_second(4), [write("x", "")])) fails :time_has_passed(_)
   expect waiting.apply_at_5(rearrange("x", [:move("a", at_second(4))])) fails :time_has_passed(_)
   expect waiting.apply_at_5(rearrange("x", [:cancel("d")])) fails :not_waiting("d")
+}
+
+test "an amended bundle and its changed edits keep their places, and added edits go last" {
+  var waiting = three_waiting()
+  waiting.apply_at_5(rearrange("x", ["p", "q", "r", "s"].map(page => amend("a", write(page, "1")))))
+  waiting.apply_at_5(
+    rearrange("y", [
+      drop("a", "p"),
+      amend("a", write("q", "2")),
+      drop("a", "a"),
+      amend("a", write("a", "2")),
+    ]),
+    10,
+  )
+  expect summary(waiting.bundles) == "b2@10 a1@20 c3@20"
+  expect waiting.bundles[1].writes.map((field, text) => "{field}{text else ""}")
+    == ["q2", "r1", "s1", "a2"]
 }

@@ -1,11 +1,12 @@
 // Reads the scripts that README.md describes.
 import time
+import ./amendment { Amendment, Change }
 import ./forecast { Overwrite }
 import ./site { Field, Writes }
 import ./transaction { Step, Transaction, When }
 
 pub table Mistake | message: Str {
-  unknown_verb    | "expected begin, write, |, withdraw, link, unlink, cancel, move, confirm or commit"
+  unknown_verb    | "expected begin, write, |, withdraw, link, unlink, amend, cancel, move, confirm or commit"
   bad_time        | "a time is now, a delay such as +90m, or a date such as 2030-01-31T06:00:00Z"
   bad_page        | "a page's name can't be empty or have a colon"
   bad_link        | "a link is named PAGE:SLOT"
@@ -24,6 +25,7 @@ pub table Verb | usage: Str {
   withdraw     | "withdraw PAGE"
   link         | "link PAGE:SLOT TARGET"
   unlink       | "unlink PAGE:SLOT"
+  amend        | "amend BUNDLE, and then a write, withdraw, link or unlink, or drop PAGE[:SLOT]"
   cancel       | "cancel BUNDLE"
   move         | "move BUNDLE to TIME"
   confirm      | "confirm BUNDLE over CORRECTION [in BUNDLE] on PAGE[:SLOT]"
@@ -70,7 +72,42 @@ fn check_new_name(name: Str) {
   if name.char_list().any(c => c.is_space()) { fail Mistake.odd_space }
 }
 
-// A transaction whose commit hasn't been read yet. A `|` line adds to the field in `continued`.
+// Returns what follows the line's first words, with the spaces in front of it.
+fn after_words(line: Str, words: [Str]) -> Str {
+  var rest = line
+  for word in words { rest = rest.trim_start().trim_prefix(word) }
+  rest
+}
+
+// Reads a write, a withdrawal, a link or an unlink. Anything else fails with the verb's usage.
+fn parse_edit(verb: Verb, words: [Str], line: Str) -> (Field, Text?) {
+  parsed: (Field, Text?) = match words {
+    ["write", page, _, ..] => (parse_page(page), after_words(line, words[..2]).trim_start())
+    ["withdraw", page] => (parse_page(page), none)
+    ["link", link, target] => (parse_link(link), parse_page(target).page)
+    ["unlink", link] => (parse_link(link), none)
+    else => fail verb
+  }
+
+  if parsed is (field, some(_)) { check_new_name("{field}") }
+  parsed
+}
+
+// Reads what follows `amend BUNDLE`.
+fn parse_change(words: [Str], line: Str) -> (Field, Change) {
+  match words {
+    ["drop", name] => (parse_field(name), :drop)
+    else => {
+      (field, value) = parse_edit(:amend, words, line)
+      (field, :set(value))
+    }
+  }
+}
+
+// What a `|` line adds to.
+type Continued = write(Field) | last_step
+
+// A transaction whose commit hasn't been read yet.
 type Draft {
   first_line: Int,
   name: Text,
@@ -78,7 +115,7 @@ type Draft {
   when: When,
   writes: Writes = Map(),
   steps: List<Step> = [],
-  continued: Field? = none,
+  continued: Continued? = none,
 }
 
 fn Draft.begin(words: [Str], first_line: Int) -> Draft {
@@ -95,37 +132,42 @@ fn Draft.begin(words: [Str], first_line: Int) -> Draft {
   }
 }
 
-fn Draft.set(edit self, field: Field, take value: Text?) {
-  if value is not none { check_new_name("{field}") }
-  if @writes.has(field) { fail Mistake.written_twice }
-  @writes[field] = value
-}
-
 fn Draft.add(edit self, verb: Verb, words: [Str], line: Str) {
   @continued = none
   match words {
-    ["write", page, _, ..] => {
-      text = line.trim_prefix("write").trim_start().trim_prefix(page).trim_start()
-      @set(parse_page(page), text)
-      @continued = parse_page(page)
+    ["amend", bundle, _, ..] => {
+      (field, change) = parse_change(words[2..], after_words(line, words[..2]))
+      @steps.push(:amend(Amendment { bundle, field, change }))
+      if words[2] == "write" { @continued = :last_step }
     }
-    ["withdraw", page] => @set(parse_page(page), none)
-    ["link", link, target] => @set(parse_link(link), parse_page(target).page)
-    ["unlink", link] => @set(parse_link(link), none)
     ["cancel", bundle] => @steps.push(:cancel(bundle))
     ["move", bundle, "to", when] => @steps.push(:move(bundle, parse_when(when)))
     ["confirm", bundle, "over", correction, "on", name] =>
       @steps.push(:confirm(Overwrite { bundle, correction, field: parse_field(name) }))
     ["confirm", bundle, "over", correction, "in", host, "on", name] =>
       @steps.push(:confirm(Overwrite { bundle, correction, field: parse_field(name), host }))
-    else => fail verb
+    else => {
+      (field, value) = parse_edit(verb, words, line)
+      if @writes.has(field) { fail Mistake.written_twice }
+      if verb is :write { @continued = :write(field) }
+      @writes[field] = value
+    }
   }
 }
 
 fn Draft.continue_text(edit self, more: Str) {
-  field = @continued else fail Mistake.stray_text
-  edit text = @writes[field] else panic("only a write is continued")
-  text += "\n{more}"
+  continued = @continued else fail Mistake.stray_text
+  match continued {
+    :write(field) => {
+      edit text = @writes[field] else panic("only a write is continued")
+      text += "\n{more}"
+    }
+    :last_step => {
+      :amend(Amendment { change: :set(some(text)), .. }) =
+        edit @steps[@steps.size - 1] else panic("only a write is continued")
+      text += "\n{more}"
+    }
+  }
 }
 
 fn Draft.finish(take self) -> Transaction {

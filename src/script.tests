@@ -1,5 +1,5 @@
 import unicode
-import ./samples { at_second, edits, link, rearrange, unlink, withdraw, write }
+import ./samples { amend, at_second, drop, edits, link, rearrange, unlink, withdraw, write }
 
 const whole_language = """
   # A comment
@@ -18,6 +18,13 @@ const whole_language = """
     move night to now
     confirm morning over fix on front:lead
     confirm night over fix in morning on front:lead
+    amend  write  write  amend  write  #2
+    |  more
+    amend night withdraw storm
+    amend night link front:lead vote
+    amend night unlink front:lead
+    amend night drop front:lead
+    amend night drop storm
   commit
   """
 
@@ -36,6 +43,12 @@ test "every kind of line" {
       :move("night", :now),
       :confirm(Overwrite { bundle: "morning", correction: "fix", field: lead }),
       :confirm(Overwrite { bundle: "night", correction: "fix", field: lead, host: "morning" }),
+      amend("write", write("amend", "write  #2\n more")),
+      amend("night", withdraw("storm")),
+      amend("night", link("front", "lead", "vote")),
+      amend("night", unlink("front", "lead")),
+      drop("night", "front", "lead"),
+      drop("night", "storm"),
     ]),
   ]
 }
@@ -62,6 +75,18 @@ expect error_in("begin t by ann; write a b; begin u by bob") == (1, :mistake(:no
 expect error_in("begin t by ann; write a b; commit at +1h") == (3, :usage(:commit))
 expect error_in("begin t by ann; commit") == (2, :mistake(:empty))
 expect error_in("begin t by ann at +1h; cancel u; commit") == (3, :mistake(:timed_steps))
+expect error_in("begin t by ann at +1h; amend u drop a; commit") == (3, :mistake(:timed_steps))
+expect error_in("begin t by ann; amend u write a\u{a0}b c") == (2, :mistake(:odd_space))
+
+test "an amendment has to be whole, and only its write takes more lines" {
+  for rest in ["", "u", "u write a", "u drop", "u drop a b", "u cancel v", "u amend v drop a"] {
+    expect error_in("begin t by ann; amend {rest}") == (2, :usage(:amend))
+  }
+
+  for rest in ["link a:b c", "withdraw a", "drop a"] {
+    expect error_in("begin t by ann; write a b; amend u {rest}; | c") == (4, :mistake(:stray_text))
+  }
+}
 
 test "a script that's cut short never gives part of a transaction" {
   whole = parse(whole_language)
@@ -90,6 +115,12 @@ fn new_names(made: Transaction) -> List<Text> {
   var names: List<Text> = [made.name, made.author]
   for field, value in made.writes {
     if value is not none { names += [field.page, field.slot else field.page] }
+  }
+
+  for step in made.steps {
+    if step is :amend(Amendment { field, change: :set(some(_)), .. }) {
+      names += [field.page, field.slot else field.page]
+    }
   }
 
   names

@@ -46,11 +46,18 @@ pub type Timeline {
       == any _, commit in @commits { commit.transaction.steps.has(:confirm(overwrite)) }
   }
 
-// The bundle has the name and the writes of the commit that its version counts to.
+// The bundle has the name of the commit that its version counts to, and that commit's writes apart
+// from those that a later commit amended.
 spec fn comes_from(bundle: Bundle, commits: [Commit]) -> Bool {
   commits.get(bundle.version - 1) is some(commit)
     and commit.transaction.name == bundle.name
-    and identical(commit.transaction.writes, bundle.writes)
+    and (if bundle.amended.is_empty() { identical(commit.transaction.writes, bundle.writes) })
+    and every field: Field {
+      match bundle.amended.get(field) {
+        some(origin) => bundle.version < origin.version <= commits.size
+        none => bundle.writes.get(field) == commit.transaction.writes.get(field)
+      }
+    }
 }
 
 pub spec fn Timeline.ledger(self) -> Ledger {

@@ -1,4 +1,5 @@
 // What an editor asks for, and the reasons why it may be refused.
+import ./amendment { Amendment }
 import ./forecast { Findings, Overwrite }
 import ./site { Field, Writes }
 
@@ -13,7 +14,11 @@ pub fn When.moment(self, now: Moment) -> Moment {
 }
 
 // A change to the bundles that are already waiting.
-pub type Step = cancel(bundle: Text) | move(bundle: Text, to: When) | confirm(Overwrite)
+pub type Step =
+  | cancel(bundle: Text)
+  | move(bundle: Text, to: When)
+  | confirm(Overwrite)
+  | amend(Amendment)
 
 // The steps happen at once. The writes, if there are any, become a bundle that has the
 // transaction's name and takes effect at `when`.
@@ -46,6 +51,7 @@ pub type Refusal =
   | name_taken
   | time_has_passed(Moment)
   | not_waiting(bundle: Text)
+  | no_edit(bundle: Text, field: Field)
   | missing(Field)
   | nothing_to_confirm(Overwrite)
   | conflicts(Findings)
