@@ -279,6 +279,7 @@ fn Engine.check(self, commit: Commit, version: Int) {
     none => fails Refusal.time_has_passed(_)
       or fails Refusal.not_waiting(_)
       or fails Refusal.no_edit(_, _)
+      or fails Refusal.not_once(_, _, _, _)
   }
 
   var plan = copy @timeline.waiting

@@ -39,6 +39,9 @@ pub fn refusal(name: Str, reason: Refusal) -> Lines {
     :time_has_passed(moment) => ["{stamp(moment)} has already passed"]
     :not_waiting(bundle) => ["no bundle named {bundle} is waiting"]
     :no_edit(bundle, field) => ["{bundle} has no edit of {field}"]
+    :not_once(bundle, field, phrase, count) => [
+      "\"{phrase}\" occurs {count} times in {bundle}'s {field}",
+    ]
     :missing(field) if field.slot is none => ["{field} isn't published at that time"]
     :missing(field) => ["there's no link {field} at that time"]
     :nothing_to_confirm(asked) => [
@@ -118,6 +121,7 @@ fn amendment_lines(made: Amendment) -> Lines {
   start = "  amend {made.bundle} "
   match made.change {
     :set(value) => edit_lines(made.field, value, start)
+    :replace(phrase, replacement) => ["{start}replace {made.field} {phrase} => {replacement}"]
     :drop => ["{start}drop {made.field}"]
   }
 }

@@ -43,3 +43,7 @@ pub fn amend(name: Str, new: Write) -> Step {
 pub fn drop(name: Str, page: Str, slot: Text? = none) -> Step {
   :amend(Amendment { bundle: name, field: Field { page, slot }, change: :drop })
 }
+
+pub fn reword(name: Str, page: Str, phrase: Str, replacement: Str) -> Step {
+  :amend(Amendment { bundle: name, field: Field { page }, change: :replace(phrase, replacement) })
+}

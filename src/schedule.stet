@@ -202,6 +202,7 @@ pub fn Schedule.apply(edit self, commit: Commit, version: Int) {
     none => fails Refusal.time_has_passed(_)
       or fails Refusal.not_waiting(_)
       or fails Refusal.no_edit(_, _)
+      or fails Refusal.not_once(_, _, _, _)
   }
 
   // Nothing is given a time in the past.

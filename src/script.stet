@@ -11,6 +11,7 @@ pub table Mistake | message: Str {
   bad_page        | "a page's name can't be empty or have a colon"
   bad_link        | "a link is named PAGE:SLOT"
   odd_space       | "a name has an unusual space in it or beside it, such as a no-break space"
+  bad_replace     | "a replace needs some text on each side of =>"
   written_twice   | "this transaction already changes that"
   stray_text      | "a line that starts with | has to follow a write"
   not_begun       | "this line has to come between begin and commit"
@@ -25,7 +26,7 @@ pub table Verb | usage: Str {
   withdraw     | "withdraw PAGE"
   link         | "link PAGE:SLOT TARGET"
   unlink       | "unlink PAGE:SLOT"
-  amend        | "amend BUNDLE, and then a write, withdraw, link or unlink, or drop PAGE[:SLOT]"
+  amend        | "amend BUNDLE, and then a write, withdraw, link or unlink, replace PAGE OLD => NEW, or drop PAGE[:SLOT]"
   cancel       | "cancel BUNDLE"
   move         | "move BUNDLE to TIME"
   confirm      | "confirm BUNDLE over CORRECTION [in BUNDLE] on PAGE[:SLOT]"
@@ -93,9 +94,16 @@ fn parse_edit(verb: Verb, words: [Str], line: Str) -> (Field, Text?) {
   parsed
 }
 
+fn parse_replace(rest: Str) -> Change {
+  (phrase, some(replacement)) = rest.cut_text(" => ") else fail Mistake.bad_replace
+  if phrase.trim().is_empty() or replacement.trim().is_empty() { fail Mistake.bad_replace }
+  :replace(phrase.trim(), replacement.trim())
+}
+
 // Reads what follows `amend BUNDLE`.
 fn parse_change(words: [Str], line: Str) -> (Field, Change) {
   match words {
+    ["replace", page, ..] => (parse_page(page), parse_replace(after_words(line, words[..2])))
     ["drop", name] => (parse_field(name), :drop)
     else => {
       (field, value) = parse_edit(:amend, words, line)

@@ -1,5 +1,5 @@
 import unicode
-import ./samples { amend, at_second, drop, edits, link, rearrange, unlink, withdraw, write }
+import ./samples { amend, at_second, drop, edits, link, rearrange, reword, unlink, withdraw, write }
 
 const whole_language = """
   # A comment
@@ -25,6 +25,7 @@ const whole_language = """
     amend night unlink front:lead
     amend night drop front:lead
     amend night drop storm
+    amend night replace =>  a=>b  c   =>   d => e
   commit
   """
 
@@ -49,6 +50,7 @@ test "every kind of line" {
       amend("night", unlink("front", "lead")),
       drop("night", "front", "lead"),
       drop("night", "storm"),
+      reword("night", "=>", "a=>b  c", "d => e"),
     ]),
   ]
 }
@@ -83,9 +85,18 @@ test "an amendment has to be whole, and only its write takes more lines" {
     expect error_in("begin t by ann; amend {rest}") == (2, :usage(:amend))
   }
 
-  for rest in ["link a:b c", "withdraw a", "drop a"] {
+  for rest in ["link a:b c", "withdraw a", "drop a", "replace a b => c"] {
     expect error_in("begin t by ann; write a b; amend u {rest}; | c") == (4, :mistake(:stray_text))
   }
+}
+
+test "a replace needs a page, and both of its texts" {
+  for rest in ["", "b", "b=>c", "=> c", "=> b => c", "b =>", "b =>  ", "=>"] {
+    expect error_in("begin t by ann; amend u replace a {rest}") == (2, :mistake(:bad_replace))
+  }
+
+  expect error_in("begin t by ann; amend u replace a:b c => d") == (2, :mistake(:bad_page))
+  expect error_in("begin t by ann; amend u replace a \u{a0} => -; commit") is none
 }
 
 test "a script that's cut short never gives part of a transaction" {

@@ -52,6 +52,7 @@ pub type Refusal =
   | time_has_passed(Moment)
   | not_waiting(bundle: Text)
   | no_edit(bundle: Text, field: Field)
+  | not_once(bundle: Text, field: Field, phrase: Text, count: Int)
   | missing(Field)
   | nothing_to_confirm(Overwrite)
   | conflicts(Findings)
