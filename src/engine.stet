@@ -284,11 +284,35 @@ fn Engine.check(self, commit: Commit, version: Int) {
 
   var plan = copy @timeline.waiting
   plan.apply(commit, version)
-  if forecast.find_missing(@timeline.present, plan.bundles, version) is some(field) {
-    fail Refusal.missing(field)
+  for name, fields in commit.transaction.amended() {
+    @check_amended(plan.bundles, name, fields)
+    @check_edits(plan.bundles, name, version)
   }
 
+  @check_edits(plan.bundles, commit.transaction.name, version)
   @check_plan(plan.bundles, commit.transaction)
+}
+
+// A bundle that was then canceled isn't in the plan, and needs no check.
+fn Engine.check_amended(self, plan: [Bundle], name: Text, fields: Set<Field>) {
+  after = plan.first_where(bundle => bundle.name == name) else return
+  before = @timeline.waiting.bundles.first_where(bundle => bundle.name == name)
+    else panic("only a waiting bundle is amended")
+
+  for field in fields {
+    if after.writes.get(field) == before.writes.get(field) {
+      fail Refusal.nothing_to_amend(name, field)
+    }
+  }
+
+  if after.writes.is_empty() { fail Refusal.emptied(name) }
+}
+
+fn Engine.check_edits(self, plan: [Bundle], name: Text, version: Int) {
+  index = plan.find_where(bundle => bundle.name == name) else return
+  if forecast.find_missing(@timeline.present, plan, index, version) is some(field) {
+    fail Refusal.missing(field)
+  }
 }
 
 // An older store may have indirect losses that nobody was asked to confirm. One of those is let be,

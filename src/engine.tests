@@ -1,4 +1,6 @@
-import ./samples { amend, at_second, drop, edits, link, rearrange, second, unlink, withdraw, write }
+import ./samples {
+  amend, at_second, drop, edits, link, rearrange, reword, second, unlink, withdraw, write,
+}
 import ./site { Field }
 import ./transaction { Step }
 
@@ -263,4 +265,55 @@ test "an older store's overwrite doesn't block amending its bundle's other field
   for step in [Step.move("noon", at_second(30)), drop("morning", "storm")] {
     expect room.asks(rearrange("y", [step])) == [confirm("noon", "fix")]
   }
+}
+
+test "amendments that leave a field as they found it are refused, unless the bundle is canceled" {
+  cases: List<List<Step>> = [
+    [amend("morning", write("vote", "Yes"))],
+    [reword("morning", "vote", "Yes", "No"), reword("morning", "vote", "No", "Yes")],
+    [drop("morning", "vote"), amend("morning", write("vote", "Yes"))],
+    [amend("morning", write("sport", "Won")), drop("morning", "sport")],
+  ]
+
+  for steps in cases {
+    var room = newsroom()
+    useful = amend("morning", write("storm", "Calm"))
+    expect room.commit(rearrange("x", [useful] + steps)) fails Refusal.nothing_to_amend(
+      "morning",
+      _,
+    )
+    room.commit(rearrange("x", steps + [:cancel("morning")]))
+  }
+}
+
+test "a bundle may be emptied on the way, but not left so" {
+  var room = newsroom()
+  steps: List<Step> = [
+    drop("morning", "storm"),
+    drop("morning", "vote"),
+    drop("morning", "vote", "also"),
+  ]
+  expect room.commit(rearrange("x", steps)) fails Refusal.emptied("morning")
+  room.commit(rearrange("x", steps + [amend("morning", write("sport", "Won"))]))
+}
+
+test "an amended edit needs its page or link, and one that has become pointless is let be" {
+  var room = newsroom()
+  for stray in [withdraw("vote"), unlink("vote", "also"), link("sport", "top", "storm")] {
+    expect room.commit(rearrange("x", [amend("morning", stray)])) fails Refusal.missing(_)
+  }
+
+  room.commit(edits("match", :now, [write("sport", "Won")]))
+  room.commit(rearrange("expire", [amend("morning", withdraw("sport"))]))
+  room.commit(edits("pull", :now, [withdraw("sport")]))
+  room.commit(rearrange("x", [amend("morning", write("vote", "No"))]))
+}
+
+test "a page that comes out together with an amended bundle can take a link, but not be withdrawn" {
+  var room = newsroom()
+  room.commit(edits("match", at_second(10), [write("sport", "Won")]))
+  expect room.commit(rearrange("x", [amend("morning", withdraw("sport"))])) fails Refusal.missing(_)
+  top = amend("morning", link("sport", "top", "storm"))
+  expect room.commit(rearrange("x", [top, :move("morning", at_second(9))])) fails Refusal.missing(_)
+  room.commit(rearrange("x", [top]))
 }

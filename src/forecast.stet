@@ -234,17 +234,21 @@ pub fn has_broken_link(present: Site) -> Bool {
   false
 }
 
-// Returns a page or a link that the bundle with this version removes, or a page that it puts a link
-// on, which won't be there at its time. That's most likely a typo, and a mistyped withdrawal
-// mustn't be reported as done.
-pub fn find_missing(present: Site, plan: [Bundle], version: Int) -> Field? {
-  index = try plan.find_where(bundle => bundle.version == version)
-  for field, value in plan[index].writes {
+// Looks at the edits that this version made in the bundle at `index`. Returns a page or a link that
+// they remove, or a page that they put a link on, which won't be there at the bundle's time. That's
+// most likely a typo, and a mistyped withdrawal mustn't be reported as done.
+pub fn find_missing(present: Site, plan: [Bundle], index: Int, version: Int) -> Field? {
+  bundle = plan[index]
+
+  // An amended bundle may be followed by others that come out together with it.
+  due = plan.partition_point(other => other.at <= bundle.at)
+  for field, value in bundle.writes {
+    if bundle.origin(field).version != version { continue }
     if value is none {
       if not has_value_after(present, plan[..index], field) { return field }
-    } else {
+    } else if field.slot is not none {
       page = Field { page: field.page }
-      if not has_value_after(present, plan[..index + 1], page) { return page }
+      if not has_value_after(present, plan[..due], page) { return page }
     }
   }
 

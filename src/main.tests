@@ -263,6 +263,20 @@ test "each other refusal gives its reason" with scenarios {
       ("x", "unlink front:top", "there's no link front:top at that time"),
       ("x", "confirm a over b on c", "nothing to confirm: a wouldn't overwrite b on c"),
       ("x", "confirm a over b in c on d", "nothing to confirm: a wouldn't overwrite b in c on d"),
+      ("x", "amend launch drop storm", "no bundle named launch is waiting"),
+      ("x", "amend morning drop a:b; cancel c", "morning has no edit of a:b"),
+      ("x", "amend morning replace storm as => is", `"as" occurs 2 times in morning's storm`),
+      ("x", "amend morning withdraw a; confirm a over b on c", "a isn't published at that time"),
+      (
+        "x",
+        "amend morning withdraw a; amend morning link front:lead vote",
+        "nothing to amend: front:lead would be unchanged in morning",
+      ),
+      (
+        "x",
+        "amend morning drop storm; amend morning drop vote; amend morning drop front:lead",
+        "morning would be empty, so cancel it instead",
+      ),
     ] {
       expect submit("begin {name} by bob; {line}; commit")
         == refused(["{name}: refused", "  {reason}"])

@@ -42,6 +42,8 @@ pub fn refusal(name: Str, reason: Refusal) -> Lines {
     :not_once(bundle, field, phrase, count) => [
       "\"{phrase}\" occurs {count} times in {bundle}'s {field}",
     ]
+    :nothing_to_amend(bundle, field) => ["nothing to amend: {field} would be unchanged in {bundle}"]
+    :emptied(bundle) => ["{bundle} would be empty, so cancel it instead"]
     :missing(field) if field.slot is none => ["{field} isn't published at that time"]
     :missing(field) => ["there's no link {field} at that time"]
     :nothing_to_confirm(asked) => [

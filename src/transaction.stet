@@ -45,6 +45,16 @@ pub fn Transaction.moved(self) -> List<Text> {
   @steps.filter_map(step => if step is :move(bundle, _) { some(bundle) } else { none })
 }
 
+// Returns the fields that it amends in each bundle, in the order in which it first names them.
+pub fn Transaction.amended(self) -> Map<Text, Set<Field>> {
+  var fields = Map<Text, Set<Field>>()
+  for step in @steps {
+    if step is :amend(made) { fields.get_or_insert(made.bundle, Set()).add(made.field) }
+  }
+
+  fields
+}
+
 pub data Commit { made_at: Moment, transaction: Transaction }
 
 pub type Refusal =
@@ -53,6 +63,8 @@ pub type Refusal =
   | not_waiting(bundle: Text)
   | no_edit(bundle: Text, field: Field)
   | not_once(bundle: Text, field: Field, phrase: Text, count: Int)
+  | nothing_to_amend(bundle: Text, field: Field)
+  | emptied(bundle: Text)
   | missing(Field)
   | nothing_to_confirm(Overwrite)
   | conflicts(Findings)
