@@ -337,6 +337,114 @@ test "the timeline is in order of effect, and the log in the order made" with sc
   })
 }
 
+const drafts = """
+  begin launch by ann; write front The Daily; write storm Two hurt; link front:lead storm; commit
+  begin morning by ann at 2040-03-01T06:00:00Z
+    write storm Storm passes
+    | Two hurt
+    write budget The budgte is out
+    link budget:see storm
+    write rumor Mayor to quit
+    link front:lead budget
+  commit
+  begin noon by ann at 2040-03-01T12:00:00Z; write storm Roads open; | Two hurt; commit
+  """
+
+const extra = """
+  begin extra by cy
+    amend morning write tax Tax rises
+    | in May
+    amend morning replace tax May => June
+    amend morning link budget:also tax
+    amend morning write budget The budget is in
+    amend morning drop rumor
+    amend morning replace storm passes => is over
+    confirm noon over extra in morning on storm
+  commit
+  """
+
+test "a waiting bundle is amended, and each amendment is protected" with scenarios {
+  scenarios.run(main, autostart: false, () => {
+    set_clock(0h)
+    expect run_command("init news") == CommandResult {}
+    typo = "by cy; amend morning replace budget budgte => budget; commit"
+    toll = "begin toll by bob; write storm Three hurt"
+    three = "replace storm Two hurt => Three hurt"
+    expect submit("{drafts}; begin typo {typo}; {toll}; amend morning {three}; commit") == refused([
+      "launch: committed as version 1",
+      "morning: committed as version 2, waiting until 2040-03-01T06:00:00Z",
+      "noon: committed as version 3, waiting until 2040-03-01T12:00:00Z",
+      "typo: committed as version 4",
+      "toll: refused",
+      "  noon would overwrite the correction of storm that toll made in morning after it",
+      "    to allow that, add: confirm noon over toll in morning on storm",
+    ])
+
+    delay = "begin delay by cy; move morning to 2040-03-01T13:00:00Z; commit"
+    expect submit("{toll}; amend noon {three}; amend morning {three}; commit; {delay}") == refused([
+      "toll: committed as version 5",
+      "delay: refused",
+      "  morning would overwrite the correction of storm that toll made in noon after it",
+      "    to allow that, add: confirm morning over toll in noon on storm",
+    ])
+
+    lead = "begin lead by bob; write vote Passed; link front:lead vote"
+    expect submit("{lead}; amend morning write vote Passed by one; commit")
+      == refused(["lead: refused", asks("morning", "lead", "front:lead")])
+    expect submit("{extra}; begin spike by bob; amend morning drop tax; commit") == refused([
+      "extra: committed as version 6",
+      "spike: refused",
+      "  at 2040-03-01T06:00:00Z, budget:also would link to tax, which wouldn't be published",
+    ])
+    expect submit("begin typo {typo}; begin typo-2 {typo}") == refused([
+      "typo: already committed as version 4",
+      "typo-2: refused",
+      `  "budgte" occurs 0 times in morning's budget`,
+    ])
+
+    expect run_command("timeline news budget") == printed([
+      "2040-03-01T06:00:00Z waiting morning (version 2, by ann, amended in typo, toll, extra)",
+      "  write budget The budget is in",
+      "  link budget:see storm",
+      "  link budget:also tax",
+    ])
+    expect run_command("preview news 2040-03-01T06:00:00Z") == printed([
+      "budget\n  | The budget is in\n  also -> tax\n  see -> storm",
+      "front\n  | The Daily\n  lead -> budget",
+      "storm\n  | Storm is over\n  | Three hurt",
+      "tax\n  | Tax rises\n  | in June",
+    ])
+  })
+}
+
+test "the timeline shows a released bundle as amended, and the log as it was made" with scenarios {
+  with_newsroom(() => {
+    made = lines_of("log news")
+    steps: Lines = [
+      "  amend morning write vote It failed",
+      "  | by two",
+      "  amend morning replace vote two => two => three",
+      "  move morning to 2030-01-01T07:00:00Z",
+      "  amend morning unlink front:lead",
+      "  amend morning link front:top vote",
+      "  amend morning drop storm",
+      "  amend morning withdraw storm",
+    ]
+    expect submit("begin fix by bob; {steps.join("; ")}; commit").exit_code == 0
+    scenarios.power_loss()
+    set_clock(8h)
+    expect lines_of("log news") == made + ["2030-01-01T00:00:00Z fix (version 3, by bob)"] + steps
+    expect lines_of("timeline news")[4..] == [
+      "2030-01-01T07:00:00Z released morning (version 2, by ann, amended in fix)",
+      "  write vote It failed",
+      "  | by two => three",
+      "  unlink front:lead",
+      "  link front:top vote",
+      "  withdraw storm",
+    ]
+  })
+}
+
 test "bad input commits nothing" with scenarios {
   with_newsroom(() => {
     expect submit("begin a by bob; write a A; commit; begin b")
@@ -454,6 +562,8 @@ table Rival | arguments: Str | lines: Str {
   creator   | "init news"    | ""
   canceler  | "run news"     | "begin kill by cy; cancel morning; commit"
   linker    | "run news"     | "begin more by bob at 2030-01-01T09:00:00Z; link storm:also vote; commit"
+  amender   | "run news"     | "begin tie by cy; amend morning replace vote passed => tied; commit"
+  rewriter  | "run news"     | "begin no by bob; amend morning replace vote passed => fell; commit"
 }
 
 test "two commands at once act as if one ran after the other" (

@@ -79,18 +79,32 @@ fn in_host(named: Overwrite) -> Text {
 
 // Lists the bundles in the order in which they take effect. With a page, it's that page's history.
 pub fn bundles(history: Timeline, only: Text?) -> Lines {
-  history.released.flat_map(entry => bundle(history, entry, "released", only))
-    + history.waiting.bundles.flat_map(entry => bundle(history, entry, "waiting", only))
+  amenders = amenders_of(history)
+  history.released.flat_map(entry => bundle(history, amenders, entry, "released", only))
+    + history.waiting.bundles.flat_map(entry => bundle(history, amenders, entry, "waiting", only))
 }
 
-fn bundle(history: Timeline, shown: Bundle, state: Str, only: Text?) -> Lines {
-  edits = shown.writes
-    .filter((field, _) => only is none or only == field.page)
-    .map((field, value) => edit_lines(field, value))
-  if edits.is_empty() { return [] }
-  author = history.commits[shown.name].transaction.author
-  heading = "{stamp(shown.at)} {state} {shown.name} (version {shown.version}, by {author})"
-  [heading] + edits.join([])
+// For each amended bundle, the transactions that amended it, in order.
+type Amenders = Map<Text, Set<Text>>
+
+fn amenders_of(history: Timeline) -> Amenders {
+  var amenders = Amenders()
+  for name, commit in history.commits {
+    for step in commit.transaction.steps {
+      if step is :amend(made) { amenders.get_or_insert(made.bundle, Set()).add(name) }
+    }
+  }
+
+  amenders
+}
+
+fn bundle(history: Timeline, amenders: Amenders, shown: Bundle, state: Str, only: Text?) -> Lines {
+  writes = shown.writes.filter((field, _) => only is none or only == field.page)
+  if writes.is_empty() { return [] }
+  var about = "version {shown.version}, by {history.commits[shown.name].transaction.author}"
+  if amenders.get(shown.name) is some(names) { about += ", amended in {names.keys().join(", ")}" }
+  heading = "{stamp(shown.at)} {state} {shown.name} ({about})"
+  [heading] + writes.map((field, value) => edit_lines(field, value)).join([])
 }
 
 // Lists the transactions in the order in which they were made, including those whose bundles were
