@@ -1,6 +1,7 @@
 // Compares the engine with a slow model that shares none of its logic. The model keeps one list of
 // entries, and works out each moment from the beginning.
 import random
+import ./amendment { Amendment, Change }
 import ./engine { Engine }
 import ./forecast { Overwrite }
 import ./samples { at_second, edits, second }
@@ -12,7 +13,10 @@ const page_names: List<Text> = ["a", "b", "c"]
 const slots: List<Text> = ["x", "y"]
 const max_delay = 5
 
-data Entry { name: Text, made: Int, time: Int, writes: List<samples.Write> }
+// `age` is when its transaction was made, and then when the entry that it amended was, or else -1.
+data Edit { field: Field, value: Text?, maker: Text, host: Text?, age: (Int, Int) }
+
+data Entry { name: Text, made: Int, time: Int, writes: List<Edit> }
 
 // The entries are in the order in which they were last given a time.
 data Model { entries: List<Entry> = [], confirmed: List<Overwrite> = [] }
@@ -20,7 +24,8 @@ data Model { entries: List<Entry> = [], confirmed: List<Overwrite> = [] }
 fn Model.values_at(self, time: Int) -> Map<Field, Text> {
   var values = Map<Field, Text>()
   for entry in @entries.filter(entry => entry.time <= time).sorted_by(entry => entry.time) {
-    for (field, value) in entry.writes {
+    for write in entry.writes {
+      Edit { field, value, .. } = write
       if value is some(text) { values[field] = text } else { values.swap_remove(field) }
     }
   }
@@ -50,28 +55,35 @@ fn Model.links_hold_from(self, now: Int) -> Bool {
 // Each time a field changes, looks back for the newest of the entries that wrote its old value, and
 // then for the newest of all that wrote the field.
 fn Model.unconfirmed(self, now: Int) -> List<Overwrite> {
-  var found = List<Overwrite>(), writers = Map<Field, List<(Entry, Text?)>>()
+  var found = List<Overwrite>(), history = Map<Field, List<Edit>>()
   for entry in @entries.sorted_by(entry => entry.time) {
-    for (field, value) in entry.writes {
-      edit earlier = writers.get_or_insert(field, [])
-      if earlier.last() is some((_, before)) and before != value and entry.time >= now {
-        since = (earlier.find_last_where(writer => writer.1 != before) else -1) + 1
+    for write in entry.writes {
+      Edit { field, value, .. } = write
+      edit earlier = history.get_or_insert(field, [])
+      if earlier.last() is some(before) and before.value != value and entry.time >= now {
+        since = (earlier.find_last_where(other => other.value != before.value) else -1) + 1
         for start in [since, 0] {
-          (newest, corrected) = earlier[start..].max_by(writer => writer.0.made) else continue
-          if newest.made > entry.made and corrected != value {
-            found.push_unique(Overwrite { bundle: entry.name, correction: newest.name, field })
+          newest = earlier[start..].max_by(other => other.age) else continue
+          is_own_edit = write.host is none and write.maker == newest.maker
+          if newest.age > write.age and newest.value != value and not is_own_edit {
+            found.push_unique(Overwrite {
+              bundle: entry.name,
+              correction: newest.maker,
+              field,
+              host: newest.host,
+            })
           }
         }
       }
 
-      earlier.push((entry, value))
+      earlier.push(write)
     }
   }
 
   found.filter(overwrite => not @confirmed.has(overwrite))
 }
 
-// Cancels the entry if there's no time. Like `add`, it returns whether the request makes sense.
+// Cancels the entry if there's no time. Like `amend`, it returns whether the request makes sense.
 fn Model.move(edit self, name: Str, time: Int?, now: Int) -> Bool {
   index = @entries.find_where(entry => entry.name == name) else return false
   entry = @entries.remove(index)
@@ -80,13 +92,60 @@ fn Model.move(edit self, name: Str, time: Int?, now: Int) -> Bool {
   later >= now
 }
 
-fn Model.add(edit self, entry: Entry, now: Int) -> Bool {
-  before = @values_at(entry.time)
-  @entries.push(entry)
-  after = @values_at(entry.time)
-  entry.time >= now and entry.writes.all(((field, value)) => {
-    if value is none { before.has(field) } else { after.has(Field { page: field.page }) }
-  })
+fn Model.amend(edit self, asked: Amendment, made: Int) -> Bool {
+  edit entry = @entries.first_where(entry => entry.name == asked.bundle) else return false
+  place = entry.writes.find_where(write => write.field == asked.field)
+  value: Text? = match asked.change {
+    :set(new) => new
+    :drop => {
+      index = place else return false
+      _ = entry.writes.remove(index)
+      return true
+    }
+    :replace(phrase, replacement) => {
+      index = place else return false
+      text = entry.writes[index].value else return false
+      starts = List.filled_by(text.size, at => at).filter(at => text[at..].starts_with(phrase))
+      [start] = starts else return false
+      "{text[..start]}{replacement}{text[start + phrase.size..]}"
+    }
+  }
+
+  write = Edit {
+    field: asked.field,
+    value,
+    maker: "t{made}",
+    host: entry.name,
+    age: (made, entry.made),
+  }
+
+  if place is some(index) { entry.writes[index] = write } else { entry.writes.push(write) }
+  true
+}
+
+// Returns the entry's values for the field, of which there's at most one, unless it was canceled.
+fn Model.edit_of(self, asked: Amendment) -> List<Text?>? {
+  entry = try @entries.first_where(entry => entry.name == asked.bundle)
+  entry.writes.filter(write => write.field == asked.field).map(write => write.value)
+}
+
+// What the transaction's edits remove is there just before them, and its links are on pages.
+fn Model.finds_all(self, made: Int) -> Bool {
+  ordered = @entries.sorted_by(entry => entry.time)
+  for index, entry in ordered {
+    for write in entry.writes.filter(write => write.age.0 == made) {
+      before = Model { entries: ordered[..index] }.values_at(entry.time)
+      is_there = if write.value is none {
+        before.has(write.field)
+      } else {
+        write.field.slot is none or @values_at(entry.time).has(Field { page: write.field.page })
+      }
+
+      if not is_there { return false }
+    }
+  }
+
+  true
 }
 
 fn draw_time(edit rng: random.Rng, now: Int) -> Int { now - 1 + rng.below(max_delay + 2) }
@@ -109,15 +168,54 @@ fn draw_writes(edit rng: random.Rng) -> List<samples.Write> {
   writes.into_list()
 }
 
+fn draw_amendment(edit rng: random.Rng, entry: Entry) -> Amendment {
+  if draw_writes(edit rng).first() is some((field, value)) and rng.below(4) > 0 {
+    return Amendment { bundle: entry.name, field, change: :set(value) }
+  }
+
+  field = entry.writes[rng.below(entry.writes.size)].field
+  change: Change = match rng.below(4) {
+    0 | 1 if field.slot is none => :replace("{rng.below(3)}", "{rng.below(3)}")
+    2 if field.slot is none => :replace(["t", "x", "xx"][rng.below(3)], "xxx")
+    else => :drop
+  }
+
+  Amendment { bundle: entry.name, field, change }
+}
+
 // Makes a random transaction on both, and expects the same verdict and missing confirmations.
-fn try_transaction(edit rng: random.Rng, edit real: Engine, edit model: Model, made: Int) {
+fn try_transaction(
+  edit rng: random.Rng,
+  edit real: Engine,
+  edit model: Model,
+  made: Int,
+  amends: Bool,
+) {
   now = real.now.seconds()
-  var next = copy model, steps = List<Step>(), is_allowed = true
+  var next = copy model, steps = List<Step>(), amendments = List<Amendment>(), is_allowed = true
   for _ in 0..[0, 0, 0, 1, 1, 2, 4][rng.below(7)] {
     // These are mostly waiting ones, so that several steps in a row can succeed.
     waiting = model.entries.filter(entry => entry.time > now)
     choices = if rng.below(4) == 0 { model.entries.last_items(4) } else { waiting[..] }
     chosen = rng.choice(choices) else continue
+    if amends and rng.below(4) > 0 {
+      // It often goes to other entries too, so that one transaction's writes meet.
+      drawn = draw_amendment(edit rng, chosen)
+      others = waiting.filter(other => other.name != chosen.name and rng.below(3) == 0)
+      for target in others + [chosen] {
+        var asked = Amendment { ..drawn, bundle: target.name }
+        if asked.field.slot is none and asked.change is :set(some(_)) {
+          asked.change = :set("text {rng.below(3)}")
+        }
+
+        if target.time <= now or not next.amend(asked, made) { is_allowed = false }
+        steps.push(:amend(asked))
+        amendments.push(asked)
+      }
+
+      continue
+    }
+
     time = if rng.below(2) == 0 { some(draw_time(edit rng, now)) } else { none }
     steps.push(
       if time is some(to) { :move(chosen.name, at_second(to)) } else { :cancel(chosen.name) }
@@ -125,14 +223,25 @@ fn try_transaction(edit rng: random.Rng, edit real: Engine, edit model: Model, m
     if chosen.time <= now or not next.move(chosen.name, time, now) { is_allowed = false }
   }
 
-  entry = Entry {
-    name: "t{made}",
-    made,
-    time: draw_time(edit rng, now),
-    writes: draw_writes(edit rng),
+  (name, time, writes) = ("t{made}", draw_time(edit rng, now), draw_writes(edit rng))
+  if not writes.is_empty() {
+    own = writes.map(((field, value)) => Edit {
+      field,
+      value,
+      maker: name,
+      host: none,
+      age: (made, -1),
+    })
+
+    next.entries.push(Entry { name, made, time, writes: own })
+    if time < now { is_allowed = false }
   }
 
-  if not entry.writes.is_empty() and not next.add(entry, now) { is_allowed = false }
+  is_allowed = is_allowed
+    and amendments.all(asked => next.edit_of(asked) != model.edit_of(asked))
+    and next.entries.all(entry => not entry.writes.is_empty())
+    and next.finds_all(made)
+
   var left_out = List<Overwrite>()
   for overwrite in next.unconfirmed(now) {
     if rng.below(4) == 0 {
@@ -144,7 +253,7 @@ fn try_transaction(edit rng: random.Rng, edit real: Engine, edit model: Model, m
   }
 
   var is_accepted = true
-  _ = real.commit(edits(entry.name, at_second(entry.time), entry.writes, steps)) catch refusal {
+  _ = real.commit(edits(name, at_second(time), writes, steps)) catch refusal {
     is_accepted = false
     if refusal is :conflicts(findings) {
       expect findings.losses.map(loss => loss.overwrite) == left_out
@@ -156,12 +265,13 @@ fn try_transaction(edit rng: random.Rng, edit real: Engine, edit model: Model, m
 }
 
 test "the engine accepts, refuses and shows what the model does" (seed: u32) {
+  amends = each(false, true)
   var rng = random.new(seed), model = Model {}, events = List<Event>(), now = 0
   for run in 0..15 {
     if rng.below(3) == 0 { now += rng.below(4) }
     var real = Engine.open(events, second(now))
     for turn in 0..3 {
-      try_transaction(edit rng, edit real, edit model, run * 3 + turn)
+      try_transaction(edit rng, edit real, edit model, run * 3 + turn, amends)
       expect real.timeline.present.pages() == model.pages_at(now)
     }
 
@@ -181,6 +291,11 @@ test "however the clock jumps, nothing that was released is taken back, and no l
     var real = Engine.open(events, second(now)), steps = List<Step>()
     if rng.below(2) == 0 and rng.choice(real.timeline.waiting.bundles) is some(bundle) {
       steps.push(:move(bundle.name, at_second(draw_time(edit rng, now))))
+    }
+
+    if rng.below(4) == 0
+        and rng.choice(real.timeline.waiting.bundles + seen.last_items(1)) is some(bundle) {
+      steps += draw_writes(edit rng).map(write => samples.amend(bundle.name, write))
     }
 
     when = at_second(draw_time(edit rng, now))
