@@ -46,11 +46,9 @@ pub fn Amendment.apply(self, edit bundle: Bundle, name: Text, version: Int) {
   }
 
   host = Frozen.of(Host { name: bundle.name, version: bundle.version })
-  bundle.amended.edit_value(amended => amended.set(@field, Origin {
-    transaction: name,
-    version,
-    host,
-  }))
+  var origins = bundle.amended.take() else Frozen.of(Map<Field, Origin>())
+  origins.edit_value(all => all.set(@field, Origin { transaction: name, version, host }))
+  bundle.amended = origins
 }
 
 // This is `apply` in a form that claims can call. It returns none for a refusal.

@@ -246,7 +246,7 @@ proof fn newest_is_safe(current: Engine, own: Bundle) {
   spec was = state.waiting.bundles
   spec place = schedule.due_by(was, own.at)
 
-  require own.version == state.commits.size + 1, own.amended.is_empty()
+  require own.version == state.commits.size + 1, own.amended is none
   require current.outline.clears(state.present, own)
 
   claim rules.links_hold(state.present, was[..place] + [own] + was[place..])

@@ -157,7 +157,7 @@ pub proof fn cleared_is_safe(
   confirmed: Set<Overwrite>,
 ) {
   require summary.describes(was), is_in_order(was), summary.clears(present, bundle)
-  require bundle.amended.is_empty()
+  require bundle.amended is none
   require rules.links_hold(present, was), rules.corrections_hold(present, was, confirmed)
   require every field: Field {
     if cell_in(present, was, due_by(was, bundle.at), field) is some(cell) {

@@ -60,11 +60,12 @@ pub data Bundle {
   version: Int,
   at: Moment,
   writes: Frozen<Writes>,
-  amended: Frozen<Map<Field, Origin>> = Frozen.of(Map()),  // This has each field's last amendment.
+  amended: Frozen<Map<Field, Origin>>? = none,  // This has each field's last amendment.
 }
 
 pub fn Bundle.origin(self, field: Field) -> Origin {
-  @amended.get(field) else Origin { transaction: @name, version: @version }
+  if @amended is some(origins) and origins.get(field) is some(origin) { return origin }
+  Origin { transaction: @name, version: @version }
 }
 
 // What was written to a field.

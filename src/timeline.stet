@@ -51,12 +51,13 @@ pub type Timeline {
 spec fn comes_from(bundle: Bundle, commits: [Commit]) -> Bool {
   commits.get(bundle.version - 1) is some(commit)
     and commit.transaction.name == bundle.name
-    and (if bundle.amended.is_empty() { identical(commit.transaction.writes, bundle.writes) })
+    and (if bundle.amended is none { identical(commit.transaction.writes, bundle.writes) })
     and every field: Field {
-      match bundle.amended.get(field) {
-        some(origin) => bundle.version < origin.version <= commits.size
-        none => bundle.writes.get(field) == commit.transaction.writes.get(field)
-      }
+      origin = bundle.origin(field)
+      bundle.version <= origin.version <= commits.size
+        and if origin.version == bundle.version {
+          bundle.writes.get(field) == commit.transaction.writes.get(field)
+        }
     }
 }
 
