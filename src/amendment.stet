@@ -17,22 +17,88 @@ fn count_occurrences(text: [u8], phrase: [u8]) -> Int {
   count
 }
 
+spec fn occurs_only_at(text: [u8], phrase: [u8], at: Int) -> Bool {
+  appears_at(text, phrase, at)
+    and every other in 0..=text.size { other == at or not appears_at(text, phrase, other) }
+}
+
+spec fn is_replaced(before: [u8], after: [u8], phrase: [u8], replacement: [u8]) -> Bool {
+  opaque
+  any at in 0..=before.size {
+    occurs_only_at(before, phrase, at)
+      and after == before[..at] + replacement + before[at + phrase.size..]
+  }
+}
+
 // Returns none unless the phrase's first occurrence is also its last.
 fn replace_once(text: Str, phrase: Str, replacement: Str) -> Text? {
+  claim if result is some(after) { is_replaced(text, after, phrase, replacement) }
+  claim (result is not none) == any at in 0..=text.size { occurs_only_at(text, phrase, at) }
+
   (before, some(after)) = text.cut_text(phrase) else return none
   if text.cut_last_text(phrase).0.size != before.size { return none }
   "{before}{replacement}{after}"
 }
 
 fn Amendment.replaced(self, bundle: Bundle, phrase: Text, replacement: Text) -> Text {
+  claim if succeeds {
+    bundle.writes.get(@field) is some(some(text)) and is_replaced(text, result, phrase, replacement)
+  }
+
   some(some(text)) =
     bundle.writes.get(@field) else fail Refusal.not_once(@bundle, @field, phrase, 0)
   replace_once(text, phrase, replacement)
     else fail Refusal.not_once(@bundle, @field, phrase, count_occurrences(text, phrase))
 }
 
+// The field has the same edit, or lack of one, and is no newer than it was.
+pub spec fn is_untouched(before: Bundle, after: Bundle, field: Field) -> Bool {
+  after.writes.get(field) == before.writes.get(field)
+    and after.origin(field) == before.origin(field)
+}
+
+// The field is as this change leaves it, and counts as written by this transaction.
+pub spec fn shows_change(
+  bundle: Bundle,
+  field: Field,
+  change: Change,
+  name: Text,
+  version: Int,
+) -> Bool {
+  origin = bundle.origin(field)
+  origin.transaction == name
+    and origin.version == version
+    and origin.host == Frozen.of(Host { name: bundle.name, version: bundle.version })
+    and match change {
+      :set(value) => bundle.writes.get(field) == some(value)
+      :replace(_, _) => bundle.writes.get(field) is some(some(_))
+      :drop => not bundle.writes.has(field)
+    }
+}
+
+pub spec fn Amendment.turns(self, before: Bundle, after: Bundle, name: Text, version: Int) -> Bool {
+  after.name == before.name
+    and after.version == before.version
+    and after.at == before.at
+    and after.amended is not none
+    and shows_change(after, @field, @change, name, version)
+    and every field: Field { field == @field or is_untouched(before, after, field) }
+}
+
 // Amends the bundle for the transaction that has this name and version.
 pub fn Amendment.apply(self, edit bundle: Bundle, name: Text, version: Int) {
+  claim if succeeds {
+    @turns(old bundle, bundle, name, version)
+  } else {
+    identical(bundle, old bundle)
+  }
+
+  claim if succeeds and @change is :replace(phrase, replacement) {
+    (old bundle).writes.get(@field) is some(some(before))
+      and bundle.writes.get(@field) is some(some(after))
+      and is_replaced(before, after, phrase, replacement)
+  }
+
   match @change {
     :set(value) => bundle.writes.edit_value(writes => writes.set(@field, value))
     :replace(phrase, replacement) => {
@@ -53,6 +119,8 @@ pub fn Amendment.apply(self, edit bundle: Bundle, name: Text, version: Int) {
 
 // This is `apply` in a form that claims can call. It returns none for a refusal.
 pub fn Amendment.applied(self, bundle: Bundle, name: Text, version: Int) -> Bundle? {
+  claim if result is some(after) { @turns(bundle, after, name, version) }
+
   var after = copy bundle
   @apply(edit after, name, version) catch _ { return none }
   after

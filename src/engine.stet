@@ -133,6 +133,20 @@ pub fn Engine.commit(edit self, transaction: Transaction) -> Outcome {
     }
   }
 
+  // Only a bundle whose time hasn't come can be amended, and that alone shows readers nothing new.
+  claim every step in transaction.steps {
+    if succeeds and result is :committed(_) and step is :amend(made) {
+      any bundle in old @timeline.waiting.bundles {
+        bundle.name == made.bundle and bundle.at > @now
+      }
+    }
+  }
+
+  claim if transaction.writes.is_empty()
+      and every step in transaction.steps { step is not :move(_, _) } {
+    @timeline.released.size == old @timeline.released.size
+  }
+
   // Only the transaction's own steps confirm anything.
   claim every overwrite in @timeline.confirmed {
     (old @timeline.confirmed).has(overwrite) or transaction.steps.has(:confirm(overwrite))
@@ -187,6 +201,7 @@ pub fn Engine.commit(edit self, transaction: Transaction) -> Outcome {
   spec planned = schedule.planned(before.waiting.bundles, commit, version) else []
   prove @allows(planned, transaction)
   @timeline.record(commit)
+  proof schedule.times_are_kept(before.waiting.bundles, planned, commit, version)
   if not only_adds {
     @outline = Outline.of(@timeline.waiting.bundles)
   } else if own.at > @now {
@@ -197,7 +212,7 @@ pub fn Engine.commit(edit self, transaction: Transaction) -> Outcome {
     )
     prove identical(@timeline.waiting.bundles, planned)
     @outline.add(own)
-    prove @outline.describes(planned)
+    proof outline.added_is_described(old @outline, @outline, before.waiting.bundles, place, own)
   } else {
     prove identical(planned, [own] + before.waiting.bundles)
     prove identical(@timeline.waiting.bundles, before.waiting.bundles)

@@ -41,6 +41,39 @@ pub fn Outline.of(plan: [Bundle]) -> Outline {
   built
 }
 
+pub spec fn Outline.has_added(self, before: Outline, bundle: Bundle) -> Bool {
+  (every field, value in bundle.writes { @has_write(field, value, bundle.at) })
+    and (every page in before.linked { @linked.has(page) })
+    and every field: Field {
+      @spans.get(field) == match bundle.writes.get(field) {
+        some(value) => some(widened(before.spans.get(field), bundle.at, value is none))
+        none => before.spans.get(field)
+      }
+    }
+}
+
+pub proof fn added_is_described(
+  before: Outline,
+  after: Outline,
+  was: [Bundle],
+  place: Int,
+  bundle: Bundle,
+) {
+  require before.describes(was), after.has_added(before, bundle), 0 <= place <= was.size
+
+  spec plan = was[..place] + [bundle] + was[place..]
+  claim after.describes(plan)
+
+  prove identical(plan[place], bundle)
+  prove every index, other in was {
+    identical(plan[if index < place { index } else { index + 1 }], other)
+  }
+
+  prove every other in was {
+    every field, value in other.writes { after.has_write(field, value, other.at) }
+  }
+}
+
 pub fn Outline.add(edit self, bundle: Bundle) {
   claim every field, value in bundle.writes { @has_write(field, value, bundle.at) }
   claim every page in old @linked { @linked.has(page) }

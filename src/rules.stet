@@ -171,6 +171,14 @@ pub proof fn undoings_are_losses(
       == cell_after(none, overwrite.field, history, released.size + index)
   }
 
+  prove every index in 0..plan.size {
+    if loses_at(present, plan, index, indirect) {
+      undoes(history, released.size + index, overwrite)
+    }
+  } by {
+    cell_knows_newest(history, released.size + index, overwrite.field)
+  }
+
   prove every index in released.size..history.size {
     if undoes(history, index, overwrite) {
       loses_at(present, plan, index - released.size, direct)

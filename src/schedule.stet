@@ -1,6 +1,6 @@
 // The bundles that are waiting, in the order in which they'll be released.
-import ./amendment { Amendment }
-import ./site { Bundle }
+import ./amendment { Amendment, Change, is_untouched, shows_change }
+import ./site { Bundle, Field }
 import ./transaction { Commit, Refusal, Step, Transaction }
 
 pub type Schedule { pub readonly bundles: List<Bundle> }
@@ -60,6 +60,21 @@ fn Schedule.position(self, name: Str) -> Int {
 fn Schedule.remove(edit self, name: Str) -> Bundle { @bundles.remove(@position(name)) }
 
 fn Schedule.amend(edit self, amendment: Amendment, name: Text, version: Int) {
+  claim match after_amendment(old @bundles, amendment, name, version) {
+    some(plan) => succeeds and identical(@bundles, plan)
+    none => fails
+  }
+
+  claim @bundles.size == old @bundles.size
+  claim if succeeds { has_name(old @bundles, amendment.bundle) }
+  claim every index, before in old @bundles {
+    if succeeds and before.name == amendment.bundle {
+      amendment.turns(before, @bundles[index], name, version)
+    } else {
+      identical(@bundles[index], before)
+    }
+  }
+
   index = @position(amendment.bundle)
   amendment.apply(edit @bundles[index], name, version)
 }
@@ -67,6 +82,9 @@ fn Schedule.amend(edit self, amendment: Amendment, name: Text, version: Int) {
 // The bundle's time after the commit's first `count` steps, or none if they cancel it.
 pub spec fn time_asked(bundle: Bundle, commit: Commit, count: Int) -> Moment? {
   decreases count
+  claim result is none
+    or result == bundle.at
+    or any step in commit.transaction.steps { step is :move(_, _) }
 
   match commit.transaction.steps.get(count - 1) {
     none => bundle.at
@@ -76,33 +94,34 @@ pub spec fn time_asked(bundle: Bundle, commit: Commit, count: Int) -> Moment? {
   }
 }
 
-// The bundle with the amendments that the commit's first `count` steps make to it.
-pub spec fn as_amended(bundle: Bundle, commit: Commit, version: Int, count: Int) -> Bundle? {
+// The last change that the commit's first `count` steps make to this field of the bundle.
+pub spec fn change_asked(name: Text, field: Field, commit: Commit, count: Int) -> Change? {
   decreases count
 
-  step = commit.transaction.steps.get(count - 1) else return bundle
-  earlier = try as_amended(bundle, commit, version, count - 1)
-  match step {
-    :amend(amendment) if amendment.bundle == bundle.name =>
-      with_amendment(earlier, amendment, commit, version)
-    else => earlier
+  match try commit.transaction.steps.get(count - 1) {
+    :amend(made) if made.bundle == name and made.field == field => made.change
+    else => change_asked(name, field, commit, count - 1)
   }
 }
 
-spec fn with_amendment(
-  bundle: Bundle,
-  amendment: Amendment,
+// Each field that the commit's first `count` steps amend has changed as asked, and no other has.
+pub spec fn has_edits_asked(
+  before: Bundle,
+  after: Bundle,
   commit: Commit,
   version: Int,
-) -> Bundle? {
-  if fits(version) { amendment.applied(bundle, commit.transaction.name, version) } else { none }
+  count: Int,
+) -> Bool {
+  opaque
+  every field: Field {
+    match change_asked(before.name, field, commit, count) {
+      some(change) => shows_change(after, field, change, commit.transaction.name, version)
+      none => is_untouched(before, after, field)
+    }
+  }
 }
 
-// A proof's numbers have no limit. A real version always fits.
-spec fn fits(version: Int) -> Bool { Int.min_value() <= version <= Int.max_value() }
-
-// `after` is `before`, with the amendments and the time that the commit's first `count` steps ask
-// for.
+// `after` is `before`, with the time and the edits that the commit's first `count` steps ask for.
 pub spec fn is_kept(
   before: Bundle,
   after: Bundle,
@@ -110,14 +129,14 @@ pub spec fn is_kept(
   version: Int,
   count: Int,
 ) -> Bool {
-  as_amended(before, commit, version, count) is some(amended)
-    and identical(after, Bundle {
-      ..before,
-      at: after.at,
-      writes: amended.writes,
-      amended: amended.amended,
-    })
+  is_amended = after.amended is not none
+    and any step in commit.transaction.steps { step is :amend(made) and made.bundle == before.name }
+
+  after.name == before.name
+    and after.version == before.version
     and time_asked(before, commit, count) == after.at
+    and has_edits_asked(before, after, commit, version, count)
+    and (is_amended or identical(after, Bundle { ..before, at: after.at }))
 }
 
 pub spec fn is_made_by(bundle: Bundle, commit: Commit, version: Int) -> Bool {
@@ -130,7 +149,7 @@ pub spec fn is_made_by(bundle: Bundle, commit: Commit, version: Int) -> Bool {
 pub spec fn follows_commit(was: [Bundle], plan: [Bundle], commit: Commit, version: Int) -> Bool {
   Transaction { writes, steps, .. } = commit.transaction
   none_altered = every after in plan {
-    is_made_by(after, commit, version)
+    (not writes.is_empty() and is_made_by(after, commit, version))
       or any before in was { is_kept(before, after, commit, version, steps.size) }
   }
 
@@ -141,7 +160,22 @@ pub spec fn follows_commit(was: [Bundle], plan: [Bundle], commit: Commit, versio
 
   canceled_are_gone = every bundle in plan { not steps.has(:cancel(bundle.name)) }
   has_own = writes.is_empty() or any bundle in plan { is_made_by(bundle, commit, version) }
-  none_altered and none_lost and canceled_are_gone and has_own
+  amended_were_waiting = every step in steps {
+    if step is :amend(made) { has_name(was, made.bundle) }
+  }
+
+  none_altered and none_lost and canceled_are_gone and has_own and amended_were_waiting
+}
+
+// Without a move or a new bundle, nothing comes due.
+pub proof fn times_are_kept(was: [Bundle], plan: [Bundle], commit: Commit, version: Int) {
+  require follows_commit(was, plan, commit, version),
+    every bundle in was { bundle.at > commit.made_at }
+
+  claim if commit.transaction.writes.is_empty()
+      and every step in commit.transaction.steps { step is not :move(_, _) } {
+    plan.size == 0 or plan[0].at > commit.made_at
+  }
 }
 
 pub spec fn due_by(bundles: [Bundle], moment: Moment) -> Int {
@@ -160,6 +194,20 @@ spec fn position_of(bundles: [Bundle], name: Str) -> Int? {
   bundles.find_where(bundle => bundle.name == name)
 }
 
+// A proof's numbers have no limit. A real version always fits.
+spec fn fits(version: Int) -> Bool { Int.min_value() <= version <= Int.max_value() }
+
+spec fn after_amendment(
+  bundles: [Bundle],
+  amendment: Amendment,
+  name: Text,
+  version: Int,
+) -> [Bundle]? {
+  if not fits(version) { return none }
+  index = try position_of(bundles, amendment.bundle)
+  bundles.with_item_at(index, try amendment.applied(bundles[index], name, version))
+}
+
 spec fn after_step(bundles: [Bundle], step: Step, commit: Commit, version: Int) -> [Bundle]? {
   now = commit.made_at
   match step {
@@ -169,10 +217,7 @@ spec fn after_step(bundles: [Bundle], step: Step, commit: Commit, version: Int) 
       with_bundle(bundles.without(index), Bundle { ..bundles[index], at: to.moment(now) }, now)
     }
     :confirm(_) => bundles
-    :amend(amendment) => {
-      index = try position_of(bundles, amendment.bundle)
-      bundles.with_item_at(index, try with_amendment(bundles[index], amendment, commit, version))
-    }
+    :amend(amendment) => after_amendment(bundles, amendment, commit.transaction.name, version)
   }
 }
 
@@ -191,6 +236,74 @@ pub spec fn planned(was: [Bundle], commit: Commit, version: Int) -> [Bundle]? {
   if writes.is_empty() { return rearranged }
   if not fits(version) { return none }
   with_bundle(rearranged, Bundle { name, version, at: when.moment(now), writes }, now)
+}
+
+// The step doesn't cancel `before`, and leaves it as `after`.
+spec fn follows_step(
+  before: Bundle,
+  after: Bundle,
+  step: Step,
+  commit: Commit,
+  version: Int,
+) -> Bool {
+  match step {
+    :cancel(name) if name == before.name => false
+    :move(name, to) if name == before.name => after.at >= commit.made_at
+      and identical(after, Bundle { ..before, at: to.moment(commit.made_at) })
+    :amend(made) if made.bundle == before.name =>
+      made.turns(before, after, commit.transaction.name, version)
+    else => identical(after, before)
+  }
+}
+
+proof fn still_kept(
+  first: Bundle,
+  before: Bundle,
+  after: Bundle,
+  commit: Commit,
+  version: Int,
+  count: Int,
+) {
+  require 0 <= count < commit.transaction.steps.size, is_kept(first, before, commit, version, count)
+  require follows_step(before, after, commit.transaction.steps[count], commit, version)
+
+  claim is_kept(first, after, commit, version, count + 1)
+}
+
+fn Schedule.take_step(edit self, step: Step, commit: Commit, version: Int) {
+  claim match after_step(old @bundles, step, commit, version) {
+    some(plan) => succeeds and identical(@bundles, plan)
+    none => fails Refusal.time_has_passed(_)
+      or fails Refusal.not_waiting(_)
+      or fails Refusal.no_edit(_, _)
+      or fails Refusal.not_once(_, _, _, _)
+  }
+
+  claim if succeeds and step is :cancel(name) { has_name(old @bundles, name) }
+  claim if succeeds and step is :amend(made) { has_name(old @bundles, made.bundle) }
+  claim if succeeds {
+    every after in @bundles {
+      any before in old @bundles { follows_step(before, after, step, commit, version) }
+    }
+  }
+
+  claim if succeeds {
+    every before in old @bundles {
+      step == :cancel(before.name)
+        or any after in @bundles { follows_step(before, after, step, commit, version) }
+    }
+  }
+
+  now = commit.made_at
+  match step {
+    :cancel(bundle) => _ = @remove(bundle)
+    :move(bundle, to) => {
+      moved = @remove(bundle)
+      @add(Bundle { ..moved, at: to.moment(now) }, now)
+    }
+    :confirm(_) => {}
+    :amend(made) => @amend(made, commit.transaction.name, version)
+  }
 }
 
 // Takes the commit's steps, and then adds its own bundle. A refusal may leave some of that done.
@@ -226,20 +339,34 @@ pub fn Schedule.apply(edit self, commit: Commit, version: Int) {
       if steps[index] is :cancel(canceled) { canceled != name and not has_name(@bundles, canceled) }
     }
 
+    invariant every index in 0..count {
+      if steps[index] is :amend(made) { has_name(old @bundles, made.bundle) }
+    }
+
+    invariant every bundle in @bundles {
+      bundle.at >= now
+        or any before in old @bundles { before.name == bundle.name and before.at == bundle.at }
+    }
+
     // A move takes a bundle out, but puts it back within the same step.
     invariant every before in old @bundles {
       steps.has(:cancel(before.name))
         or any after in @bundles { is_kept(before, after, commit, version, count) }
     }
 
-    match step {
-      :cancel(bundle) => _ = @remove(bundle)
-      :move(bundle, to) => {
-        moved = @remove(bundle)
-        @add(Bundle { ..moved, at: to.moment(now) }, now)
+    spec was = @bundles
+    @take_step(step, commit, version)
+    prove every first in old @bundles {
+      every before in was {
+        every after in @bundles {
+          if is_kept(first, before, commit, version, count)
+              and follows_step(before, after, step, commit, version) {
+            is_kept(first, after, commit, version, count + 1)
+          }
+        }
       }
-      :confirm(_) => {}
-      :amend(amendment) => @amend(amendment, name, version)
+    } by {
+      still_kept(first, before, after, commit, version, count)
     }
   }
 
