@@ -63,15 +63,6 @@ pub proof fn added_is_described(
 
   spec plan = was[..place] + [bundle] + was[place..]
   claim after.describes(plan)
-
-  prove identical(plan[place], bundle)
-  prove every index, other in was {
-    identical(plan[if index < place { index } else { index + 1 }], other)
-  }
-
-  prove every other in was {
-    every field, value in other.writes { after.has_write(field, value, other.at) }
-  }
 }
 
 pub fn Outline.add(edit self, bundle: Bundle) {

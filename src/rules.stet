@@ -162,10 +162,6 @@ pub proof fn undoings_are_losses(
     has_undoing(history, overwrite)
   }
 
-  prove every index in 0..released.size {
-    undoes(history, index, overwrite) == undoes(released, index, overwrite)
-  }
-
   prove every index in 0..plan.size {
     cell_in(present, plan, index, overwrite.field)
       == cell_after(none, overwrite.field, history, released.size + index)

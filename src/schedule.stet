@@ -339,15 +339,6 @@ pub fn Schedule.apply(edit self, commit: Commit, version: Int) {
       if steps[index] is :cancel(canceled) { canceled != name and not has_name(@bundles, canceled) }
     }
 
-    invariant every index in 0..count {
-      if steps[index] is :amend(made) { has_name(old @bundles, made.bundle) }
-    }
-
-    invariant every bundle in @bundles {
-      bundle.at >= now
-        or any before in old @bundles { before.name == bundle.name and before.at == bundle.at }
-    }
-
     // A move takes a bundle out, but puts it back within the same step.
     invariant every before in old @bundles {
       steps.has(:cancel(before.name))
