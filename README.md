@@ -1,6 +1,6 @@
 # embargo
 
-A versioned store for a newsroom, whose transactions can take effect in the future. It checks each commit, cancellation and rescheduling against every scheduled state, and refuses one that would break a link or silently overwrite a correction.
+A versioned store for a newsroom, whose transactions can take effect in the future. It checks each commit, amendment, cancellation and rescheduling against every scheduled state, and refuses one that would break a link or silently overwrite a correction.
 
 Build it with `stet build -o tmp/embargo`, and put that file on your PATH.
 
@@ -52,26 +52,21 @@ toll: refused
     to allow that, add: confirm morning over toll on storm
 ```
 
-So he replaces the bundle with one that has the right figure, and confirms that this one may follow his correction:
+So he carries his correction into that bundle, by amending it:
 
 ```sh
 embargo run news <<'END'
-begin morning-2 by bob at 2040-03-01T06:00:00Z
-  cancel morning
-  write storm Storm passes, three hurt
-  write budget The budget is out
-  link front:lead budget
-commit
-
 begin toll by bob
   write storm Three hurt in storm
-  confirm morning-2 over toll on storm
+  amend morning replace storm two hurt => three hurt
 commit
 END
+embargo preview news 2040-03-01T06:00:00Z storm
 ```
 ```text
-morning-2: committed as version 3, waiting until 2040-03-01T06:00:00Z
-toll: committed as version 4
+toll: committed as version 3
+storm
+  | Storm passes, three hurt
 ```
 
 ## Commands
@@ -82,8 +77,8 @@ toll: committed as version 4
 | `run STORE [SCRIPT]` | Commits a script's transactions in order, up to the first that's refused. With no script, it reads standard input |
 | `read STORE [PAGE]` | Prints what readers see now |
 | `preview STORE TIME [PAGE]` | Prints any future or past moment |
-| `timeline STORE [PAGE]` | Lists the released and waiting bundles in order of effect, or one page's history |
-| `log STORE` | Lists the transactions in the order made, with who canceled, moved and confirmed what |
+| `timeline STORE [PAGE]` | Lists the released and waiting bundles, as amended, in order of effect, or one page's history |
+| `log STORE` | Lists the transactions as they were made, in that order, with who amended, canceled, moved and confirmed what |
 
 A TIME is `now`, a delay such as `+90m` or `+2d`, or an RFC 3339 time such as `2040-03-01T07:00:00+01:00`.
 
@@ -98,12 +93,16 @@ The exit code is 1 for a refusal or a page that isn't published, 2 for a bad com
 | `withdraw PAGE` | Unpublishes a page |
 | `link PAGE:SLOT TARGET` | Points one of a page's named links at a page |
 | `unlink PAGE:SLOT` | Removes that link |
+| `amend BUNDLE EDIT` | Sets a waiting bundle's edit of one field, adding one if it has none. EDIT is any of the four lines above |
+| `amend BUNDLE replace PAGE OLD => NEW` | Changes the one exact occurrence of OLD in the bundle's text for that page. The first ` => ` divides OLD from NEW. Both are trimmed, and neither can be empty |
+| `amend BUNDLE drop PAGE[:SLOT]` | Takes that edit out of the bundle |
 | `cancel BUNDLE` | Drops a waiting bundle |
 | `move BUNDLE to TIME` | Reschedules a waiting bundle. `now` releases it |
 | `confirm BUNDLE over CORRECTION on PAGE[:SLOT]` | Lets a bundle undo a text, a withdrawal or a link that was written after it was made. Each old bundle needs its own, even behind one that's confirmed |
+| `confirm BUNDLE over CORRECTION in AMENDED on PAGE[:SLOT]` | The same, for an amendment that CORRECTION made in the bundle AMENDED |
 | `commit` | Ends the transaction, which is checked as a whole |
 
-`cancel`, `move` and `confirm` act at once, whatever the transaction's TIME. A line that starts with `#` is a comment. NOTES.md has the finer rules.
+`amend`, `cancel`, `move` and `confirm` act at once and in order, whatever the transaction's TIME. An amended field counts as newly written, and the bundle's other fields stay as old as they were. A line that starts with `#` is a comment. NOTES.md has the finer rules.
 
 ## How it's stored
 
@@ -111,18 +110,21 @@ The folder has a `journal` that only grows, and a small `head` that says how muc
 
 To restore a backup, restore `head` and `journal` together. An older `head` alone is taken for a crash: the later commits are dropped without a word, and a bundle that they canceled comes out.
 
+Stores from before `amend` open as they are. Once this version has written to one, an earlier version may refuse it as damaged.
+
 Each command reads the whole journal into memory. With 20,000 stories of 1 KB, reading a page or committing takes about 0.05 s and 80 MB, and with 200,000 about 0.4 s and 750 MB.
 
-Readers wait while a script is checked. Most transactions that only add a bundle are checked at once: 20,000 of them take under a second, with as many waiting. The others replay the whole schedule, which takes about 1 ms for each 1,000 waiting bundles. They include any with a `cancel`, a `move` or a `confirm`, and any that withdraws or brings back a page that has had links on it or to it. So put a large batch of those in one transaction. They replay it twice while an older store has an unconfirmed overwrite waiting. A long schedule also slows later commands a little: 20,000 commits that took effect while 20,000 bundles were waiting add about half a second to each.
+Readers wait while a script is checked. Most transactions that only add a bundle are checked at once: 20,000 of them take under a second, with as many waiting. The others replay the whole schedule, which takes about 1 ms for each 1,000 waiting bundles. They include any with an `amend`, a `cancel`, a `move` or a `confirm`, and any that withdraws or brings back a page that has had links on it or to it. So put a large batch of those in one transaction. They replay it twice while an older store has an unconfirmed overwrite waiting. A long schedule also slows later commands a little: 20,000 commits that took effect while 20,000 bundles were waiting add about half a second to each. Amending each of 20,000 waiting bundles adds 0.3 s, and dropping 10,000 edits from a bundle of 20,000 adds about a second.
 
 ## What's proved, and what isn't
 
 Proved of commits and releases:
 - No bundle is released until the clock has reached its time, and none is still waiting after that.
-- An accepted `cancel` removes its bundle, and a moved bundle gets the time of its last `move`. No other bundle is lost or changed.
-- After a commit, no published page links to an unpublished one, now or at any scheduled moment.
-- No bundle that a commit releases or leaves waiting changes a value that a later commit wrote, unless a transaction confirmed that.
-- However many bundles come between, no commit lets an older bundle change a field to anything but its newest correction, unless that very bundle was confirmed over it. The exception is such an overwrite that an older store already had, if the commit doesn't move its bundle.
+- An accepted `cancel` removes its bundle, and a moved bundle gets the time of its last `move`. No other bundle is lost, and none is changed unless it's moved or amended.
+- Only a bundle whose time hasn't come can be amended. It keeps its name, version and time, and its place in the schedule. A transaction with no move and no edits of its own releases nothing.
+- An amendment leaves the bundle's other fields with the same edits, and as old as they were. Its own field gets the edit that it asks for, or none after a `drop`, and counts as written by the amending transaction. A `replace` is accepted only if OLD occurs once, and changes just that.
+- No bundle that a commit releases or leaves waiting changes a value that a newer write or amendment put there, unless a transaction confirmed exactly that. Here and in the next line, a transaction's own edit needs no confirming over its own amendments.
+- However many bundles come between, no commit lets an older write change a field to anything but its newest correction, unless that very bundle was confirmed over it. The exception is such an overwrite that an older store already had, if the commit doesn't move its bundle.
 - A transaction is refused for a broken link or an overwrite only if the schedule that it asks for really has one. An overwrite that an older store already had doesn't count, unless the transaction moves its bundle or makes it direct.
 - A refused or repeated transaction changes nothing, and no commit changes a bundle that has been released.
 
@@ -146,6 +148,6 @@ Checked at run time: each time a store is opened, its checksum has to match, no 
 Only tested:
 - The files: surviving kills, power cuts and a full disk, noticing damage, commands running at once, and a store that's replaced while in use.
 - That a reader records a release before showing it, and that a preview of the past has no broken link.
-- When a transaction is refused for a taken name, a page or a link that isn't there, or a needless confirmation. So that a fair transaction is accepted is only tested, against a slow model.
-- The order of a refusal's confirmations, and that a store from an earlier version opens.
+- When a transaction is refused for a taken name, a page or a link that isn't there, a needless confirmation, a `drop` of nothing, or an amendment that changes nothing or empties its bundle. So that a fair transaction is accepted is only tested, against a slow model.
+- The order of a bundle's edits and of a refusal's confirmations, the count in a refused `replace`, and that a store from an earlier version opens.
 - Reading scripts, working out a TIME, and printing, including the timeline and the log.
