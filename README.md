@@ -110,7 +110,7 @@ The folder has a `journal` that only grows, and a small `head` that says how muc
 
 To restore a backup, restore `head` and `journal` together. An older `head` alone is taken for a crash: the later commits are dropped without a word, and a bundle that they canceled comes out.
 
-Stores from before `amend` open as they are. Once this version has written to one, an earlier version may refuse it as damaged.
+Stores from before `amend` open as they are. Once this version has saved an `amend` or a `confirm` in one, an earlier version refuses it as damaged.
 
 Each command reads the whole journal into memory. With 20,000 stories of 1 KB, reading a page or committing takes about 0.05 s and 80 MB, and with 200,000 about 0.4 s and 750 MB.
 
