@@ -1,8 +1,7 @@
 # Notes
 
 ## Open questions
-- **If several amended bundles are at fault, does the refusal name them all?** Here it gives one reason, as other refusals of that kind do: that of the bundle which the script amends first. The amended bundles are checked after the transaction's own time, and before its own pages and links.
-- **Is a page there "at the bundle's time" if a later bundle with the same time publishes it?** Here it is, for an amendment that puts a link on it, since nobody sees the moment between them. What an amendment withdraws or unlinks has to be there just before its own bundle, or it would remove nothing.
+- **Should canceling or moving a bundle be refused while a waiting `replace` was made on its text?** Here it isn't, since the `replace` became a `write` of the whole resulting text when it was committed. So if noon replaces a phrase in morning's story, and morning is then canceled or its story is dropped, noon still publishes that story. If noon is moved ahead of morning, the story comes out then, once morning is confirmed over it.
 
 ## Rules that must always hold
 1. A reader never sees a bundle before its time.
@@ -12,9 +11,10 @@
 5. A transaction happens whole or not at all, and one that's refused changes nothing.
 6. A transaction that was reported as committed survives a kill or a power cut, and running its script again doesn't commit it twice.
 7. A canceled bundle never comes out, and a moved one comes out at its new time.
-8. A store that an earlier version could open still opens, with the same pages at every moment. One from before amendments gets the same answers until something is amended.
+8. A store that an earlier version could open still opens, with the same pages at every moment. One from before amendments gets the same answers until something is amended, and one from before the `replace` edit until that's used.
 9. An amendment changes only the field that it names, in a bundle that's still waiting. Readers see it with the rest of that bundle and never sooner, and the edit that it displaced never comes out.
 10. No older write replaces an amendment unless someone confirmed exactly that, and amending one field never excuses an overwrite on another. The amending transaction's own edit needs no confirming.
+11. A `replace` changes its one phrase and nothing else in the text that it's made on, or it's refused.
 
 ## Other rules
 - A correction is refused until its overwrites are dealt with, by confirming, amending, canceling or moving the bundles. No bundle is held back.
@@ -34,7 +34,11 @@
 - A time in the past is refused, and a released bundle can't be canceled, moved or amended. One that's moved to `now` is waiting until that transaction's `commit`.
 - An amended bundle keeps its name, version, author, time, and place among bundles with that time. A changed edit keeps its place, and an added one goes last, as does one that's dropped and then set again.
 - An amendment is refused at its line if its bundle isn't waiting or is the transaction's own, if there's no edit to `drop`, or if OLD doesn't occur exactly once. Overlapping occurrences count.
-- Then each amended bundle that wasn't canceled is refused if a field that the amendments name ends up as it was, if the bundle ends up empty, or if an edit that this transaction amended needs a page or a link that isn't there, in that order. Those come before needless confirmations, broken links and overwrites.
+- Then each amended bundle that wasn't canceled is refused if a field that the amendments name ends up as it was, if the bundle ends up empty, or if an edit that this transaction amended needs a page or a link that isn't there, in that order. The refusal gives one reason, for the bundle that the script amends first. Those come after the transaction's own time, and before its own edits, needless confirmations, broken links and overwrites.
+- An amended link's page is judged after all the bundles with that time. What an amendment withdraws or unlinks has to be there just before its own bundle.
+- A `replace` edit is made after all of its transaction's amendments, cancels and moves, wherever its line is, and after the other bundles with its time. Each further line for that page counts its OLD in the text that the lines before it left.
+- A `replace` edit that leaves the text as it was is accepted, as such a `write` is. One of an unpublished page doesn't count as publishing it, so a link that's put on that page fails too.
+- A transaction that's sent again is recognized by its `replace` lines, whatever the page says by then. One with a `write` of the same result is a different transaction.
 - A bundle's heading in `timeline` names each transaction that amended it once, in order, even in one page's history, and even if its amendment was later replaced. `log` keeps the bundle's original edits.
 - A transaction's name is used once, even if its bundle is canceled. A different transaction with that name is refused.
 - Names are single words, and are compared exactly. Names that only look alike, such as two spellings of `café`, are different names. A page's or a slot's can't have a colon. A new name with a no-break space, or any other of Unicode's spaces, is a mistake in the script.
