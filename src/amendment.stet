@@ -1,44 +1,12 @@
 // A change to one of a waiting bundle's edits.
 import ./site { Bundle, Field, Host, Origin }
 import ./transaction { Refusal }
+import ./phrases { count_occurrences, is_replaced, replace_once }
 
 // Setting none makes the edit a withdrawal or an unlink, where `drop` leaves no edit at all.
 pub type Change = set(value: Text?) | replace(phrase: Text, replacement: Text) | drop
 
 pub data Amendment { bundle: Text, field: Field, change: Change }
-
-// Overlapping occurrences count.
-fn count_occurrences(text: [u8], phrase: [u8]) -> Int {
-  var count = 0
-  for at in 0..text.size {
-    if text[at..].starts_with(phrase) { count += 1 }
-  }
-
-  count
-}
-
-spec fn occurs_only_at(text: [u8], phrase: [u8], at: Int) -> Bool {
-  appears_at(text, phrase, at)
-    and every other in 0..=text.size { other == at or not appears_at(text, phrase, other) }
-}
-
-spec fn is_replaced(before: [u8], after: [u8], phrase: [u8], replacement: [u8]) -> Bool {
-  opaque
-  any at in 0..=before.size {
-    occurs_only_at(before, phrase, at)
-      and after == before[..at] + replacement + before[at + phrase.size..]
-  }
-}
-
-// Returns none unless the phrase's first occurrence is also its last.
-fn replace_once(text: Str, phrase: Str, replacement: Str) -> Text? {
-  claim if result is some(after) { is_replaced(text, after, phrase, replacement) }
-  claim (result is not none) == any at in 0..=text.size { occurs_only_at(text, phrase, at) }
-
-  (before, some(after)) = text.cut_text(phrase) else return none
-  if text.cut_last_text(phrase).0.size != before.size { return none }
-  "{before}{replacement}{after}"
-}
 
 fn Amendment.replaced(self, bundle: Bundle, phrase: Text, replacement: Text) -> Text {
   claim if succeeds {
