@@ -2,6 +2,7 @@
 // leave every scheduled state safe. It uses no clock and no files of its own.
 import ./forecast { Loss, Overwrite }
 import ./outline { Outline }
+import ./replacement { FailedEdit }
 import ./rules
 import ./schedule { follows_commit, is_in_order }
 import ./site { Bundle, Field, Site, cell_after }
@@ -180,21 +181,24 @@ pub fn Engine.commit(edit self, transaction: Transaction) -> Outcome {
   }
 
   if @timeline.commits.position(transaction.name) is some(index) {
-    if @timeline.commits.value_at(index).transaction != transaction { fail Refusal.name_taken }
+    earlier = @timeline.commits.value_at(index).transaction
+    if not transaction.asks_same_as(earlier) { fail Refusal.name_taken }
     return :already_committed(index + 1)
   }
 
-  // The outline settles most new bundles, and the rest get the full check.
-  commit = Commit { made_at: @now, transaction }
+  var commit = Commit { made_at: @now, transaction }
   version = @timeline.next_version()
-  Transaction { name, when, writes, steps, .. } = transaction
+  failed = @resolve(edit commit.transaction, version)
+
+  // The outline settles most new bundles, and the rest get the full check.
+  Transaction { name, when, writes, steps, .. } = commit.transaction
   own = Bundle { name, version, at: when.moment(@now), writes }
   only_adds = steps.is_empty() and not writes.is_empty() and own.at >= @now
-  if only_adds and @outline.clears(@timeline.present, own) {
+  if only_adds and failed is none and @outline.clears(@timeline.present, own) {
     proof newest_is_safe(self, own)
     proof rules.direct_losses(@timeline.present, @timeline.waiting.bundles, @timeline.confirmed)
   } else {
-    @check(commit, version)
+    @check(commit, version, failed)
   }
 
   spec before = @timeline
@@ -224,6 +228,21 @@ pub fn Engine.commit(edit self, transaction: Transaction) -> Outcome {
   proof rules.release_is_safe(before.present, planned, done, @timeline.present, @timeline.confirmed)
   @unsaved.push(:committed(commit))
   :committed(version)
+}
+
+// Makes the transaction's replacements on the schedule that its steps leave.
+fn Engine.resolve(self, edit transaction: Transaction, version: Int) -> FailedEdit? {
+  if transaction.replacements.is_empty() { return none }
+  present = @timeline.present
+  at = transaction.when.moment(@now)
+  if transaction.steps.is_empty() {
+    return replacement.resolve(edit transaction, present, @timeline.waiting, @outline, at)
+  }
+
+  only_steps = Transaction { ..transaction, writes: Frozen.of(Map()) }
+  var plan = copy @timeline.waiting
+  plan.apply(Commit { made_at: @now, transaction: only_steps }, version)
+  replacement.resolve(edit transaction, present, plan, Outline.of(plan.bundles), at)
 }
 
 proof fn allowed_is_safe(
@@ -286,7 +305,7 @@ proof fn newest_is_safe(current: Engine, own: Bundle) {
 
 // Plays the whole schedule forward. A bundle that takes effect now is checked as the first of the
 // plan, like any other.
-fn Engine.check(self, commit: Commit, version: Int) {
+fn Engine.check(self, commit: Commit, version: Int, failed: FailedEdit?) {
   proved require not @timeline.commits.has(commit.transaction.name)
   claim match schedule.planned(@timeline.waiting.bundles, commit, version) {
     some(wanted) => (if succeeds { @allows(wanted, commit.transaction) })
@@ -304,7 +323,9 @@ fn Engine.check(self, commit: Commit, version: Int) {
     @check_edits(plan.bundles, name, version)
   }
 
-  @check_edits(plan.bundles, commit.transaction.name, version)
+  // Of the transaction's own edits, the first that fails gives the reason.
+  @check_edits(plan.bundles, commit.transaction.name, version, stop_at: failed?.field)
+  if failed is some(first) { fail first.refusal }
   @check_plan(plan.bundles, commit.transaction)
 }
 
@@ -323,9 +344,9 @@ fn Engine.check_amended(self, plan: [Bundle], name: Text, fields: Set<Field>) {
   if after.writes.is_empty() { fail Refusal.emptied(name) }
 }
 
-fn Engine.check_edits(self, plan: [Bundle], name: Text, version: Int) {
+fn Engine.check_edits(self, plan: [Bundle], name: Text, version: Int, stop_at: Field? = none) {
   index = plan.find_where(bundle => bundle.name == name) else return
-  if forecast.find_missing(@timeline.present, plan, index, version) is some(field) {
+  if forecast.find_missing(@timeline.present, plan, index, version, stop_at) is some(field) {
     fail Refusal.missing(field)
   }
 }

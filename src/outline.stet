@@ -2,7 +2,7 @@
 // schedule forward, so a script's time doesn't grow with its length times the schedule's.
 import ./forecast { Loss, Overwrite }
 import ./rules { cell_in }
-import ./schedule { due_by, is_in_order }
+import ./schedule { Schedule, due_by, is_in_order }
 import ./site { Bundle, Field, Site, written }
 
 // When the waiting bundles first and last write a field, and whether any of them removes it.
@@ -89,6 +89,19 @@ fn widened(span: Span?, at: Moment, is_removal: Bool) -> Span {
     else return Span { first: at, last: at, has_removal: is_removal }
 
   Span { first: min(first, at), last: max(last, at), has_removal: has_removal or is_removal }
+}
+
+// Returns what a preview of that moment would have in the field. The search starts from the field's
+// last write, and not from the end of a long schedule.
+pub fn Outline.value_at(self, present: Site, plan: Schedule, field: Field, at: Moment) -> Text? {
+  if @spans.get(field) is some(span) and span.first <= at {
+    due = plan.bundles[..plan.count_due(min(at, span.last))]
+    if due.last_where(bundle => bundle.writes.has(field)) is some(writer) {
+      return writer.writes[field]
+    }
+  }
+
+  (try present.cells.get(field)).value
 }
 
 // The field has a value at that moment, and always will.

@@ -46,6 +46,9 @@ pub fn refusal(name: Str, reason: Refusal) -> Lines {
     :emptied(bundle) => ["{bundle} would be empty, so cancel it instead"]
     :missing(field) if field.slot is none => ["{field} isn't published at that time"]
     :missing(field) => ["there's no link {field} at that time"]
+    :not_once_in_page(field, phrase, count) => [
+      "\"{phrase}\" occurs {count} times in {field} at that time",
+    ]
     :nothing_to_confirm(asked) => [
       "nothing to confirm: {asked.bundle} wouldn't overwrite {correction(asked)} on {asked.field}",
     ]

@@ -1,5 +1,6 @@
 // Short ways for tests to build bundles and transactions.
 import ./amendment { Amendment }
+import ./replacement { Replacement }
 import ./site { Bundle, Field, Site }
 import ./transaction { Step, Transaction, When }
 
@@ -46,4 +47,16 @@ pub fn drop(name: Str, page: Str, slot: Text? = none) -> Step {
 
 pub fn reword(name: Str, page: Str, phrase: Str, replacement: Str) -> Step {
   :amend(Amendment { bundle: name, field: Field { page }, change: :replace(phrase, replacement) })
+}
+
+// Adds a `replace` line to the end of the transaction.
+pub fn with_replace(
+  take made: Transaction,
+  page: Str,
+  phrase: Str,
+  new_phrase: Str,
+) -> Transaction {
+  made.writes.edit_value(writes => writes.set(Field { page }, none))
+  made.replacements.get_or_insert(Field { page }, []).push(Replacement { phrase, new_phrase })
+  made
 }

@@ -1,6 +1,7 @@
 // What an editor asks for, and the reasons why it may be refused.
 import ./amendment { Amendment }
 import ./forecast { Findings, Overwrite }
+import ./replacement { Replacement }
 import ./site { Field, Writes }
 
 pub type When = now | after(Duration) | at(Moment)
@@ -21,13 +22,24 @@ pub type Step =
   | amend(Amendment)
 
 // The steps happen at once. The writes, if there are any, become a bundle that has the
-// transaction's name and takes effect at `when`.
+// transaction's name and takes effect at `when`. A page that has replacements has a place among the
+// writes too, and the engine puts the resulting text there before the transaction is saved.
 pub data Transaction {
   name: Text,
   author: Text,
   when: When,
   writes: Frozen<Writes>,
   steps: List<Step>,
+  replacements: Map<Field, List<Replacement>> = Map(),
+}
+
+// The two are equal, apart from the texts that their replacements gave.
+pub fn Transaction.asks_same_as(self, other: Transaction) -> Bool {
+  Transaction { ..self, writes: other.writes } == other
+    and @writes.size == other.writes.size
+    and @writes.all((field, value) => {
+      other.writes.get(field) is some(theirs) and (theirs == value or @replacements.has(field))
+    })
 }
 
 pub fn Transaction.confirmations(self) -> List<Overwrite> {
@@ -66,5 +78,6 @@ pub type Refusal =
   | nothing_to_amend(bundle: Text, field: Field)
   | emptied(bundle: Text)
   | missing(Field)
+  | not_once_in_page(page: Field, phrase: Text, count: Int)
   | nothing_to_confirm(Overwrite)
   | conflicts(Findings)
