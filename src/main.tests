@@ -267,6 +267,15 @@ test "each other refusal gives its reason" with scenarios {
       ("x", "amend morning drop a:b; cancel c", "morning has no edit of a:b"),
       ("x", "amend morning replace storm as => is", `"as" occurs 2 times in morning's storm`),
       ("x", "amend morning withdraw a; confirm a over b on c", "a isn't published at that time"),
+      ("x", "replace storm z => y; cancel c", "no bundle named c is waiting"),
+      ("x", "replace storm z => y; amend morning withdraw a", "a isn't published at that time"),
+      ("x", "withdraw a; replace storm z => y", "a isn't published at that time"),
+      ("x", "replace a z => y; confirm a over b on c", "a isn't published at that time"),
+      (
+        "x",
+        "replace storm Two => Ten; withdraw a; replace storm Two => Six",
+        `"Two" occurs 0 times in storm at that time`,
+      ),
       (
         "x",
         "amend morning withdraw a; amend morning link front:lead vote",
@@ -281,6 +290,9 @@ test "each other refusal gives its reason" with scenarios {
       expect submit("begin {name} by bob; {line}; commit")
         == refused(["{name}: refused", "  {reason}"])
     }
+
+    expect submit("begin x by bob at 2029-12-31T23:59:59Z; replace storm z => y; commit")
+      == refused(["x: refused", "  2029-12-31T23:59:59Z has already passed"])
   })
 }
 
@@ -445,6 +457,124 @@ test "the timeline shows a released bundle as amended, and the log as it was mad
   })
 }
 
+const corrections = """
+  begin launch by ann
+    write front The Daily
+    write storm Two hurt in storm
+    | Police said that two people were hurt.
+    | The bridge is shut.
+    link front:lead storm
+    link storm:home front
+  commit
+  begin toll by bob
+    replace storm Two hurt => Three hurt
+    replace storm   two people   =>   three persons
+    replace storm persons were => people were badly
+  commit
+  begin morning by ann at 2040-03-01T06:00:00Z
+    write vote Polls open at noon
+    | Turnout was 61% last time.
+  commit
+  begin noon by cy at 2040-03-01T12:00:00Z
+    replace vote open at noon => are open
+    link vote:home front
+    replace vote last time => in 2036
+  commit
+  """
+
+const titles = """
+  begin evening by ann at 2040-03-01T18:00:00Z; write front The Daily, late edition; commit
+  begin title by bob
+    replace front Daily => Daily Post
+    amend evening replace front Daily => Daily Post
+  commit
+  begin fix by bob; replace front Post => News; commit
+  """
+
+test "a phrase is replaced now or at a stated time, as a write would be" with scenarios {
+  scenarios.run(main, autostart: false, () => {
+    set_clock(0h)
+    expect run_command("init news") == CommandResult {}
+    expect submit(corrections) == printed([
+      "launch: committed as version 1",
+      "toll: committed as version 2",
+      "morning: committed as version 3, waiting until 2040-03-01T06:00:00Z",
+      "noon: committed as version 4, waiting until 2040-03-01T12:00:00Z",
+    ])
+    expect run_command("read news") == printed([
+      "front\n  | The Daily\n  lead -> storm",
+      "storm",
+      "  | Three hurt in storm",
+      "  | Police said that three people were badly hurt.",
+      "  | The bridge is shut.",
+      "  home -> front",
+    ])
+    expect run_command("timeline news vote") == printed([
+      "2040-03-01T06:00:00Z waiting morning (version 3, by ann)",
+      "  write vote Polls open at noon",
+      "  | Turnout was 61% last time.",
+      "2040-03-01T12:00:00Z waiting noon (version 4, by cy)",
+      "  write vote Polls are open",
+      "  | Turnout was 61% in 2036.",
+      "  link vote:home front",
+    ])
+
+    (vague, typo) = ("replace storm hurt => injured", "replace strom shut => open")
+    expect submit("begin fix by bob; {vague}; {typo}; commit")
+      == refused(["fix: refused", `  "hurt" occurs 2 times in storm at that time`])
+    expect submit("begin fix by bob; {typo}; {vague}; commit")
+      == refused(["fix: refused", "  strom isn't published at that time"])
+    expect submit("begin fix by bob; replace storm shut => open; write storm All clear; commit")
+      == complaint(2, "line 3: this transaction already changes that")
+    expect submit(titles) == refused([
+      "evening: committed as version 5, waiting until 2040-03-01T18:00:00Z",
+      "title: committed as version 6",
+      "fix: refused",
+      asks("evening", "fix", "front"),
+    ])
+  })
+}
+
+test "the log has a page's replace lines in the first one's place, and a rerun repeats none"
+    with scenarios {
+  with_newsroom(() => {
+    made = lines_of("log news")
+    lines: Lines = [
+      "  write sport Won",
+      "  replace vote one => twenty-one",
+      "  link vote:home front",
+      "  replace vote vote => votes => law",
+    ]
+    fix = "begin fix by bob at 2030-01-01T07:00:00Z; {lines.join("; ")}; commit"
+    expect submit(fix).exit_code == 0
+    scenarios.power_loss()
+    set_clock(8h)
+    expect submit(fix) == printed(["fix: already committed as version 3"])
+    heading = "2030-01-01T00:00:00Z fix (version 3, by bob) for 2030-01-01T07:00:00Z"
+    expect lines_of("log news") == made + [heading, lines[0], lines[1], lines[3], lines[2]]
+    expect run_command("read news vote") == printed([
+      "vote",
+      "  | The budget passed",
+      "  | by twenty-one votes => law",
+      "  home -> front",
+    ])
+  })
+}
+
+test "two editors who replace different phrases at once both get their way" with scenarios {
+  with_newsroom(() => {
+    set_clock(7h)
+    changes = ["passed => failed", "one vote => two votes"]
+    results = tasks.map_index(2, index => {
+      submit("begin fix-{index} by bob; replace vote {changes[index]}; commit")
+    })
+
+    expect results.all(outcome => outcome.exit_code == 0)
+    expect run_command("read news vote")
+      == printed(["vote", "  | The budget failed", "  | by two votes"])
+  })
+}
+
 test "bad input commits nothing" with scenarios {
   with_newsroom(() => {
     expect submit("begin a by bob; write a A; commit; begin b")
@@ -564,6 +694,7 @@ table Rival | arguments: Str | lines: Str {
   linker    | "run news"     | "begin more by bob at 2030-01-01T09:00:00Z; link storm:also vote; commit"
   amender   | "run news"     | "begin tie by cy; amend morning replace vote passed => tied; commit"
   rewriter  | "run news"     | "begin no by bob; amend morning replace vote passed => fell; commit"
+  replacer  | "run news"     | "begin up by cy at 2030-01-01T09:00:00Z; replace vote passed => won; commit"
 }
 
 test "two commands at once act as if one ran after the other" (

@@ -116,15 +116,24 @@ pub fn log(history: Timeline) -> Lines {
   var lines = Lines(), version = 0
   for name, commit in history.commits {
     version += 1
-    Transaction { author, when, writes, steps, .. } = commit.transaction
+    Transaction { author, when, steps, .. } = commit.transaction
     var heading = "{stamp(commit.made_at)} {name} (version {version}, by {author})"
     if when is not :now { heading += " for {stamp(when.moment(commit.made_at))}" }
     lines.push(heading)
     lines += steps.flat_map(step => step_lines(step, commit.made_at))
-    lines += writes.map((field, value) => edit_lines(field, value)).join([])
+    lines += own_edit_lines(commit.transaction)
   }
 
   lines
+}
+
+fn own_edit_lines(made: Transaction) -> Lines {
+  made.writes
+    .map((field, value) => {
+      replacements = made.replacements.get(field) else return edit_lines(field, value)
+      replacements.map(asked => "  replace {field} {asked.phrase} => {asked.new_phrase}")
+    })
+    .join([])
 }
 
 fn step_lines(step: Step, made_at: Moment) -> Lines {

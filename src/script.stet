@@ -2,11 +2,12 @@
 import time
 import ./amendment { Amendment, Change }
 import ./forecast { Overwrite }
+import ./replacement { Replacement }
 import ./site { Field, Writes }
 import ./transaction { Step, Transaction, When }
 
 pub table Mistake | message: Str {
-  unknown_verb    | "expected begin, write, |, withdraw, link, unlink, amend, cancel, move, confirm or commit"
+  unknown_verb    | "expected begin, write, |, replace, withdraw, link, unlink, amend, cancel, move, confirm or commit"
   bad_time        | "a time is now, a delay such as +90m, or a date such as 2030-01-31T06:00:00Z"
   bad_page        | "a page's name can't be empty or have a colon"
   bad_link        | "a link is named PAGE:SLOT"
@@ -23,6 +24,7 @@ pub table Mistake | message: Str {
 pub table Verb | usage: Str {
   begin        | "begin NAME by AUTHOR [at TIME]"
   write        | "write PAGE TEXT"
+  replace      | "replace PAGE OLD => NEW"
   withdraw     | "withdraw PAGE"
   link         | "link PAGE:SLOT TARGET"
   unlink       | "unlink PAGE:SLOT"
@@ -94,16 +96,22 @@ fn parse_edit(verb: Verb, words: [Str], line: Str) -> (Field, Text?) {
   parsed
 }
 
-fn parse_replace(rest: Str) -> Change {
+// Reads `replace PAGE OLD => NEW`.
+fn parse_replace(words: [Str], line: Str) -> (Field, Replacement) {
+  page = parse_page(words[1])
+  rest = after_words(line, words[..2])
   (phrase, some(replacement)) = rest.cut_text(" => ") else fail Mistake.bad_replace
   if phrase.trim().is_empty() or replacement.trim().is_empty() { fail Mistake.bad_replace }
-  :replace(phrase.trim(), replacement.trim())
+  (page, Replacement { phrase: phrase.trim(), new_phrase: replacement.trim() })
 }
 
 // Reads what follows `amend BUNDLE`.
 fn parse_change(words: [Str], line: Str) -> (Field, Change) {
   match words {
-    ["replace", page, ..] => (parse_page(page), parse_replace(after_words(line, words[..2])))
+    ["replace", _, ..] => {
+      (page, asked) = parse_replace(words, line)
+      (page, :replace(asked.phrase, asked.new_phrase))
+    }
     ["drop", name] => (parse_field(name), :drop)
     else => {
       (field, value) = parse_edit(:amend, words, line)
@@ -123,6 +131,7 @@ type Draft {
   when: When,
   writes: Writes = Map(),
   steps: List<Step> = [],
+  replacements: Map<Field, List<Replacement>> = Map(),
   continued: Continued? = none,
 }
 
@@ -147,6 +156,12 @@ fn Draft.add(edit self, verb: Verb, words: [Str], line: Str) {
       (field, change) = parse_change(words[2..], after_words(line, words[..2]))
       @steps.push(:amend(Amendment { bundle, field, change }))
       if words[2] == "write" { @continued = :last_step }
+    }
+    ["replace", _, ..] => {
+      (page, asked) = parse_replace(words, line)
+      if @writes.has(page) and not @replacements.has(page) { fail Mistake.written_twice }
+      @replacements.get_or_insert(page, []).push(asked)
+      @writes[page] = none  // This only holds the edit's place.
     }
     ["cancel", bundle] => @steps.push(:cancel(bundle))
     ["move", bundle, "to", when] => @steps.push(:move(bundle, parse_when(when)))
@@ -179,10 +194,10 @@ fn Draft.continue_text(edit self, more: Str) {
 }
 
 fn Draft.finish(take self) -> Transaction {
-  Draft { name, author, when, writes, steps, .. } = take self
+  Draft { name, author, when, writes, steps, replacements, .. } = take self
   if writes.is_empty() and steps.is_empty() { fail Mistake.empty }
   if writes.is_empty() and when is not :now { fail Mistake.timed_steps }
-  Transaction { name, author, when, writes: Frozen.of(writes), steps }
+  Transaction { name, author, when, writes: Frozen.of(writes), steps, replacements }
 }
 
 type Parser { transactions: List<Transaction> = [], draft: Draft? = none }

@@ -1,5 +1,7 @@
 import unicode
-import ./samples { amend, at_second, drop, edits, link, rearrange, reword, unlink, withdraw, write }
+import ./samples {
+  amend, at_second, drop, edits, link, rearrange, reword, unlink, with_replace, withdraw, write,
+}
 
 const whole_language = """
   # A comment
@@ -27,10 +29,19 @@ const whole_language = """
     amend night drop storm
     amend night replace =>  a=>b  c   =>   d => e
   commit
+
+  begin fix by ann at +1h
+    replace  replace  a=>b  c   =>   d => e
+    replace storm Two => Three
+    replace replace d => f
+  commit
   """
 
 test "every kind of line" {
   lead = Field { page: "front", slot: "lead" }
+  var fix = with_replace(edits("fix", :after(1h), []), "replace", "a=>b  c", "d => e")
+  fix = with_replace(fix, "storm", "Two", "Three")
+  fix = with_replace(fix, "replace", "d", "f")
   expect parse(whole_language) == [
     edits("morning", at_second(10), [
       write("write", "write  #1: café\n\n  commit"),
@@ -52,6 +63,7 @@ test "every kind of line" {
       drop("night", "storm"),
       reword("night", "=>", "a=>b  c", "d => e"),
     ]),
+    fix,
   ]
 }
 
@@ -91,12 +103,23 @@ test "an amendment has to be whole, and only its write takes more lines" {
 }
 
 test "a replace needs a page, and both of its texts" {
+  verb = each("replace", "amend u replace")
   for rest in ["", "b", "b=>c", "=> c", "=> b => c", "b =>", "b =>  ", "=>"] {
-    expect error_in("begin t by ann; amend u replace a {rest}") == (2, :mistake(:bad_replace))
+    expect error_in("begin t by ann; {verb} a {rest}") == (2, :mistake(:bad_replace))
   }
 
-  expect error_in("begin t by ann; amend u replace a:b c => d") == (2, :mistake(:bad_page))
-  expect error_in("begin t by ann; amend u replace a \u{a0} => -; commit") is none
+  expect error_in("begin t by ann; {verb} a:b c => d") == (2, :mistake(:bad_page))
+  expect error_in("begin t by ann; {verb} a \u{a0} => -; commit") is none
+}
+
+expect error_in("begin t by ann; replace") == (2, :usage(:replace))
+expect error_in("begin t by ann; write a b; replace c d => e; | f") == (4, :mistake(:stray_text))
+
+test "a replaced page can't be written or withdrawn too, though its links can change" {
+  lines: List<Text> = ["replace a b => c", each("write a b", "withdraw a")]
+  both = (if each(true, false) { lines } else { lines.reversed() }).join("; ")
+  expect error_in("begin t by ann; {both}") == (3, :mistake(:written_twice))
+  expect error_in("begin t by ann; link a:b c; replace a b => c; unlink a:d; commit") is none
 }
 
 test "a script that's cut short never gives part of a transaction" {
