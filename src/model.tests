@@ -7,7 +7,7 @@ import ./forecast { Overwrite }
 import ./samples { at_second, edits, second }
 import ./site { Bundle, Field, Link, Page }
 import ./timeline { Event }
-import ./transaction { Step }
+import ./transaction { Step, Transaction }
 
 const page_names: List<Text> = ["a", "b", "c"]
 const slots: List<Text> = ["x", "y"]
@@ -92,6 +92,12 @@ fn Model.move(edit self, name: Str, time: Int?, now: Int) -> Bool {
   later >= now
 }
 
+fn reworded(text: Str, phrase: Str, replacement: Str) -> Text? {
+  starts = List.filled_by(text.size, at => at).filter(at => text[at..].starts_with(phrase))
+  [start] = starts else return none
+  "{text[..start]}{replacement}{text[start + phrase.size..]}"
+}
+
 fn Model.amend(edit self, asked: Amendment, made: Int) -> Bool {
   edit entry = @entries.first_where(entry => entry.name == asked.bundle) else return false
   place = entry.writes.find_where(write => write.field == asked.field)
@@ -105,9 +111,7 @@ fn Model.amend(edit self, asked: Amendment, made: Int) -> Bool {
     :replace(phrase, replacement) => {
       index = place else return false
       text = entry.writes[index].value else return false
-      starts = List.filled_by(text.size, at => at).filter(at => text[at..].starts_with(phrase))
-      [start] = starts else return false
-      "{text[..start]}{replacement}{text[start + phrase.size..]}"
+      reworded(text, phrase, replacement) else return false
     }
   }
 
@@ -183,6 +187,30 @@ fn draw_amendment(edit rng: random.Rng, entry: Entry) -> Amendment {
   Amendment { bundle: entry.name, field, change }
 }
 
+// Adds some `replace` lines to the transaction. Returns the writes that they come to, or none if
+// one of them can't be made on these values.
+fn draw_replaces(
+  edit rng: random.Rng,
+  edit asked: Transaction,
+  values: Map<Field, Text>,
+) -> List<samples.Write>? {
+  pages = page_names.filter(page => not asked.writes.has(Field { page }))
+  var texts = Map<Field, Text?>()
+  for _ in 0..[0, 0, 1, 1, 2, 3][rng.below(6)] {
+    page = rng.choice(pages) else continue
+    edit text = texts.get_or_insert(Field { page }, values.get(Field { page }))
+
+    // It's mostly a piece of the text, which may occur more than once.
+    source = if rng.below(8) == 0 { "text 1" } else { text else "text 1" }
+    phrase = copy source[rng.below(source.size)..].first_bytes(1 + rng.below(4))
+    new_phrase = ["0", "1", "2", "xxx"][rng.below(4)]
+    asked = samples.with_replace(asked, page, phrase, new_phrase)
+    if text is some(before) { text = reworded(before, phrase, new_phrase) }
+  }
+
+  if texts.any((_, text) => text is none) { none } else { texts.into_list() }
+}
+
 // Makes a random transaction on both, and expects the same verdict and missing confirmations.
 fn try_transaction(
   edit rng: random.Rng,
@@ -190,6 +218,7 @@ fn try_transaction(
   edit model: Model,
   made: Int,
   amends: Bool,
+  replaces: Bool,
 ) {
   now = real.now.seconds()
   var next = copy model, steps = List<Step>(), amendments = List<Amendment>(), is_allowed = true
@@ -223,7 +252,16 @@ fn try_transaction(
     if chosen.time <= now or not next.move(chosen.name, time, now) { is_allowed = false }
   }
 
-  (name, time, writes) = ("t{made}", draw_time(edit rng, now), draw_writes(edit rng))
+  (name, time) = ("t{made}", draw_time(edit rng, now))
+  var writes = draw_writes(edit rng)
+  var transaction = edits(name, at_second(time), writes)
+  if replaces {
+    match draw_replaces(edit rng, edit transaction, next.values_at(time)) {
+      some(more) => writes += more
+      none => is_allowed = false
+    }
+  }
+
   if not writes.is_empty() {
     own = writes.map(((field, value)) => Edit {
       field,
@@ -253,7 +291,7 @@ fn try_transaction(
   }
 
   var is_accepted = true
-  _ = real.commit(edits(name, at_second(time), writes, steps)) catch refusal {
+  _ = real.commit(Transaction { ..transaction, steps }) catch refusal {
     is_accepted = false
     if refusal is :conflicts(findings) {
       expect findings.losses.map(loss => loss.overwrite) == left_out
@@ -265,13 +303,13 @@ fn try_transaction(
 }
 
 test "the engine accepts, refuses and shows what the model does" (seed: u32) {
-  amends = each(false, true)
+  (amends, replaces) = each((false, false), (true, false), (true, true))
   var rng = random.new(seed), model = Model {}, events = List<Event>(), now = 0
   for run in 0..15 {
     if rng.below(3) == 0 { now += rng.below(4) }
     var real = Engine.open(events, second(now))
     for turn in 0..3 {
-      try_transaction(edit rng, edit real, edit model, run * 3 + turn, amends)
+      try_transaction(edit rng, edit real, edit model, run * 3 + turn, amends, replaces)
       expect real.timeline.present.pages() == model.pages_at(now)
     }
 
