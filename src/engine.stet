@@ -117,11 +117,14 @@ pub fn Engine.commit(edit self, transaction: Transaction) -> Outcome {
 
   // A transaction that's reported as committed is queued whole, after those before it.
   claim if succeeds and result is :committed(_) {
-    identical(@unsaved, old @unsaved + [Event.committed(Commit { made_at: @now, transaction })])
+    @timeline.commits.get(transaction.name) is some(made)
+      and (old self).makes(transaction, made)
+      and identical(@unsaved, old @unsaved + [Event.committed(made)])
   }
 
   claim if succeeds and result is :already_committed(number) {
-    @timeline.commits.values().get(number - 1)?.transaction == transaction
+    @timeline.commits.values().get(number - 1) is some(made)
+      and transaction.asks_same_as(made.transaction)
   }
 
   // A commit can't rewrite the past, or release a bundle early.
@@ -144,6 +147,7 @@ pub fn Engine.commit(edit self, transaction: Transaction) -> Outcome {
   }
 
   claim if transaction.writes.is_empty()
+      and transaction.replacements.is_empty()
       and every step in transaction.steps { step is not :move(_, _) } {
     @timeline.released.size == old @timeline.released.size
   }
@@ -158,7 +162,8 @@ pub fn Engine.commit(edit self, transaction: Transaction) -> Outcome {
     was = old @timeline
     ahead = @timeline.released[was.released.size..] + @timeline.waiting.bundles
     number == was.commits.size + 1
-      and follows_commit(was.waiting.bundles, ahead, Commit { made_at: @now, transaction }, number)
+      and @timeline.commits.get(transaction.name) is some(made)
+      and follows_commit(was.waiting.bundles, ahead, made, number)
       and rules.corrections_hold(was.present, ahead, @timeline.confirmed)
   }
 
@@ -175,9 +180,12 @@ pub fn Engine.commit(edit self, transaction: Transaction) -> Outcome {
 
   // A conflict is only reported if the schedule that was asked for has one.
   claim if fails Refusal.conflicts(_) {
-    asked = Commit { made_at: @now, transaction }
-    schedule.planned(@timeline.waiting.bundles, asked, @timeline.commits.size + 1) is some(wanted)
-      and not @allows(wanted, transaction)
+    any asked: Commit {
+      @makes(transaction, asked)
+        and schedule.planned(@timeline.waiting.bundles, asked, @timeline.commits.size + 1)
+          is some(wanted)
+        and not @allows(wanted, asked.transaction)
+    }
   }
 
   if @timeline.commits.position(transaction.name) is some(index) {
@@ -230,8 +238,33 @@ pub fn Engine.commit(edit self, transaction: Transaction) -> Outcome {
   :committed(version)
 }
 
+// The commit is what was asked for, with each `replace` made on the text that a preview of its time
+// would show after the transaction's steps.
+spec fn Engine.makes(self, asked: Transaction, made: Commit) -> Bool {
+  only_steps = Commit { made_at: @now, transaction: asked.only_steps() }
+  rearranged = schedule.planned(@timeline.waiting.bundles, only_steps, @timeline.commits.size + 1)
+  made.made_at == @now
+    and made.transaction.fills_in(asked)
+    and if not asked.replacements.is_empty() {
+      rearranged is some(plan)
+        and replacement.is_resolved(
+          made.transaction,
+          @timeline.present,
+          plan,
+          asked.when.moment(@now),
+        )
+    }
+}
+
 // Makes the transaction's replacements on the schedule that its steps leave.
 fn Engine.resolve(self, edit transaction: Transaction, version: Int) -> FailedEdit? {
+  proved require not @timeline.commits.has(transaction.name), version == @timeline.commits.size + 1
+  claim never fails Refusal.conflicts(_)
+  claim if succeeds { transaction.fills_in(old transaction) }
+  claim if succeeds and result is none {
+    @makes(old transaction, Commit { made_at: @now, transaction })
+  }
+
   if transaction.replacements.is_empty() { return none }
   present = @timeline.present
   at = transaction.when.moment(@now)
@@ -239,9 +272,8 @@ fn Engine.resolve(self, edit transaction: Transaction, version: Int) -> FailedEd
     return replacement.resolve(edit transaction, present, @timeline.waiting, @outline, at)
   }
 
-  only_steps = Transaction { ..transaction, writes: Frozen.of(Map()) }
   var plan = copy @timeline.waiting
-  plan.apply(Commit { made_at: @now, transaction: only_steps }, version)
+  plan.apply(Commit { made_at: @now, transaction: transaction.only_steps() }, version)
   replacement.resolve(edit transaction, present, plan, Outline.of(plan.bundles), at)
 }
 

@@ -57,7 +57,7 @@ spec fn has_every_reported_commit(events: [Event]) -> Bool {
   every report.outcome(reported, verdict, _) returned _ {
     if verdict is :committed(_) {
       any event in events {
-        event is :committed(commit) and identical(commit.transaction, reported)
+        event is :committed(commit) and commit.transaction.fills_in(reported)
       }
     }
   }

@@ -12,7 +12,7 @@ data Span { first: Moment, last: Moment, has_removal: Bool }
 pub type Outline { spans: Map<Field, Span>, linked: Set<Text> }
 
 spec fn Outline.has_write(self, field: Field, value: Text?, at: Moment) -> Bool {
-  @spans.get(field) is some(span) and at <= span.last and match value {
+  @spans.get(field) is some(span) and span.first <= at <= span.last and match value {
     none => span.has_removal
     some(target) => field.slot is none or (@linked.has(field.page) and @linked.has(target))
   }
@@ -94,6 +94,9 @@ fn widened(span: Span?, at: Moment, is_removal: Bool) -> Span {
 // Returns what a preview of that moment would have in the field. The search starts from the field's
 // last write, and not from the end of a long schedule.
 pub fn Outline.value_at(self, present: Site, plan: Schedule, field: Field, at: Moment) -> Text? {
+  proved require @describes(plan.bundles)
+  claim result == value_in(present, plan.bundles, due_by(plan.bundles, at), field)
+
   if @spans.get(field) is some(span) and span.first <= at {
     due = plan.bundles[..plan.count_due(min(at, span.last))]
     if due.last_where(bundle => bundle.writes.has(field)) is some(writer) {
@@ -142,7 +145,7 @@ pub fn Outline.clears(self, present: Site, bundle: Bundle) -> Bool {
 }
 
 // What a field holds after the plan's first `count` bundles.
-spec fn value_in(present: Site, plan: [Bundle], count: Int, field: Field) -> Text? {
+pub spec fn value_in(present: Site, plan: [Bundle], count: Int, field: Field) -> Text? {
   (try cell_in(present, plan, count, field)).value
 }
 

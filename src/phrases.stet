@@ -23,10 +23,20 @@ pub spec fn is_replaced(before: [u8], after: [u8], phrase: [u8], replacement: [u
   }
 }
 
+// The text with its one occurrence of the phrase replaced, or none if it hasn't just one.
+pub spec fn replaced(text: [u8], phrase: [u8], replacement: [u8]) -> [u8]? {
+  at = try range_list(0, text.size + 1).find_where(start => occurs_only_at(text, phrase, start))
+  text[..at] + replacement + text[at + phrase.size..]
+}
+
 // Returns none unless the phrase's first occurrence is also its last.
 pub fn replace_once(text: Str, phrase: Str, replacement: Str) -> Text? {
   claim if result is some(after) { is_replaced(text, after, phrase, replacement) }
   claim (result is not none) == any at in 0..=text.size { occurs_only_at(text, phrase, at) }
+  claim match replaced(text, phrase, replacement) {
+    some(wanted) => result is some(after) and after.bytes == wanted
+    none => result is none
+  }
 
   (before, some(after)) = text.cut_text(phrase) else return none
   if text.cut_last_text(phrase).0.size != before.size { return none }

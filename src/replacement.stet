@@ -1,16 +1,41 @@
 // A `replace` as one of a transaction's own edits. It's made once, when the transaction is
 // committed, and from then on it's a write of the resulting text.
-import ./outline { Outline }
-import ./phrases { count_occurrences, replace_once }
-import ./schedule { Schedule }
-import ./site { Field, Site }
+import ./outline { Outline, value_in }
+import ./phrases { count_occurrences, replace_once, replaced }
+import ./schedule { Schedule, due_by }
+import ./site { Bundle, Field, Site }
 import ./transaction { Refusal, Transaction }
 
 pub data Replacement { phrase: Text, new_phrase: Text }
 
+// Each one is made on the text that those before it leave.
+spec fn after_replacements(text: [u8], replacements: [Replacement]) -> [u8]? {
+  last = replacements.last() else return text
+  before = try after_replacements(text, replacements[..replacements.size - 1])
+  replaced(before, last.phrase, last.new_phrase)
+}
+
+spec fn gives(before: Text?, replacements: [Replacement], after: Text?) -> Bool {
+  before is some(first)
+    and after is some(last)
+    and after_replacements(first, replacements) == some(last.bytes)
+}
+
 fn replace_each(page: Field, before: Text?, replacements: [Replacement]) -> Text {
+  claim if succeeds { gives(before, replacements, result) }
+  claim if before is none { fails Refusal.missing(_) }
+  claim if before is some(text) {
+    if after_replacements(text, replacements) is none {
+      fails Refusal.not_once_in_page(_, _, _)
+    } else {
+      succeeds
+    }
+  }
+
   var text = before else fail Refusal.missing(page)
-  for replacement in replacements {
+  for count, replacement in replacements {
+    invariant gives(before, replacements[..count], text)
+
     Replacement { phrase, new_phrase } = replacement
     text = replace_once(text, phrase, new_phrase)
       else fail Refusal.not_once_in_page(page, phrase, count_occurrences(text, phrase))
@@ -19,7 +44,16 @@ fn replace_each(page: Field, before: Text?, replacements: [Replacement]) -> Text
   text
 }
 
-pub data FailedEdit { field: Field, refusal: Refusal }
+pub data FailedEdit { field: Field, refusal: Refusal } where refusal is not :conflicts(_)
+
+// Each replaced page is published in the plan at that moment, and the transaction writes what its
+// replacements make of that text.
+pub spec fn is_resolved(made: Transaction, present: Site, plan: [Bundle], at: Moment) -> Bool {
+  every field, replacements in made.replacements {
+    made.writes.get(field) is some(text)
+      and gives(value_in(present, plan, due_by(plan, at), field), replacements, text)
+  }
+}
 
 // Gives each replaced page its resulting text, and returns the first edit that fails. Another fault
 // may have to be reported before that one, so a page whose edit fails is left as it was.
@@ -30,6 +64,10 @@ pub fn resolve(
   summary: Outline,
   at: Moment,
 ) -> FailedEdit? {
+  proved require summary.describes(plan.bundles)
+  claim transaction.fills_in(old transaction)
+  claim if result is none { is_resolved(transaction, present, plan.bundles, at) }
+
   var failed: FailedEdit? = none
   for field, replacements in transaction.replacements {
     before = summary.value_at(present, plan, field, at)

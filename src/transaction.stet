@@ -33,13 +33,39 @@ pub data Transaction {
   replacements: Map<Field, List<Replacement>> = Map(),
 }
 
+// It's the transaction that was asked for, and differs only in the texts of its replaced pages.
+pub spec fn Transaction.fills_in(self, asked: Transaction) -> Bool {
+  identical(self, Transaction { ..asked, writes: @writes })
+    and (if @replacements.is_empty() { identical(@writes, asked.writes) })
+    and every field: Field {
+      if @replacements.has(field) {
+        @writes.has(field)
+      } else {
+        @writes.get(field) == asked.writes.get(field)
+      }
+    }
+}
+
 // The two are equal, apart from the texts that their replacements gave.
 pub fn Transaction.asks_same_as(self, other: Transaction) -> Bool {
+  claim if @replacements.is_empty() { result == (self == other) }
+  claim if result {
+    Transaction { ..self, writes: other.writes } == other and every field: Field {
+      @replacements.has(field) or @writes.get(field) == other.writes.get(field)
+    }
+  }
+
   Transaction { ..self, writes: other.writes } == other
-    and @writes.size == other.writes.size
+    and other.writes.all((field, _) => @writes.has(field))
     and @writes.all((field, value) => {
       other.writes.get(field) is some(theirs) and (theirs == value or @replacements.has(field))
     })
+}
+
+pub fn Transaction.only_steps(self) -> Transaction {
+  claim result.name == @name and identical(result.steps, @steps) and result.writes.is_empty()
+
+  Transaction { ..self, writes: Frozen.of(Map()), replacements: Map() }
 }
 
 pub fn Transaction.confirmations(self) -> List<Overwrite> {
