@@ -37,12 +37,12 @@ front
   lead -> budget
 ```
 
-Bob corrects tonight's story, but the morning bundle would put the mistake back:
+Bob corrects a phrase in tonight's story, but the morning bundle would put the mistake back:
 
 ```sh
 embargo run news <<'END'
 begin toll by bob
-  write storm Three hurt in storm
+  replace storm Two hurt => Three hurt
 commit
 END
 ```
@@ -57,14 +57,17 @@ So he carries his correction into that bundle, by amending it:
 ```sh
 embargo run news <<'END'
 begin toll by bob
-  write storm Three hurt in storm
+  replace storm Two hurt => Three hurt
   amend morning replace storm two hurt => three hurt
 commit
 END
+embargo read news storm
 embargo preview news 2040-03-01T06:00:00Z storm
 ```
 ```text
 toll: committed as version 3
+storm
+  | Three hurt in storm
 storm
   | Storm passes, three hurt
 ```
@@ -90,11 +93,12 @@ The exit code is 1 for a refusal or a page that isn't published, 2 for a bad com
 |-|-|
 | `begin NAME by AUTHOR [at TIME]` | Starts a transaction. Its edits become the bundle NAME, which takes effect at TIME, or now |
 | `write PAGE TEXT` | Sets a page's text, and publishes it. Each following line that starts with `\|` adds a line of text |
+| `replace PAGE OLD => NEW` | Changes the one exact occurrence of OLD in the text that the page has at the transaction's TIME. The first ` => ` divides OLD from NEW. Both are trimmed, and neither can be empty. Several for one page act in order, as one edit |
 | `withdraw PAGE` | Unpublishes a page |
 | `link PAGE:SLOT TARGET` | Points one of a page's named links at a page |
 | `unlink PAGE:SLOT` | Removes that link |
-| `amend BUNDLE EDIT` | Sets a waiting bundle's edit of one field, adding one if it has none. EDIT is any of the four lines above |
-| `amend BUNDLE replace PAGE OLD => NEW` | Changes the one exact occurrence of OLD in the bundle's text for that page. The first ` => ` divides OLD from NEW. Both are trimmed, and neither can be empty |
+| `amend BUNDLE EDIT` | Sets a waiting bundle's edit of one field, adding one if it has none. EDIT is a `write`, `withdraw`, `link` or `unlink` |
+| `amend BUNDLE replace PAGE OLD => NEW` | Changes the one exact occurrence of OLD in the bundle's text for that page |
 | `amend BUNDLE drop PAGE[:SLOT]` | Takes that edit out of the bundle |
 | `cancel BUNDLE` | Drops a waiting bundle |
 | `move BUNDLE to TIME` | Reschedules a waiting bundle. `now` releases it |
@@ -104,17 +108,19 @@ The exit code is 1 for a refusal or a page that isn't published, 2 for a bad com
 
 `amend`, `cancel`, `move` and `confirm` act at once and in order, whatever the transaction's TIME. An amended field counts as newly written, and the bundle's other fields stay as old as they were. A line that starts with `#` is a comment. NOTES.md has the finer rules.
 
+A `replace` is made when it's committed, on what `preview` would show after the transaction's own amendments, cancels and moves. From then on it's a `write` of the whole resulting text, as `timeline` shows, while `log` keeps its lines. So if it was made on a waiting bundle's story, canceling that bundle isn't enough to keep the story from coming out: cancel or amend the `replace` too.
+
 ## How it's stored
 
 The folder has a `journal` that only grows, and a small `head` that says how much of it is committed, with a checksum. There's no daemon: each command first releases whatever has come due. Any number of commands can run at once.
 
 To restore a backup, restore `head` and `journal` together. An older `head` alone is taken for a crash: the later commits are dropped without a word, and a bundle that they canceled comes out.
 
-Stores from before `amend` open as they are. Once this version has saved an `amend` or a `confirm` in one, an earlier version refuses it as damaged.
+Stores from earlier versions open as they are. Once this version has saved any transaction in one, an earlier version refuses it as damaged.
 
 Each command reads the whole journal into memory. With 20,000 stories of 1 KB, reading a page or committing takes about 0.05 s and 80 MB, and with 200,000 about 0.4 s and 750 MB.
 
-Readers wait while a script is checked. Most transactions that only add a bundle are checked at once: 20,000 of them take under a second, with as many waiting. The others replay the whole schedule, which takes about 1 ms for each 1,000 waiting bundles. They include any with an `amend`, a `cancel`, a `move` or a `confirm`, and any that withdraws or brings back a page that has had links on it or to it. So put a large batch of those in one transaction. They replay it twice while an older store has an unconfirmed overwrite waiting. A long schedule also slows later commands a little: 20,000 commits that took effect while 20,000 bundles were waiting add about half a second to each. Amending each of 20,000 waiting bundles adds 0.3 s, and dropping 10,000 edits from a bundle of 20,000 adds about a second.
+Readers wait while a script is checked. Most transactions that only add a bundle are checked at once: 20,000 of them take under a second, with as many waiting. The others replay the whole schedule, which takes about 1 ms for each 1,000 waiting bundles. They include any with an `amend`, a `cancel`, a `move` or a `confirm`, and any that withdraws or brings back a page that has had links on it or to it. So put a large batch of those in one transaction. They replay it twice while an older store has an unconfirmed overwrite waiting. A long schedule also slows later commands a little: 20,000 commits that took effect while 20,000 bundles were waiting add about half a second to each. Amending each of 20,000 waiting bundles adds 0.3 s, and dropping 10,000 edits from a bundle of 20,000 adds about a second. Replacing a phrase in each of 20,000 waiting stories takes about two seconds. A `replace` saves the whole resulting text, so later commands don't make it again.
 
 ## What's proved, and what isn't
 
@@ -122,7 +128,8 @@ Proved of commits and releases:
 - No bundle is released until the clock has reached its time, and none is still waiting after that.
 - An accepted `cancel` removes its bundle, and a moved bundle gets the time of its last `move`. No other bundle is lost, and none is changed unless it's moved or amended.
 - Only a bundle whose time hasn't come can be amended. It keeps its name, version and time, and its place in the schedule. A transaction with no move and no edits of its own releases nothing.
-- An amendment leaves the bundle's other fields with the same edits, and as old as they were. Its own field gets the edit that it asks for, or none after a `drop`, and counts as written by the amending transaction. A `replace` is accepted only if OLD occurs once, and changes just that.
+- An amendment leaves the bundle's other fields with the same edits, and as old as they were. Its own field gets the edit that it asks for, or none after a `drop`, and counts as written by the amending transaction. Its `replace` is accepted only if OLD occurs once, and changes just that.
+- A transaction's own `replace` is accepted only if the page is published at its time, after its amendments, cancels and moves, and OLD occurs once in the text as the earlier lines left it. Its bundle writes that text with just those phrases changed, and has its other edits as they were asked for.
 - No bundle that a commit releases or leaves waiting changes a value that a newer write or amendment put there, unless a transaction confirmed exactly that. Here and in the next line, a transaction's own edit needs no confirming over its own amendments.
 - However many bundles come between, no commit lets an older write change a field to anything but its newest correction, unless that very bundle was confirmed over it. The exception is such an overwrite that an older store already had, if the commit doesn't move its bundle.
 - A transaction is refused for a broken link or an overwrite only if the schedule that it asks for really has one. An overwrite that an older store already had doesn't count, unless the transaction moves its bundle or makes it direct.
@@ -148,6 +155,6 @@ Checked at run time: each time a store is opened, its checksum has to match, no 
 Only tested:
 - The files: surviving kills, power cuts and a full disk, noticing damage, commands running at once, and a store that's replaced while in use.
 - That a reader records a release before showing it, and that a preview of the past has no broken link.
-- When a transaction is refused for a taken name, a page or a link that isn't there, a needless confirmation, a `drop` of nothing, or an amendment that changes nothing or empties its bundle. So that a fair transaction is accepted is only tested, against a slow model.
-- The order of a bundle's edits and of a refusal's confirmations, the count in a refused `replace`, and that a store from an earlier version opens.
+- When a transaction is refused for a taken name, a page or a link that isn't there, a needless confirmation, a `drop` of nothing, a `replace` that can't be made, or an amendment that changes nothing or empties its bundle. So that a fair transaction is accepted is only tested, against a slow model.
+- The order of a bundle's edits and of a refusal's confirmations, which of several faults is reported, the count in a refused `replace`, and that a store from an earlier version opens.
 - Reading scripts, working out a TIME, and printing, including the timeline and the log.
