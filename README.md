@@ -124,37 +124,44 @@ Readers wait while a script is checked. Most transactions that only add a bundle
 
 ## What's proved, and what isn't
 
-Proved of commits and releases:
+A field is a page's text, or one of its links. Of two writes to a field, the one that was committed later is the newer, whichever comes out first, and it counts as a correction. An amendment counts as a new write of its whole field, even if it changes one phrase.
+
+Proved of the schedule:
 - No bundle is released until the clock has reached its time, and none is still waiting after that.
-- An accepted `cancel` removes its bundle, and a moved bundle gets the time of its last `move`. No other bundle is lost, and none is changed unless it's moved or amended.
-- Only a bundle whose time hasn't come can be amended. It keeps its name, version and time, and its place in the schedule. A transaction with no move and no edits of its own releases nothing.
-- An amendment leaves the bundle's other fields with the same edits, and as old as they were. Its own field gets the edit that it asks for, or none after a `drop`, and counts as written by the amending transaction. Its `replace` is accepted only if OLD occurs once, and changes just that.
-- A transaction's own `replace` is accepted only if the page is published at its time, after its amendments, cancels and moves, and OLD occurs once in the text as the earlier lines left it. Its bundle writes that text with just those phrases changed, and has its other edits as they were asked for.
-- No bundle that a commit releases or leaves waiting changes a value that a newer write or amendment put there, unless a transaction confirmed exactly that. Here and in the next line, a transaction's own edit needs no confirming over its own amendments.
-- However many bundles come between, no commit lets an older write change a field to anything but its newest correction, unless that very bundle was confirmed over it. The exception is such an overwrite that an older store already had, if the commit doesn't move its bundle.
-- A transaction is refused for a broken link or an overwrite only if the schedule that it asks for really has one. An overwrite that an older store already had doesn't count, unless the transaction moves its bundle or makes it direct.
+- No page links to an unpublished story, now or at any scheduled moment.
+- An accepted `cancel` removes its bundle, and a moved bundle gets the time of its last `move`. No other bundle is lost, and none is changed unless it's moved or amended. So a canceled story can still come out through a `replace` that was made on it.
 - A refused or repeated transaction changes nothing, and no commit changes a bundle that has been released.
 
-Proved of what's shown:
-- The present site has all of each released bundle, applied in order, and nothing else. A preview of the future adds exactly the bundles that are due by then.
-- A preview of the past has the released bundles up to the last one whose time had come. Unless the clock was ever set back, those are exactly the bundles whose time had come.
+Proved of corrections:
+- An older write never changes what a correction put there, unless someone confirmed its bundle over that correction.
+- However many bundles come between, an older write can't change a field to anything but its newest correction, unless someone confirmed its bundle over that one. Such an overwrite that's already in a store from an earlier version is let be, until its bundle is moved.
+- Both of those have an exception: a transaction's own edit can overwrite its own amendments with no confirmation.
+- A transaction is refused for a broken link or an unconfirmed overwrite only if the schedule that it asks for has one or the other.
+
+Proved of `amend` and `replace`:
+- Only a bundle whose time hasn't come can be amended. It keeps its name, version, time and place in the schedule. Amending alone releases nothing.
+- An amendment changes its own field as asked. The bundle's other fields keep their edits, and don't count as newly written.
+- `amend BUNDLE replace` is accepted only if OLD occurs once in that bundle's text, and changes just that phrase.
+- A plain `replace` is accepted only if OLD occurs once in the text that the page has at the transaction's time, after its amendments, cancels, moves and earlier `replace` lines. It changes just that phrase, and leaves the transaction's other edits as they were.
+
+Proved of the pages:
+- The present site has all of each released bundle, applied in order, and nothing else. `read` takes its pages from there, and never from a preview.
+- A preview of the future adds exactly the bundles that are due by then.
+- A preview of the past has exactly the bundles whose time had come. If the clock was ever set back, it also has any that were released before one of those.
 - A page has its stored text and each of its links once, in order of slot, and nothing else. The list of pages has each published page once, whole, in order of name.
 
-Those stop at the pages. `read` is proved to print from the present site, and never from a preview. Which moment `preview` picks, and what either prints of the pages, are only tested.
-
 Proved of saving:
-- `run` prints no verdict until every transaction that it reports as newly committed has been appended to the journal. An append writes all of its events after the committed bytes, and syncs them, before it replaces the head.
-- A command that only reads the store syncs its folder or appends to it, or else warns, before it has anything to show.
-- If the disk gives back those bytes, a read of the journal that succeeds gives the same events. Every command that opens the store uses all of them, and the clock's time. It reads the clock after it has opened and locked the store, and before it unlocks it.
-- The events that a command started with, and those that it adds, always rebuild its store: the same released and waiting bundles, versions and confirmations, except that what has come due since is released.
+- `run` reports a transaction as newly committed only after it has added it to the journal, synced the journal to the disk, and then asked for the head to be replaced.
+- A command that opens the store works from the whole journal and the clock's time. If the disk gives back what was written, it gets the same bundles, versions and confirmations as the last command left, with what has come due released.
+- Before a reader shows anything, it either asks for the store to be synced or saved, or prints a warning.
 
-Those stop at the calls that read and write the files, and each is about one command. That the next command finds the same bytes is only tested.
-
-Checked at run time: each time a store is opened, its checksum has to match, no transaction's name may appear twice, and what it rebuilt can have no broken link and no unconfirmed direct overwrite. An overwrite behind another bundle isn't checked then, so that older stores open.
+Checked each time a store is opened: its checksum matches, no transaction's name appears twice, no link is broken, and no waiting bundle would overwrite a correction unconfirmed. An overwrite with another bundle in between isn't checked then, so that stores from earlier versions open.
 
 Only tested:
-- The files: surviving kills, power cuts and a full disk, noticing damage, commands running at once, and a store that's replaced while in use.
+- The lock: that commands which run at once take turns, and read the clock during their turn.
+- The files: that the head is safely replaced, and so that a commit survives a kill, a power cut or a full disk. Also that a sound store opens, even from an earlier version, that damage is noticed, and what happens when a store is replaced while in use.
 - That a reader records a release before showing it, and that a preview of the past has no broken link.
-- When a transaction is refused for a taken name, a page or a link that isn't there, a needless confirmation, a `drop` of nothing, a `replace` that can't be made, or an amendment that changes nothing or empties its bundle. So that a fair transaction is accepted is only tested, against a slow model.
-- The order of a bundle's edits and of a refusal's confirmations, which of several faults is reported, the count in a refused `replace`, and that a store from an earlier version opens.
-- Reading scripts, working out a TIME, and printing, including the timeline and the log.
+- That a transaction with nothing wrong is accepted, even beside an overwrite that an earlier version left.
+- When a transaction is refused for a taken name, a page or a link that isn't there, a needless confirmation, a `drop` of nothing, or an amendment that changes nothing or empties its bundle.
+- What a refusal says: which of several faults it reports, the links and confirmations that it lists, and its count of a phrase.
+- Reading scripts, working out which moment a TIME means, and all printing: the pages, the timeline, the log, and the order of a bundle's edits.
