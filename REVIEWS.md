@@ -63,3 +63,79 @@ An older `head` alone still lets a canceled bundle out, and an older withdrawal 
 - Leap seconds, offsets, impossible dates, and the smallest and largest delays.
 
 I didn't try a clock that jumps, beyond running the project's tests of that, or a power cut, or a store from an earlier version.
+
+## 2027-01-08, a second look, at a910b71
+
+The code is the same as above, so those bugs are still open.
+
+### Bugs
+**1. A short schedule for a much-linked page locks readers out for minutes, even after the links are gone.**
+
+```sh
+embargo init news
+awk 'BEGIN { print "begin vote by ann\nwrite front News\nwrite live Results"
+  for (n = 1; n <= 1000; n++) print "write s" n " Story\nlink s" n ":live live"
+  print "commit\nbegin over by ann\nwithdraw live"
+  for (n = 1; n <= 1000; n++) print "unlink s" n ":live"
+  print "commit" }' | embargo run news
+awk 'BEGIN { for (n = 1; n <= 365; n++) {
+  print "begin on" n " by ann at +" n "d\nwrite live On air\ncommit"
+  print "begin off" n " by ann at +" n "d2h\nwithdraw live\ncommit" } }' | embargo run news
+embargo read news front
+```
+
+The second script publishes `live` for two hours a day, for a year, on a site that has no links left. It should take under a second. README.md says that each such transaction costs about 1 ms for each 1,000 waiting bundles, and here there are 730 of each. They have different times, so they can't be one transaction.
+
+It took 35 s, against 0.03 s if `live` never had links, and a `read` waited until it ended. Each later `read` took 0.1 s. With 20,000 stories in place of 1,000, I stopped it after 14 minutes, and the `read` was still waiting.
+
+**2. Entering a long schedule out of time order slows every later command.**
+
+```sh
+embargo init news
+awk 'BEGIN { for (n = 100000; n >= 1; n--)
+  print "begin a" n " by ann at +" n "h\nwrite a" n " Lead\ncommit" }' | embargo run news
+embargo read news front
+```
+
+The `read` should take about 0.14 s, as it does when the same schedule is entered earliest first. README.md names no cost for the order.
+
+It took 13 s, and 6 s for a scattered order. With 20,000 entered latest first, it took 0.4 s. This is like the first review's bug 2, but needs no `move`, so try a cure for that on this too.
+
+**3. A `read` can answer from another store, if its folder is moved while a bundle is due.**
+
+```sh
+embargo init news
+embargo init other
+printf 'begin a by ann\nwrite front Theirs\ncommit\n' | embargo run other
+printf 'begin a by ann\nwrite front Ours\ncommit\n' | embargo run news
+printf 'begin soon by ann at +1s\nwrite vote Passed\ncommit\n' | embargo run news
+flock news sleep 2 &  # This stands in for a long run, which has the same effect.
+sleep 0.3
+embargo read news front &
+sleep 0.5
+mv news old
+mv other news
+wait
+```
+
+It should print "Ours", as it does when no bundle is due. NOTES.md says "A command stays with the folder that it opened, even if that's moved or another takes its name."
+
+It printed "Theirs", and exited with 0. Without the second `mv`, it said "there's no store there; make one with init", and exited with 2. The harm is small. The test of this rule in src/main.tests accepts either store's pages.
+
+### For the owner to decide
+I saw all of these.
+
+1. **After a typo is fixed, postponing a story can silently undo its expiry.** `promo` publishes a page in an hour, and `end` withdraws it in 5. `move promo to +6h` is rightly refused. Now amend a typo in `promo`, and confirm `end` over that, as the refusal asks. The same move is then accepted without a word, and the page stays for good, though someone has just confirmed that it should go.
+2. **A reader can spoil a restore.** Copy a backup's `head` over the store's, run a `read` when one of the backup's bundles has come due, and then copy its `journal`. The store is refused as damaged, and has to be restored again. With one local `cp` and three busy readers, it didn't happen in 200 tries. README.md doesn't say to stop readers first.
+3. **Small replaces in one long page make a huge store.** A results page has 5,000 lines, and each gets a `replace` in a transaction of its own. That script of 0.4 MB made a journal of 1.3 GB, and a `read` of any page then took 1.7 s and 2.6 GB. README.md says that the whole text is saved, but gives that only as a saving.
+4. **Two more large batches cost far more than README.md's figures suggest.** Dropping 50,000 edits from a bundle of 100,000 took 102 s, and the next `read` took 53 s. One transaction that withdraws 100,000 linked stories, timed after 100,000 waiting bundles, took 114 s, or 4.6 s with 20,000 of each.
+5. **A script with bare CR line ends does nothing if it starts with a comment.** It prints nothing, and exits with 0.
+
+### Tried, with no fault found
+- 676 random stores, each written in turn by four earlier versions (4540673, 9880d7a, ba0c5a8 and 3e99b51) and this one, with 41,000 transactions in all. At each handover, this version gave the same pages, previews, timeline and log, and skipped every transaction that was sent again. On 17,000 transactions, it gave the same answer as ba0c5a8 or 3e99b51, word for word.
+- In those runs the built program's clock stood still, landed exactly on bundles' times, and was set back 3,800 times. No bundle was early, late or taken back, `read` agreed with `timeline`, and no preview had a broken link.
+- 1,105 runs of `run`, `read` and `init`, with a kill or an error at each file operation in turn. Each script was saved whole or not at all, and a rerun finished it.
+- A journal of 2.4 GB, a story of 100,000 lines, a page with 100,000 links, 40 readers at one release, and a reader under a file size limit.
+- Delays such as `+1M`, `+1mo`, `+1,5h` and `+1h30`, pages named `help` and `-5C`, scripts from a link or a pipe, closed input and output, and escapes on a real terminal.
+
+I didn't try a real power cut, or several users with different permissions.
