@@ -1,5 +1,6 @@
 // These tests run the real main on a simulated machine.
 import clock { FakeClock }
+import file_details
 import sim
 import system { FakeDisk, FakeEnv, FakeStdout }
 import tasks
@@ -774,5 +775,26 @@ test "a command works on one store, whenever another is moved into its place" wi
     expect first.replace(added, "") == tomorrow and second.replace(added, "") == "a\n  | A\n"
     expect (first + second).count(added) == if command == "run news" { 1 } else { 0 }
     if command == "read news" { expect result.stdout == first or result.stdout == second }
+  })
+}
+
+// This is what `cp -al news snap` does.
+fn take_snapshot() {
+  io.make_folders("snap")
+  file_details.make_hard_link("news/head", "snap/head")
+  file_details.make_hard_link("news/journal", "snap/journal")
+}
+
+test "a command on a hard-linked snapshot leaves the live store its correction" with scenarios {
+  with_newsroom(() => {
+    take_snapshot()
+    expect submit("begin fix by bob; write front Corrected; commit").exit_code == 0
+    set_clock(7h)
+    trial = script_of("begin trial by cy at +1h; write front Trial; commit")
+    expect run_command(each("read snap", "run snap"), input: trial).exit_code == 0
+
+    expect run_command("read snap") == CommandResult { stdout: tomorrow }
+    expect run_command("read news")
+      == CommandResult { stdout: tomorrow.replace("Tonight", "Corrected") }
   })
 }
