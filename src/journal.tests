@@ -1,3 +1,4 @@
+import file_details
 import system { FakeDisk }
 import ./samples { edits, second, write }
 import ./transaction { Commit }
@@ -8,8 +9,8 @@ fn event(name: Str) -> Event {
   :committed(Commit { made_at: second(1), transaction: edits(name, :now, [write("storm", "Two")]) })
 }
 
-fn add(events: [Event]) {
-  var journal = Journal.open("news", :writer)
+fn add(events: [Event], folder: Path = "news") {
+  var journal = Journal.open(folder, :writer)
   journal.append(events)
 }
 
@@ -98,4 +99,34 @@ test "a writer leaves alone a backup that was copied over its store's files" {
   expect writer.append([event("c")]) fails io.Error { reason: :changed, .. }
   _ = take writer
   expect saved_events() == [event("a")]
+}
+
+type Action = commit | crash_in_commit | link_snapshot
+
+test "however snapshots are made and used, each folder has just its own events" (
+  actions: List<(u8, Action)>,
+) {
+  create("0")
+  add([event("first")], "0")
+  var stores: List<List<Event>> = [[event("first")]]
+  for number, (choice, action) in actions {
+    index = Int(choice) % stores.size
+    match action {
+      :commit => {
+        add([event("{number}")], "./{index}")
+        stores[index].push(event("{number}"))
+      }
+      :crash_in_commit => io.open_to_write("./{index}/journal").add("never acknowledged")
+      :link_snapshot => {
+        io.make_folders("./{stores.size}")
+        for name in io.list_names("./{index}") {
+          file_details.make_hard_link("./{index}/{name}", "./{stores.size}/{name}")
+        }
+
+        stores.push(stores[index])
+      }
+    }
+
+    for other, events in stores { expect Journal.open("./{other}", :reader).events() == events }
+  }
 }

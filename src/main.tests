@@ -798,3 +798,43 @@ test "a command on a hard-linked snapshot leaves the live store its correction" 
       == CommandResult { stdout: tomorrow.replace("Tonight", "Corrected") }
   })
 }
+
+// This needs no process, so it works while a command is paused.
+fn write_page(folder: Path, page: Str) {
+  transactions = script.parse(script_of("begin {page} by cy; write {page} News; commit"))
+  _ = store.change(folder, (edit current) => { _ = current.commit(transactions[0]) })
+}
+
+test "a store and its snapshot stay apart when they're used at once, even if the power fails"
+    with scenarios {
+  with_newsroom(() => {
+    take_snapshot()
+
+    // An earlier version left the store ahead of its snapshot, in one journal.
+    write_page("news", "x")
+    io.remove("snap/journal")
+    file_details.make_hard_link("news/journal", "snap/journal")
+
+    (command, loses_power) = each(("read news x", false), ("run news", false), ("run news", true))
+    operation = each(1..=80)
+    y = script_of("begin y by cy; write y News; commit")
+    (result, rival) = sim.pause_at_file_operation(
+      operation,
+      1m,
+      () => run_command(command, input: y),
+      _ => {
+        if command != "run news" { write_page("news", "y") }
+        write_page("snap", "z")
+        if loses_power { scenarios.power_loss() }
+      },
+    )
+
+    if operation == 80 { expect rival is none }  // So no operation was left out.
+    if rival is none { return }
+    if not loses_power { expect result.exit_code == 0 and result.stderr == "" }
+    if loses_power { expect run_command(command, input: y).exit_code == 0 }
+    expect run_command("read news")
+      == CommandResult { stdout: "{tonight}x\n  | News\ny\n  | News\n" }
+    expect run_command("read snap") == CommandResult { stdout: "{tonight}z\n  | News\n" }
+  })
+}
