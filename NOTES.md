@@ -15,6 +15,7 @@
 9. An amendment changes only the field that it names, in a bundle that's still waiting. Readers see it with the rest of that bundle and never sooner, and the edit that it displaced never comes out.
 10. No older write replaces an amendment unless someone confirmed exactly that, and amending one field never excuses an overwrite on another. The amending transaction's own edit needs no confirming.
 11. A `replace` changes its one phrase and nothing else in the text that it's made on, or it's refused.
+12. No command on one folder changes another's pages or commits, even if their files are hard links to each other.
 
 ## Other rules
 - A correction is refused until its overwrites are dealt with, by confirming, amending, canceling or moving the bundles. No bundle is held back.
@@ -52,4 +53,5 @@
 - A damaged store is refused whole, and is never repaired by dropping commits.
 - An older `head` beside a newer `journal` is taken for a crash, so the later commits are dropped without a word.
 - A command stays with the folder that it opened, even if that's moved or another takes its name. A run fails if a backup was copied over the store's files while it was checking its script. `head` and `journal` can't be symbolic links, though the folder can.
+- The first command that saves anything in a hard-linked store, even a `read` that records a release, copies its journal, and needs room for that. The first after a crash copies it too, if there's room.
 - On a terminal, control characters in stories and names are shown as U+FFFD.

@@ -116,6 +116,8 @@ The folder has a `journal` that only grows, and a small `head` that says how muc
 
 To restore a backup, restore `head` and `journal` together. An older `head` alone is taken for a crash: the later commits are dropped without a word, and a bundle that they canceled comes out.
 
+A snapshot made of hard links, as by `cp -al news snap`, is a separate store. Whichever folder saves first gets its own copy of the journal.
+
 Stores from earlier versions open as they are. Once this version has saved any transaction in one, an earlier version refuses it as damaged.
 
 Each command reads the whole journal into memory. With 20,000 stories of 1 KB, reading a page or committing takes about 0.05 s and 80 MB, and with 200,000 about 0.4 s and 750 MB.
@@ -159,7 +161,7 @@ Checked each time a store is opened: its checksum matches, no transaction's name
 
 Only tested:
 - The lock: that commands which run at once take turns, and read the clock during their turn.
-- The files: that the head is safely replaced, and so that a commit survives a kill, a power cut or a full disk. Also that a sound store opens, even from an earlier version, that damage is noticed, and what happens when a store is replaced while in use.
+- The files: that the head is safely replaced, and so that a commit survives a kill, a power cut or a full disk. Also that a sound store opens, even from an earlier version, that damage is noticed, that a store and its snapshots stay apart, and what happens when a store is replaced while in use.
 - That a reader records a release before showing it, and that a preview of the past has no broken link.
 - That a transaction with nothing wrong is accepted, even beside an overwrite that an earlier version left.
 - When a transaction is refused for a taken name, a page or a link that isn't there, a needless confirmation, a `drop` of nothing, or an amendment that changes nothing or empties its bundle.

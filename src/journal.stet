@@ -6,6 +6,7 @@
 // its own last record couldn't tell the two apart, and might quietly drop a cancellation.
 import bytes
 import crc
+import file_details
 import io
 import json { Json }
 import ./timeline { Event }
@@ -82,12 +83,16 @@ pub fn Journal.events(self) -> List<Event> {
     }
   }
 
+  decode(@committed_bytes())
+}
+
+fn Journal.committed_bytes(self) -> List<u8> {
   if @head == empty_head { return [] }
   file = @folder.open("journal") catch io.Error { reason: :missing, .. } { fail OpenError.damaged }
 
   committed = file.read_exact(0, @head.size) else fail OpenError.damaged
   if crc.crc32c(0, committed) != @head.checksum { fail OpenError.damaged }
-  decode(committed)
+  committed
 }
 
 spec fn encoding(events: [Event]) -> [u8] { events.flat_map(event => bytes.written(event)) }
@@ -158,14 +163,34 @@ pub fn Journal.append(edit self, events: [Event]) {
   // A backup that's copied over the files doesn't wait for the lock.
   if read_head(@folder) != @head { fail @folder.error("head", :changed) }
 
-  file = @folder.open_to_write("journal")
-  file.resize(@head.size)
+  file = @open_own_file()
   file.write_at(@head.size, encoded)
   file.sync()
 
   head = Head { size: @head.size + encoded.size, checksum: crc.crc32c(@head.checksum, encoded) }
   save_head(@folder, head)
   @head = head
+}
+
+// Returns the journal as a file that no other folder has, and that ends at the head. A snapshot
+// made of hard links shares the file but not the lock, so whichever folder writes first takes a
+// copy.
+//
+// Bytes past the head are left behind in the same way. They may be the commits of a folder that has
+// only just taken its copy, which a reader or a power cut could still need.
+fn Journal.open_own_file(self) -> io.File {
+  file = @folder.open_to_write("journal")
+  found = file_details.metadata_of(file)
+  if found.links == 1 and found.size == @head.size { return file }
+
+  @folder.save("journal", @committed_bytes()) catch io.Error(error) {
+    if error.reason is not :full or found.links != 1 { fail error }
+
+    // Recovering from a full disk mustn't take room for a second journal.
+    file.resize(@head.size)
+  }
+
+  @folder.open_to_write("journal")
 }
 
 // Makes the current head durable, in case its writer was killed just after putting it in place.

@@ -65,7 +65,8 @@ test "a store that has lost a file isn't taken for an empty one" {
 
 test "a power cut leaves all of an append or none, and all if it had returned" {
   create_with_one_event()
-  Disk.power_loss_after = each(0..14)
+  if each(false, true) { file_details.make_hard_link("news/journal", "snapshot") }
+  Disk.power_loss_after = each(0..22)
   var has_returned = true
   add([event("b"), event("c")]) catch _ { has_returned = false }
   Disk.restart(each(0..10))
@@ -129,4 +130,20 @@ test "however snapshots are made and used, each folder has just its own events" 
 
     for other, events in stores { expect Journal.open("./{other}", :reader).events() == events }
   }
+}
+
+test "with no room for a copy, what a crash left is cut off, unless a snapshot shares it" {
+  create("news")
+  events = List.filled_by(1000, number => event("{number}"))
+  add(events)
+  io.open_to_write("news/journal").add("never acknowledged")
+  file_details.make_hard_link("news/journal", "snapshot")
+  before = io.read("snapshot")
+  Fs.free_bytes = before.size / 2
+
+  expect add([event("last")]) fails io.Error { reason: :full, .. }
+  expect io.read("snapshot") == before
+  io.remove("snapshot")
+  add([event("last")])
+  expect saved_events() == events + [event("last")]
 }

@@ -640,14 +640,15 @@ const both_editions: List<Text> = ["read news", "preview news 2030-01-02T00:00:0
 
 test "whatever fails, a script is saved whole or not at all, and a rerun finishes it"
     with scenarios {
-  with_newsroom(
-    () => check_all_or_nothing(
+  with_newsroom(() => {
+    if each(false, true) { take_snapshot() }
+    check_all_or_nothing(
       "run news",
       input: replace_morning,
       reads: both_editions,
       ignored_files: ["news/journal", "news/head"],  // These depend on when the commit was made.
     )
-  )
+  })
 }
 
 test "whatever fails, making a store can be tried again" with scenarios {
@@ -820,7 +821,7 @@ test "a store and its snapshot stay apart when they're used at once, even if the
     y = script_of("begin y by cy; write y News; commit")
     (result, rival) = sim.pause_at_file_operation(
       operation,
-      1m,
+      1s,  // If the command has the lock, it has to go on before its file operation times out.
       () => run_command(command, input: y),
       _ => {
         if command != "run news" { write_page("news", "y") }
