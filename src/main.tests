@@ -254,6 +254,21 @@ test "a script keeps what came before a refusal, and tries nothing after it" wit
   })
 }
 
+test "a page's broken links are listed in the order in which they were first made" with scenarios {
+  with_newsroom(() => {
+    links = ["d", "c", "b", "a"].map(slot => "link front:{slot} sport").join("; ")
+    expect submit("begin one by cy; write sport Won; {links}; commit").exit_code == 0
+    expect submit("begin two by cy; unlink front:d; unlink front:c; commit").exit_code == 0
+    expect submit("begin three by cy; link front:c sport; commit").exit_code == 0
+    broken = ["c", "b", "a"].map(slot => {
+      "  at 2030-01-01T01:00:00Z, front:{slot} would link to sport, which wouldn't be published"
+    })
+
+    expect submit("begin x by cy at 2030-01-01T01:00:00Z; withdraw sport; commit")
+      == refused(["x: refused", broken.join("\n")])
+  })
+}
+
 test "each other refusal gives its reason" with scenarios {
   with_newsroom(() => {
     for (name, line, reason) in [

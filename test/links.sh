@@ -27,3 +27,14 @@ try() {
 }
 
 try unlinked 1000 '"link s" n ":live live"' now '"unlink s" n ":live"'
+
+# Links that are gone cost nothing, however many there were and however they went.
+try many 20000 '"link s" n ":live live"' now '"unlink s" n ":live"'
+try repointed 20000 '"link s" n ":live live"' now '"link s" n ":live front"'
+try emptied 20000 '"link live:s" n " s" n' now '"unlink live:s" n'
+
+# Links that are still there cost once for each transaction, and not again for each day.
+try unlinked-later 1000 '"link s" n ":live live"' +1h '"unlink s" n ":live"'
+try repointed-later 1000 '"link s" n ":live live"' +1h '"link s" n ":live front"'
+try hidden 1000 '"link s" n ":live live"' now '"withdraw s" n'
+try outgoing 1000 '"link live:s" n " s" n' now '""'
