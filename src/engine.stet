@@ -1,6 +1,6 @@
 // A store as of one moment: it has caught up with the clock, and takes only those transactions that
 // leave every scheduled state safe. It uses no clock and no files of its own.
-import ./forecast { Loss, Overwrite }
+import ./forecast { Findings, Loss, Overwrite }
 import ./outline { Outline }
 import ./replacement { FailedEdit }
 import ./rules
@@ -101,7 +101,7 @@ fn is_safe(restored: Timeline) -> Bool {
   proof rules.direct_losses(restored.present, restored.waiting.bundles, restored.confirmed)
   findings = forecast.review(restored.present, restored.waiting.bundles)
   not forecast.has_broken_link(restored.present)
-    and findings.broken_links.is_empty()
+    and not findings.breaks_link
     and findings.losses.all(loss => not loss.is_direct or restored.confirmed.has(loss.overwrite))
 }
 
@@ -442,7 +442,12 @@ fn Engine.check_plan(self, plan: [Bundle], transaction: Transaction) {
     findings.losses.has(loss) and rules.has_loss(@timeline.present, plan, loss)
   }
 
-  if not findings.is_empty() { fail Refusal.conflicts(findings) }
+  if findings.breaks_link {
+    broken_links = forecast.list_broken_links(@timeline.released, @timeline.present, plan)
+    fail Refusal.conflicts(Findings { broken_links, losses: findings.losses })
+  }
+
+  if not findings.losses.is_empty() { fail Refusal.conflicts(Findings { losses: findings.losses }) }
 }
 
 // Returns the site as it was at a past moment, or as it's scheduled to be at a future one.

@@ -1,7 +1,7 @@
 // Plays the waiting bundles forward from the present site, and reports what would go wrong. The
 // work grows with what's waiting and the links that it touches, and not with the size of the site.
 import ./rules
-import ./site { Bundle, Cell, Field, Origin, Site, written }
+import ./site { Bundle, Cell, Field, Origin, Site, is_listed, written }
 
 // From `at` on, a published page would link to `target`, which wouldn't be published.
 pub data BrokenLink { at: Moment, link: Field, target: Text }
@@ -25,13 +25,11 @@ pub data Loss { overwrite: Overwrite, is_direct: Bool }
 
 pub data Findings { broken_links: List<BrokenLink> = [], losses: List<Loss> = [] }
 
-pub fn Findings.is_empty(self) -> Bool { @broken_links.is_empty() and @losses.is_empty() }
-
 // A future site, kept as its differences from the present one.
-type Forecast { present: read Site, changes: Site }
+type Forecast { present: read Site, changes: Map<Field, Cell> = Map() }
 
 fn Forecast.cell(self, field: Field) -> read Cell? {
-  @changes.cells.get(field) else @present.cells.get(field)
+  @changes.get(field) else @present.cells.get(field)
 }
 
 fn Forecast.is_published(self, page: Str) -> Bool {
@@ -55,53 +53,64 @@ fn Forecast.broken_target(self, field: Field) -> Text? {
   if @is_published(target) { none } else { target }
 }
 
-// The bundle's write of `field` is to the link itself, or publishes or withdraws one of its ends.
-spec fn Forecast.might_break(self, bundle: Bundle, field: Field, link: Field) -> Bool {
-  value = bundle.writes.get(field) else return false
-  if field.slot is not none { return field == link }
-  @is_published(field.page) != (value is not none)
-    and link.slot is not none
-    and @cell(link) is some(cell)
-    and cell.value is some(target)
-    and (field.page == link.page or field.page == target)
+// The write publishes a page that isn't published, or withdraws one that is.
+fn Forecast.is_flipped_by(self, field: Field, value: Text?) -> Bool {
+  field.slot is none and @is_published(field.page) != (value is not none)
 }
 
-// Adds the links that the bundle might break: those that it writes, and those on or to a page that
-// it publishes or withdraws.
-fn Forecast.add_suspects(self, bundle: Bundle, edit suspects: Set<Field>) {
-  claim every link in old suspects { suspects.has(link) }
-  claim every field, _ in bundle.writes {
-    every link: Field {
-      if @might_break(bundle, field, link) { suspects.has(link) }
-    }
-  }
+// A sound link relies on one page: its target stays published, or else its own page stays
+// withdrawn. So it needs no second look, however often the page at its other end comes and goes.
+data Watch {
+  suspects: Set<Field> = Set(),            // These are to be looked at next.
+  relying: Map<Text, Set<Field>> = Map(),  // These have been, and are kept by the page relied on.
+  flipped: Set<Text> = Set(),              // Any of today's links may rely on any other page.
+}
 
+spec fn Watch.covers(self, present: Site, page: Text, link: Field) -> Bool {
+  is_listed(@relying, page, link)
+    or (not @flipped.has(page) and is_listed(present.mentions, page, link))
+}
+
+// The link is a suspect, or is sound and will become a suspect before it can break.
+spec fn Watch.guards(self, forecast: Forecast, link: Field) -> Bool {
+  if link.slot is not none and forecast.cell(link) is some(cell) and cell.value is some(target) {
+    @suspects.has(link)
+      or (forecast.is_published(target) and @covers(forecast.present, target, link))
+      or (not forecast.is_published(link.page) and @covers(forecast.present, link.page, link))
+  }
+}
+
+// Adds the links that the bundle writes, and those that rely on a page which it flips.
+fn Watch.add_suspects(edit self, forecast: Forecast, bundle: Bundle) {
   for field, value in bundle.writes {
-    invariant every link in old suspects { suspects.has(link) }
-    invariant every done, _ in bundle.writes {
-      every link: Field {
-        if not _rest.has(done) and @might_break(bundle, done, link) { suspects.has(link) }
-      }
-    }
-
     if field.slot is not none {
-      suspects.add(field)
-    } else if @is_published(field.page) != (value is not none) {
-      if @present.mentions.get(field.page) is some(links) { suspects.add_all(links) }
-      if @changes.mentions.get(field.page) is some(links) { suspects.add_all(links) }
+      @suspects.add(field)
+    } else if forecast.is_flipped_by(field, value) {
+      @flip(forecast.present, field.page)
     }
   }
 }
 
-fn Forecast.broken_among(self, suspects: Set<Field>, at: Moment) -> List<BrokenLink> {
-  claim result.is_empty() == every link in suspects { not @is_broken(link) }
+fn Watch.flip(edit self, present: Site, page: Text) {
+  if present.mentions.get(page) is some(links) and @flipped.add(page) { @suspects.add_all(links) }
+  if @relying.swap_remove(page) is some(links) { @suspects.add_all(links) }
+}
 
-  var broken = List<BrokenLink>()
-  for link in suspects {
-    if @broken_target(link) is some(target) { broken.push(BrokenLink { at, link, target }) }
+// Returns false if one of the suspects is broken.
+fn Watch.clear_suspects(edit self, forecast: Forecast) -> Bool {
+  for link in @suspects {
+    target = (forecast.cell(link) else continue).value else continue
+    if forecast.is_published(target) {
+      @relying.get_or_insert(target, Set()).add(link)
+    } else if forecast.broken_target(link) is none {
+      @relying.get_or_insert(link.page, Set()).add(link)
+    } else {
+      return false
+    }
   }
 
-  broken
+  @suspects = Set()
+  true
 }
 
 spec fn Forecast.loses(self, bundle: Bundle, loss: Loss) -> Bool {
@@ -144,46 +153,44 @@ fn Forecast.apply(edit self, bundle: Bundle) {
   }
 
   for field, value in bundle.writes {
-    @changes.put(field, bundle.write_over(field, @cell(field), value))
+    @changes[field] = bundle.write_over(field, @cell(field), value)
   }
 }
 
+pub data Review { breaks_link: Bool = false, losses: List<Loss> = [] }
+
 // `plan` is in the order of release. Bundles with the same time come out together, so links are
 // only judged after the last of them.
-pub fn review(present: Site, plan: [Bundle]) -> Findings {
+pub fn review(present: Site, plan: [Bundle]) -> Review {
   // It misses nothing, and raises no false alarm.
   claim if rules.links_hold_in(present, plan, 0) {
-    result.broken_links.is_empty() == rules.links_hold(present, plan)
+    result.breaks_link == not rules.links_hold(present, plan)
   }
 
   claim every loss: Loss {
     result.losses.has(loss) == rules.has_loss(present, plan, loss)
   }
 
-  var forecast = Forecast { present, changes: Site.new() }
-  var findings = Findings {}, suspects = Set<Field>()
+  var forecast = Forecast { present }, found = Review {}, watch = Watch {}
   for index, bundle in plan {
     invariant every field: Field {
       forecast.cell(field) == rules.cell_in(present, plan, index, field)
     }
 
     invariant every loss: Loss {
-      findings.losses.has(loss)
+      found.losses.has(loss)
         == any earlier in 0..index { rules.loses_at(present, plan, earlier, loss) }
     }
 
-    invariant if rules.links_hold(present, plan) { findings.broken_links.is_empty() }
-    invariant if rules.links_hold_in(present, plan, 0) and findings.broken_links.is_empty() {
-      every link: Field {
-        if forecast.is_broken(link) { suspects.has(link) }
+    invariant if rules.links_hold(present, plan) { not found.breaks_link }
+    invariant if rules.links_hold_in(present, plan, 0) and not found.breaks_link {
+      (every link: Field { watch.guards(forecast, link) }) and every count in 0..=index {
+        if rules.is_visible(plan, count) { rules.links_hold_in(present, plan, count) }
       }
-        and every count in 0..=index {
-          if rules.is_visible(plan, count) { rules.links_hold_in(present, plan, count) }
-        }
     }
 
-    findings.losses += forecast.lost_to(bundle)
-    forecast.add_suspects(bundle, edit suspects)
+    found.losses += forecast.lost_to(bundle)
+    watch.add_suspects(forecast, bundle)
     spec before = forecast
     forecast.apply(bundle)
     prove every field: Field {
@@ -198,31 +205,61 @@ pub fn review(present: Site, plan: [Bundle]) -> Findings {
       forecast.is_broken(link) == rules.is_broken(present, plan, index + 1, link)
     }
 
-    prove every link: Field {
-      if forecast.is_broken(link) {
-        before.is_broken(link)
-          or before.might_break(bundle, link, link)
-          or before.might_break(bundle, Field { page: link.page }, link)
-          or (before.cell(link) is some(cell)
-            and cell.value is some(page)
-            and before.might_break(bundle, Field { page }, link))
-      }
-    }
-
-    if index + 1 == plan.size or plan[index + 1].at != bundle.at {
-      findings.broken_links += forecast.broken_among(suspects, bundle.at)
-      suspects = Set()
+    if ends_moment(plan, index) and not found.breaks_link {
+      found.breaks_link = not watch.clear_suspects(forecast)
     }
   }
 
-  findings
+  found
+}
+
+fn ends_moment(plan: [Bundle], index: Int) -> Bool {
+  index + 1 == plan.size or plan[index + 1].at != plan[index].at
+}
+
+// Lists the broken links for a refusal: each one whenever it's written, or a page that it has ever
+// been on or led to is flipped. A page's links are in the order in which they were first made, so
+// this reads the whole history.
+pub fn list_broken_links(released: [Bundle], present: Site, plan: [Bundle]) -> List<BrokenLink> {
+  var made = Map<Text, Set<Field>>()
+  for bundle in released { add_links(bundle, edit made) }
+
+  var forecast = Forecast { present }, suspects = Set<Field>(), broken = List<BrokenLink>()
+  for index, bundle in plan {
+    for field, value in bundle.writes {
+      if field.slot is not none {
+        suspects.add(field)
+      } else if forecast.is_flipped_by(field, value) and made.get(field.page) is some(links) {
+        suspects.add_all(links)
+      }
+    }
+
+    add_links(bundle, edit made)
+    forecast.apply(bundle)
+    if not ends_moment(plan, index) { continue }
+    for link in replace(edit suspects, Set()) {
+      target = forecast.broken_target(link) else continue
+      broken.push(BrokenLink { at: bundle.at, link, target })
+    }
+  }
+
+  broken
+}
+
+fn add_links(bundle: Bundle, edit by_page: Map<Text, Set<Field>>) {
+  for link, value in bundle.writes {
+    if link.slot is not none and value is some(target) {
+      by_page.get_or_insert(link.page, Set()).add(link)
+      by_page.get_or_insert(target, Set()).add(link)
+    }
+  }
 }
 
 // Looks at every link, where `review` looks only at those that a plan touches.
 pub fn has_broken_link(present: Site) -> Bool {
   claim result == not rules.links_hold_in(present, [], 0)
 
-  forecast = Forecast { present, changes: Site.new() }
+  forecast = Forecast { present }
   prove every link: Field {
     forecast.is_broken(link) == rules.is_broken(present, [], 0, link)
   }

@@ -1,10 +1,18 @@
 import ./samples { bundle, link, second, site_of, unlink, withdraw, write }
 
-fn today() -> Site {
-  site_of([
+fn released() -> List<Bundle> {
+  [
     bundle(1, 0, [write("front", "Today"), write("storm", "Two"), link("front", "lead", "storm")]),
     bundle(5, 0, [write("storm", "Three")]),
-  ])
+  ]
+}
+
+fn findings_in(plan: [Bundle]) -> Findings {
+  present = site_of(released())
+  Review { breaks_link, losses } = review(present, plan)
+  broken_links = list_broken_links(released(), present, plan)
+  expect breaks_link == not broken_links.is_empty()
+  Findings { broken_links, losses }
 }
 
 fn broken_lead(at: Int, target: Str) -> Findings {
@@ -20,18 +28,17 @@ fn storm_overwritten(bundle_name: Str, correction: Str) -> Findings {
 
 test "a link is broken even if its story follows a second later" {
   plan = [bundle(6, 10, [link("front", "lead", "vote")]), bundle(7, 11, [write("vote", "Yes")])]
-  expect review(today(), plan) == broken_lead(10, "vote")
+  expect findings_in(plan) == broken_lead(10, "vote")
 }
 
 test "bundles with the same time are judged together" {
   plan = [bundle(6, 10, [link("front", "lead", "vote")]), bundle(7, 10, [write("vote", "Yes")])]
-  expect review(today(), plan) == Findings {}
+  expect findings_in(plan) == Findings {}
 }
 
 test "a withdrawal breaks a link that's there today, unless it removes that too" {
-  expect review(today(), [bundle(6, 10, [withdraw("storm")])]) == broken_lead(10, "storm")
-  expect review(today(), [bundle(6, 10, [withdraw("storm"), unlink("front", "lead")])])
-    == Findings {}
+  expect findings_in([bundle(6, 10, [withdraw("storm")])]) == broken_lead(10, "storm")
+  expect findings_in([bundle(6, 10, [withdraw("storm"), unlink("front", "lead")])]) == Findings {}
 }
 
 test "a withdrawal breaks a link that's only scheduled" {
@@ -39,7 +46,7 @@ test "a withdrawal breaks a link that's only scheduled" {
     bundle(6, 10, [write("vote", "Yes"), link("front", "lead", "vote")]),
     bundle(7, 20, [withdraw("vote")]),
   ]
-  expect review(today(), plan) == broken_lead(20, "vote")
+  expect findings_in(plan) == broken_lead(20, "vote")
 }
 
 test "a withdrawn page's links are checked again when it comes back" {
@@ -47,23 +54,34 @@ test "a withdrawn page's links are checked again when it comes back" {
     bundle(6, 10, [withdraw("front"), withdraw("storm")]),
     bundle(7, 20, [write("front", "Back")]),
   ]
-  expect review(today(), plan) == broken_lead(20, "storm")
+  expect findings_in(plan) == broken_lead(20, "storm")
+}
+
+test "a link is still watched after both of its ends have come and gone" {
+  plan = [
+    bundle(6, 10, [withdraw("front")]),
+    bundle(7, 20, [withdraw("storm")]),
+    bundle(8, 30, [write("storm", "Back")]),
+    bundle(9, 40, [write("front", "Back")]),
+    bundle(10, 50, [withdraw("storm")]),
+  ]
+  expect findings_in(plan) == broken_lead(50, "storm")
 }
 
 test "only a bundle that was made before a correction overwrites it" {
-  expect review(today(), [bundle(2, 10, [write("storm", "Over")])]) == storm_overwritten("v2", "v5")
-  expect review(today(), [bundle(2, 10, [write("front", "Tomorrow")])]) == Findings {}
-  expect review(today(), [bundle(6, 10, [write("storm", "Over")])]) == Findings {}
+  expect findings_in([bundle(2, 10, [write("storm", "Over")])]) == storm_overwritten("v2", "v5")
+  expect findings_in([bundle(2, 10, [write("front", "Tomorrow")])]) == Findings {}
+  expect findings_in([bundle(6, 10, [write("storm", "Over")])]) == Findings {}
 }
 
 test "a correction that's itself scheduled is protected" {
   plan = [bundle(7, 10, [write("storm", "Four")]), bundle(6, 20, [write("storm", "Over")])]
-  expect review(today(), plan) == storm_overwritten("v6", "v7")
+  expect findings_in(plan) == storm_overwritten("v6", "v7")
 }
 
 test "a bundle that repeats a correction doesn't hide it from the next" {
   plan = [bundle(2, 10, [write("storm", "Three")]), bundle(3, 20, [write("storm", "Over")])]
-  expect review(today(), plan) == storm_overwritten("v3", "v5")
+  expect findings_in(plan) == storm_overwritten("v3", "v5")
 }
 
 // The bundle's text for the storm is an amendment, which version 9 made.
@@ -79,7 +97,7 @@ fn amended_by_v9(version: Int, at: Int, take others: List<samples.Write> = []) -
 }
 
 fn overwrites_in(plan: [Bundle]) -> List<Text> {
-  review(today(), plan).losses.map(loss => {
+  findings_in(plan).losses.map(loss => {
     Overwrite { bundle: name, correction, host, .. } = loss.overwrite
     "{name} over {correction} in {host else "itself"}"
   })

@@ -154,7 +154,7 @@ pub data Page { name: Text, text: Text, links: List<Link> }
 
 pub type Site {
   pub readonly cells: Map<Field, Cell>,
-  // For each page, the links that have ever been on it or led to it.
+  // For each page, the links that are on it or lead to it.
   pub readonly mentions: Map<Text, Set<Field>>,
 }
   claim every link, cell in @cells {
@@ -162,9 +162,24 @@ pub type Site {
       is_listed(@mentions, link.page, link) and is_listed(@mentions, target, link)
     }
   }
+  // A link that has gone makes no more work.
+  claim every page, links in @mentions {
+    every link in links {
+      @cells.get(link) is some(cell)
+        and cell.value is some(target)
+        and link.slot is not none
+        and (page == link.page or page == target)
+    }
+  }
 
 pub spec fn is_listed(mentions: Map<Text, Set<Field>>, page: Text, link: Field) -> Bool {
   mentions.get(page) is some(links) and links.has(link)
+}
+
+fn unlist(edit mentions: Map<Text, Set<Field>>, page: Text, link: Field) {
+  edit links = mentions.get(page) else return
+  links.swap_remove(link)
+  if links.is_empty() { mentions.swap_remove(page) }
 }
 
 pub fn Site.new() -> Site { Site { cells: Map(), mentions: Map() } }
@@ -173,6 +188,11 @@ pub fn Site.put(edit self, field: Field, take cell: Cell) {
   claim @cells.get(field) == old cell
   claim every other: Field {
     other == field or @cells.get(other) == (old @cells).get(other)
+  }
+
+  if field.slot is not none and @cells.get(field) is some(before) and before.value is some(target) {
+    unlist(edit @mentions, field.page, field)
+    unlist(edit @mentions, target, field)
   }
 
   if field.slot is not none and cell.value is some(target) {
