@@ -71,18 +71,45 @@ spec fn Watch.covers(self, present: Site, page: Text, link: Field) -> Bool {
     or (not @flipped.has(page) and is_listed(present.mentions, page, link))
 }
 
-// The link is a suspect, or is sound and will become a suspect before it can break.
 spec fn Watch.guards(self, forecast: Forecast, link: Field) -> Bool {
+  @suspects.has(link) or @has_filed(forecast, link)
+}
+
+// The link is sound, and will become a suspect before it can break.
+spec fn Watch.has_filed(self, forecast: Forecast, link: Field) -> Bool {
   if link.slot is not none and forecast.cell(link) is some(cell) and cell.value is some(target) {
-    @suspects.has(link)
-      or (forecast.is_published(target) and @covers(forecast.present, target, link))
+    (forecast.is_published(target) and @covers(forecast.present, target, link))
       or (not forecast.is_published(link.page) and @covers(forecast.present, link.page, link))
+  }
+}
+
+// All that has changed is that some links have become suspects.
+spec fn Watch.extends(self, before: Watch, present: Site) -> Bool {
+  (every link in before.suspects { @suspects.has(link) }) and every page: Text {
+    every link: Field {
+      if before.covers(present, page, link) { @suspects.has(link) or @covers(present, page, link) }
+    }
+  }
+}
+
+spec fn Watch.is_ready_for(self, forecast: Forecast, field: Field, value: Text?) -> Bool {
+  if field.slot is not none { return @suspects.has(field) }
+  if forecast.is_flipped_by(field, value) {
+    every link: Field { not @covers(forecast.present, field.page, link) }
   }
 }
 
 // Adds the links that the bundle writes, and those that rely on a page which it flips.
 fn Watch.add_suspects(edit self, forecast: Forecast, bundle: Bundle) {
+  claim @extends(old self, forecast.present)
+  claim every field, value in bundle.writes { @is_ready_for(forecast, field, value) }
+
   for field, value in bundle.writes {
+    invariant @extends(old self, forecast.present)
+    invariant every done, wrote in bundle.writes {
+      _rest.has(done) or @is_ready_for(forecast, done, wrote)
+    }
+
     if field.slot is not none {
       @suspects.add(field)
     } else if forecast.is_flipped_by(field, value) {
@@ -92,13 +119,32 @@ fn Watch.add_suspects(edit self, forecast: Forecast, bundle: Bundle) {
 }
 
 fn Watch.flip(edit self, present: Site, page: Text) {
+  claim @extends(old self, present)
+  claim every other: Text {
+    every link: Field {
+      @covers(present, other, link) == (other != page and (old self).covers(present, other, link))
+    }
+  }
+
   if present.mentions.get(page) is some(links) and @flipped.add(page) { @suspects.add_all(links) }
   if @relying.swap_remove(page) is some(links) { @suspects.add_all(links) }
 }
 
 // Returns false if one of the suspects is broken.
 fn Watch.clear_suspects(edit self, forecast: Forecast) -> Bool {
+  claim result == every link in old @suspects { not forecast.is_broken(link) }
+  claim if result { @suspects.is_empty() }
+  claim every link: Field {
+    if (old self).guards(forecast, link) { @guards(forecast, link) }
+  }
+
   for link in @suspects {
+    invariant every other: Field {
+      if (old self).has_filed(forecast, other) or (@suspects.has(other) and not _rest.has(other)) {
+        @has_filed(forecast, other)
+      }
+    }
+
     target = (forecast.cell(link) else continue).value else continue
     if forecast.is_published(target) {
       @relying.get_or_insert(target, Set()).add(link)
@@ -190,6 +236,7 @@ pub fn review(present: Site, plan: [Bundle]) -> Review {
     }
 
     found.losses += forecast.lost_to(bundle)
+    spec watched = watch
     watch.add_suspects(forecast, bundle)
     spec before = forecast
     forecast.apply(bundle)
@@ -203,6 +250,10 @@ pub fn review(present: Site, plan: [Bundle]) -> Review {
 
     prove every link: Field {
       forecast.is_broken(link) == rules.is_broken(present, plan, index + 1, link)
+    }
+
+    prove every link: Field {
+      if watched.guards(before, link) { watch.guards(forecast, link) }
     }
 
     if ends_moment(plan, index) and not found.breaks_link {

@@ -163,12 +163,14 @@ pub type Site {
     }
   }
   // A link that has gone makes no more work.
-  claim every page, links in @mentions {
-    every link in links {
-      @cells.get(link) is some(cell)
-        and cell.value is some(target)
-        and link.slot is not none
-        and (page == link.page or page == target)
+  claim every page: Text {
+    every link: Field {
+      if is_listed(@mentions, page, link) {
+        link.slot is not none
+          and @cells.get(link) is some(cell)
+          and cell.value is some(target)
+          and (page == link.page or page == target)
+      }
     }
   }
 
@@ -177,6 +179,13 @@ pub spec fn is_listed(mentions: Map<Text, Set<Field>>, page: Text, link: Field) 
 }
 
 fn unlist(edit mentions: Map<Text, Set<Field>>, page: Text, link: Field) {
+  claim every name: Text {
+    every other: Field {
+      is_listed(mentions, name, other)
+        == (is_listed(old mentions, name, other) and not (name == page and other == link))
+    }
+  }
+
   edit links = mentions.get(page) else return
   links.swap_remove(link)
   if links.is_empty() { mentions.swap_remove(page) }
