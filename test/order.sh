@@ -30,3 +30,14 @@ schedule '(n * 7919) % 100000 + 1'
 schedule n
 commit 'begin delay by ann' 'print "move a" n " to +" n + 24 "h"' commit
 [ "$(pages_at +26h)" = 'a1 a2 ' ]
+
+# No other way of adding, finding or removing a bundle may depend on the schedule's length either.
+commit 'begin reverse by ann' 'print "move a" n " to +" 100001 - n "h"' commit
+commit 'begin reword by bob' 'print "amend a" n " replace a" n " Lead => Story"' commit
+commit '' 'print "begin b" n " by cy;write ticker " n ";commit"' ''
+commit 'begin spike by bob' 'if (n < 100000) print "cancel a" n' commit
+[ "$(pages_at +100000h)" = 'a100000 ' ]
+
+schedule 1
+commit 'begin reverse by ann' 'print "move a" 100001 - n " to +2h"' commit
+[ "$(pages_at +1h)" = '' ]
