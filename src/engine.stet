@@ -4,7 +4,7 @@ import ./forecast { Findings, Loss, Overwrite }
 import ./outline { Outline }
 import ./replacement { FailedEdit }
 import ./rules
-import ./schedule { follows_commit, is_in_order }
+import ./schedule { Schedule, follows_commit, is_in_order }
 import ./site { Bundle, Field, Site, cell_after }
 import ./timeline { Event, Timeline, clock_never_went_back }
 import ./transaction { Commit, Refusal, Step, Transaction }
@@ -51,7 +51,7 @@ pub fn Engine.open(events: [Event], now: Moment) -> Engine {
 
   var restored = Timeline.replay(events) catch _ { fail InvalidHistory {} }
   var unsaved = List<Event>()
-  if restored.waiting.count_due(now) > 0 { unsaved.push(:released(now)) }
+  if restored.waiting.has_due(now) { unsaved.push(:released(now)) }
   spec replayed = restored
   restored.release_due(now)
   prove every earlier: Engine {
@@ -62,8 +62,9 @@ pub fn Engine.open(events: [Event], now: Moment) -> Engine {
     replay_continues(earlier.timeline, replayed, restored, now)
   }
 
-  if not is_safe(restored) { fail InvalidHistory {} }
-  summary = Outline.of(restored.waiting.bundles)
+  plan = restored.waiting.list()
+  if not is_safe(restored, plan) { fail InvalidHistory {} }
+  summary = Outline.of(plan)
   Engine { timeline: restored, now, unsaved, saved: proof_only(events), outline: summary }
 }
 
@@ -95,11 +96,12 @@ proof fn replay_continues(
 
 // Replaying doesn't check each commit again, so this checks where they ended up. Only direct
 // overwrites count, since an older store may have others that nobody was asked to confirm.
-fn is_safe(restored: Timeline) -> Bool {
+fn is_safe(restored: Timeline, plan: [Bundle]) -> Bool {
+  proved require identical(plan, restored.waiting.bundles)
   claim result == rules_hold(restored)
 
   proof rules.direct_losses(restored.present, restored.waiting.bundles, restored.confirmed)
-  findings = forecast.review(restored.present, restored.waiting.bundles)
+  findings = forecast.review(restored.present, plan)
   not forecast.has_broken_link(restored.present)
     and not findings.breaks_link
     and findings.losses.all(loss => not loss.is_direct or restored.confirmed.has(loss.overwrite))
@@ -215,7 +217,7 @@ pub fn Engine.commit(edit self, transaction: Transaction) -> Outcome {
   @timeline.record(commit)
   proof schedule.times_are_kept(before.waiting.bundles, planned, commit, version)
   if not only_adds {
-    @outline = Outline.of(@timeline.waiting.bundles)
+    @outline = Outline.of(@timeline.waiting.list())
   } else if own.at > @now {
     spec place = schedule.due_by(before.waiting.bundles, own.at)
     prove identical(
@@ -274,7 +276,7 @@ fn Engine.resolve(self, edit transaction: Transaction, version: Int) -> FailedEd
 
   var plan = copy @timeline.waiting
   plan.apply(Commit { made_at: @now, transaction: transaction.only_steps() }, version)
-  replacement.resolve(edit transaction, present, plan, Outline.of(plan.bundles), at)
+  replacement.resolve(edit transaction, present, plan, Outline.of(plan.list()), at)
 }
 
 proof fn allowed_is_safe(
@@ -348,25 +350,33 @@ fn Engine.check(self, commit: Commit, version: Int, failed: FailedEdit?) {
       or fails Refusal.not_once(_, _, _, _)
   }
 
-  var plan = copy @timeline.waiting
-  plan.apply(commit, version)
-  for name, fields in commit.transaction.amended() {
-    @check_amended(plan.bundles, name, fields)
-    @check_edits(plan.bundles, name, version)
+  var rearranged = copy @timeline.waiting
+  rearranged.apply(commit, version)
+  plan = rearranged.list()
+  amended = commit.transaction.amended()
+  var positions = Map<Text, Int>()
+  for index, bundle in plan {
+    if bundle.version == version or amended.has(bundle.name) { positions[bundle.name] = index }
+  }
+
+  for name, fields in amended {
+    index = positions.get(name) else continue  // One that was then canceled needs no check.
+    @check_amended(plan[index], fields)
+    @check_edits(plan, index, version)
   }
 
   // Of the transaction's own edits, the first that fails gives the reason.
-  @check_edits(plan.bundles, commit.transaction.name, version, stop_at: failed?.field)
+  if positions.get(commit.transaction.name) is some(index) {
+    @check_edits(plan, index, version, stop_at: failed?.field)
+  }
+
   if failed is some(first) { fail first.refusal }
-  @check_plan(plan.bundles, commit.transaction)
+  @check_plan(plan, commit.transaction)
 }
 
-// A bundle that was then canceled isn't in the plan, and needs no check.
-fn Engine.check_amended(self, plan: [Bundle], name: Text, fields: Set<Field>) {
-  after = plan.first_where(bundle => bundle.name == name) else return
-  before = @timeline.waiting.bundles.first_where(bundle => bundle.name == name)
-    else panic("only a waiting bundle is amended")
-
+fn Engine.check_amended(self, after: Bundle, fields: Set<Field>) {
+  name = after.name
+  before = @timeline.waiting.get(name) else panic("only a waiting bundle is amended")
   for field in fields {
     if after.writes.get(field) == before.writes.get(field) {
       fail Refusal.nothing_to_amend(name, field)
@@ -376,8 +386,7 @@ fn Engine.check_amended(self, plan: [Bundle], name: Text, fields: Set<Field>) {
   if after.writes.is_empty() { fail Refusal.emptied(name) }
 }
 
-fn Engine.check_edits(self, plan: [Bundle], name: Text, version: Int, stop_at: Field? = none) {
-  index = plan.find_where(bundle => bundle.name == name) else return
+fn Engine.check_edits(self, plan: [Bundle], index: Int, version: Int, stop_at: Field? = none) {
   if forecast.find_missing(@timeline.present, plan, index, version, stop_at) is some(field) {
     fail Refusal.missing(field)
   }
@@ -397,7 +406,7 @@ fn Engine.drop_inherited(self, edit losses: List<Loss>, transaction: Transaction
   }
 
   if losses.all(loss => loss.is_direct) { return }
-  existing = Set.of(forecast.review(@timeline.present, @timeline.waiting.bundles).losses)
+  existing = Set.of(forecast.review(@timeline.present, @timeline.waiting.list()).losses)
   moved = Set.of(transaction.moved())
   losses.retain(
     loss => loss.is_direct or not existing.has(loss) or moved.has(loss.overwrite.bundle)
@@ -454,7 +463,7 @@ fn Engine.check_plan(self, plan: [Bundle], transaction: Transaction) {
 pub fn Engine.preview(self, moment: Moment) -> Site {
   claim if moment >= @now { rules.links_hold_in(result, [], 0) }
   claim if moment >= @now {
-    due = @timeline.waiting.count_due(moment)
+    due = schedule.due_by(@timeline.waiting.bundles, moment)
     every field: Field {
       result.cells.get(field)
         == rules.cell_in(@timeline.present, @timeline.waiting.bundles, due, field)
@@ -470,8 +479,8 @@ pub fn Engine.preview(self, moment: Moment) -> Site {
 
   if moment < @now { return @past_site(moment) }
   var future = copy @timeline.present
-  plan = @timeline.waiting.bundles
-  count = @timeline.waiting.count_due(moment)
+  plan = @timeline.waiting.list()
+  count = plan.partition_point(bundle => bundle.at <= moment)
   future.apply_all(plan[..count])
   prove every field: Field {
     future.cells.get(field) == rules.cell_in(@timeline.present, plan, count, field)

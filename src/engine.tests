@@ -354,7 +354,8 @@ test "a replace needs its page and one occurrence at its time, and a refusal cha
   banana = with_replace(replace_in_storm(10, "v"), "storm", "X", "banana")
   twice = with_replace(banana, "storm", "ana", "Y")
   expect engine.commit(twice) fails Refusal.not_once_in_page(_, "ana", 2)
-  expect engine.unsaved.is_empty() and engine.timeline == newsroom().open().timeline
+  expect engine.unsaved.is_empty()
+  samples.expect_same(engine.timeline, newsroom().open().timeline)
 }
 
 test "once it's committed, a replace is a write of the resulting text" {

@@ -218,6 +218,7 @@ pub fn review(present: Site, plan: [Bundle]) -> Review {
   }
 
   var forecast = Forecast { present }, found = Review {}, watch = Watch {}
+  forecast.changes.reserve(plan.size)
   for index, bundle in plan {
     invariant every field: Field {
       forecast.cell(field) == rules.cell_in(present, plan, index, field)

@@ -316,7 +316,7 @@ test "the engine accepts, refuses and shows what the model does" (seed: u32) {
     time = rng.below(now + max_delay + 1)
     expect real.preview(second(time)).pages() == model.pages_at(time)
     events += real.unsaved
-    expect Engine.open(events, second(now)).timeline == real.timeline
+    samples.expect_same(Engine.open(events, second(now)).timeline, real.timeline)
   }
 }
 
@@ -327,12 +327,12 @@ test "however the clock jumps, nothing that was released is taken back, and no l
   for run in 0..40 {
     now += rng.below(7) - 3
     var real = Engine.open(events, second(now)), steps = List<Step>()
-    if rng.below(2) == 0 and rng.choice(real.timeline.waiting.bundles) is some(bundle) {
+    if rng.below(2) == 0 and rng.choice(real.timeline.waiting.list()) is some(bundle) {
       steps.push(:move(bundle.name, at_second(draw_time(edit rng, now))))
     }
 
     if rng.below(4) == 0
-        and rng.choice(real.timeline.waiting.bundles + seen.last_items(1)) is some(bundle) {
+        and rng.choice(real.timeline.waiting.list() + seen.last_items(1)) is some(bundle) {
       steps += draw_writes(edit rng).map(write => samples.amend(bundle.name, write))
     }
 

@@ -32,6 +32,7 @@ pub fn Outline.of(plan: [Bundle]) -> Outline {
   claim result.describes(plan)
 
   var built = Outline { spans: Map(), linked: Set() }
+  built.spans.reserve(plan.size)
   for index, bundle in plan {
     invariant built.describes(plan[..index])
 
@@ -98,10 +99,7 @@ pub fn Outline.value_at(self, present: Site, plan: Schedule, field: Field, at: M
   claim result == value_in(present, plan.bundles, due_by(plan.bundles, at), field)
 
   if @spans.get(field) is some(span) and span.first <= at {
-    due = plan.bundles[..plan.count_due(min(at, span.last))]
-    if due.last_where(bundle => bundle.writes.has(field)) is some(writer) {
-      return writer.writes[field]
-    }
+    if plan.last_writer(field, min(at, span.last)) is some(writer) { return writer.writes[field] }
   }
 
   (try present.cells.get(field)).value

@@ -84,7 +84,7 @@ fn in_host(named: Overwrite) -> Text {
 pub fn bundles(history: Timeline, only: Text?) -> Lines {
   amenders = amenders_of(history)
   history.released.flat_map(entry => bundle(history, amenders, entry, "released", only))
-    + history.waiting.bundles.flat_map(entry => bundle(history, amenders, entry, "waiting", only))
+    + history.waiting.list().flat_map(entry => bundle(history, amenders, entry, "waiting", only))
 }
 
 // For each amended bundle, the transactions that amended it, in order.

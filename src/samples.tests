@@ -2,6 +2,7 @@
 import ./amendment { Amendment }
 import ./replacement { Replacement }
 import ./site { Bundle, Field, Site }
+import ./timeline { Timeline }
 import ./transaction { Step, Transaction, When }
 
 pub type Write = (Field, Text?)
@@ -22,6 +23,13 @@ pub fn site_of(bundles: [Bundle]) -> Site {
   var built = Site.new()
   built.apply_all(bundles)
   built
+}
+
+// A schedule has no `==`, so this compares its list.
+pub fn expect_same(first: Timeline, other: Timeline) {
+  expect first.released == other.released and first.present == other.present
+  expect first.waiting.list() == other.waiting.list()
+  expect first.confirmed == other.confirmed and first.commits == other.commits
 }
 
 pub fn at_second(number: Int) -> When { :at(second(number)) }

@@ -1,14 +1,45 @@
 // The bundles that are waiting, in the order in which they'll be released.
+import sorted { SortedMap }
 import ./amendment { Amendment, Change, is_untouched, shows_change }
 import ./site { Bundle, Field }
 import ./transaction { Commit, Refusal, Step, Transaction }
 
-pub type Schedule { pub readonly bundles: List<Bundle> }
+// A bundle's time, and then its turn, which orders the bundles that have the same time.
+pub type Place = (Moment, Int)
+
+// Every command replays every change, so none may take time in proportion to the schedule's length.
+pub type Schedule {
+  queue: SortedMap<Place, Bundle>,
+  places: Map<Text, Place>,
+  next_turn: Int,
+  pub readonly bundles: ProofOnly<List<Bundle>>,
+}
+  claim is_stored(@bundles, @queue, @places, @next_turn)
   claim is_in_order(@bundles)
   // A cancel or a move can't leave a namesake behind.
   claim every later in 0..@bundles.size {
     every earlier in 0..later { @bundles[earlier].name != @bundles[later].name }
   }
+
+spec fn is_stored(
+  bundles: [Bundle],
+  queue: SortedMap<Place, Bundle>,
+  places: Map<Text, Place>,
+  next_turn: Int,
+) -> Bool {
+  opaque
+  entries = queue.entries()
+  queue.is_valid()
+    and entries.size == bundles.size
+    and (every name, _ in places { has_name(bundles, name) })
+    and every index, bundle in bundles {
+      place = entries[index].key
+      identical(entries[index].value, bundle)
+        and places.get(bundle.name) == place
+        and place.0 == bundle.at
+        and place.1 < next_turn
+    }
+}
 
 pub spec fn has_name(bundles: [Bundle], name: Text) -> Bool {
   any bundle in bundles { bundle.name == name }
@@ -20,14 +51,31 @@ pub spec fn is_in_order(bundles: [Bundle]) -> Bool {
   }
 }
 
-pub fn Schedule.new() -> Schedule { Schedule { bundles: [] } }
+pub fn Schedule.new() -> Schedule {
+  Schedule { queue: SortedMap.new(), places: Map(), next_turn: 0, bundles: proof_only([]) }
+}
 
-// Returns how many bundles are due by this moment. They're the first ones.
-pub fn Schedule.count_due(self, moment: Moment) -> Int {
-  claim 0 <= result <= @bundles.size and result == due_by(@bundles, moment)
-  claim every index, bundle in @bundles { (index < result) == (bundle.at <= moment) }
+pub fn Schedule.list(self) -> List<Bundle> {
+  claim identical(result, @bundles)
 
-  @bundles.partition_point(bundle => bundle.at <= moment)
+  @queue.values()
+}
+
+pub fn Schedule.get(self, name: Str) -> read Bundle? { @queue.get(try @places.get(name)) }
+
+// Of the bundles that are due by this moment, returns the last that writes the field.
+pub fn Schedule.last_writer(self, field: Field, moment: Moment) -> read Bundle? {
+  for entry in @queue.iter().less_than((moment, @next_turn)).descending() {
+    if entry.value.writes.has(field) { return entry.value }
+  }
+
+  none
+}
+
+pub fn Schedule.has_due(self, now: Moment) -> Bool {
+  claim result == (@bundles.size > 0 and @bundles[0].at <= now)
+
+  @queue.first() is some(first) and first.value.at <= now
 }
 
 pub fn Schedule.take_due(edit self, now: Moment) -> List<Bundle> {
@@ -35,29 +83,44 @@ pub fn Schedule.take_due(edit self, now: Moment) -> List<Bundle> {
   claim every bundle in result { bundle.at <= now }
   claim every bundle in @bundles { bundle.at > now }
 
-  count = @count_due(now)
-  due = copy @bundles[..count]
-  @bundles.remove_range(0, count)
+  var due = List<Bundle>()
+  while @has_due(now) { due.push(@take_first()) }
   due
+}
+
+fn Schedule.take_first(edit self) -> Bundle {
+  proved require @bundles.size > 0
+  claim identical([result] + @bundles, old @bundles)
+
+  first = (@queue.pop_first() else panic("a bundle is waiting")).value
+  @places.swap_remove(first.name)
+  @bundles = proof_only(@bundles[1..])
+  first
 }
 
 // A bundle goes after any others that have the same time.
 fn Schedule.add(edit self, take bundle: Bundle, now: Moment) {
   proved require not has_name(@bundles, bundle.name)
   claim if succeeds {
-    index = (old self).count_due(old bundle.at)
+    index = due_by(old @bundles, old bundle.at)
     identical(@bundles, (old @bundles)[..index] + [old bundle] + (old @bundles)[index..])
   }
 
   if bundle.at < now { fail Refusal.time_has_passed(bundle.at) }
-  @bundles.insert(@count_due(bundle.at), bundle)
+  spec due = due_by(@bundles, bundle.at)
+  @bundles = proof_only(@bundles[..due] + [bundle] + @bundles[due..])
+  place = (bundle.at, @next_turn)
+  @next_turn += 1
+  @places[bundle.name] = place
+  _ = @queue.put(place, bundle)
 }
 
-fn Schedule.position(self, name: Str) -> Int {
-  @bundles.find_where(bundle => bundle.name == name) else fail Refusal.not_waiting(name)
+fn Schedule.remove(edit self, name: Str) -> Bundle {
+  place = @places.swap_remove(name) else fail Refusal.not_waiting(name)
+  spec index = position_of(@bundles, name) else 0
+  @bundles = proof_only(@bundles.without(index))
+  @queue.remove(place) else panic("each place has its bundle")
 }
-
-fn Schedule.remove(edit self, name: Str) -> Bundle { @bundles.remove(@position(name)) }
 
 fn Schedule.amend(edit self, amendment: Amendment, name: Text, version: Int) {
   claim match after_amendment(old @bundles, amendment, name, version) {
@@ -75,8 +138,11 @@ fn Schedule.amend(edit self, amendment: Amendment, name: Text, version: Int) {
     }
   }
 
-  index = @position(amendment.bundle)
-  amendment.apply(edit @bundles[index], name, version)
+  place = @places.get(amendment.bundle) else fail Refusal.not_waiting(amendment.bundle)
+  spec index = position_of(@bundles, amendment.bundle) else 0
+  edit bundle = @queue.get(place) else panic("each place has its bundle")
+  amendment.apply(edit bundle, name, version)
+  @bundles = proof_only(@bundles.with_item_at(index, bundle))
 }
 
 // The bundle's time after the commit's first `count` steps, or none if they cancel it.

@@ -17,19 +17,19 @@ fn summary(bundles: [Bundle]) -> Text {
   bundles.map(bundle => "{bundle.name}{bundle.version}@{bundle.at.seconds()}").join(" ")
 }
 
-expect summary(three_waiting().bundles) == "b2@10 a1@20 c3@20"
+expect summary(three_waiting().list()) == "b2@10 a1@20 c3@20"
 
 test "a bundle is due at its time, and not a microsecond before" {
   var waiting = three_waiting()
   expect summary(waiting.take_due(second(20) - 1us)) == "b2@10"
   expect summary(waiting.take_due(second(20))) == "a1@20 c3@20"
-  expect waiting.bundles.is_empty()
+  expect waiting.list().is_empty()
 }
 
 test "a moved bundle keeps its version, and goes last among those with its time" {
   var waiting = three_waiting()
   waiting.apply_at_5(rearrange("x", [:move("a", :after(5s)), :cancel("c")]))
-  expect summary(waiting.bundles) == "b2@10 a1@10"
+  expect summary(waiting.list()) == "b2@10 a1@10"
 }
 
 test "a bundle ends up where its last step puts it" {
@@ -40,7 +40,7 @@ test "a bundle ends up where its last step puts it" {
     :move("b", at_second(30)),
     :cancel("a"),
   ]))
-  expect summary(waiting.bundles) == "c3@20 b2@30"
+  expect summary(waiting.list()) == "c3@20 b2@30"
   expect waiting.apply_at_5(rearrange("y", [:cancel("b"), :move("b", :now)])) fails :not_waiting(
     "b"
   )
@@ -65,7 +65,7 @@ test "an amended bundle and its changed edits keep their places, and added edits
     ]),
     10,
   )
-  expect summary(waiting.bundles) == "b2@10 a1@20 c3@20"
-  expect waiting.bundles[1].writes.map((field, text) => "{field}{text else ""}")
+  expect summary(waiting.list()) == "b2@10 a1@20 c3@20"
+  expect waiting.list()[1].writes.map((field, text) => "{field}{text else ""}")
     == ["q2", "r1", "s1", "a2"]
 }
