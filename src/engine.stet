@@ -350,9 +350,7 @@ fn Engine.check(self, commit: Commit, version: Int, failed: FailedEdit?) {
       or fails Refusal.not_once(_, _, _, _)
   }
 
-  var rearranged = copy @timeline.waiting
-  rearranged.apply(commit, version)
-  plan = rearranged.list()
+  plan = @timeline.waiting.plan_for(commit, version)
   amended = commit.transaction.amended()
   var positions = Map<Text, Int>()
   for index, bundle in plan {
@@ -480,7 +478,7 @@ pub fn Engine.preview(self, moment: Moment) -> Site {
   if moment < @now { return @past_site(moment) }
   var future = copy @timeline.present
   plan = @timeline.waiting.list()
-  count = plan.partition_point(bundle => bundle.at <= moment)
+  count = schedule.count_due(plan, moment)
   future.apply_all(plan[..count])
   prove every field: Field {
     future.cells.get(field) == rules.cell_in(@timeline.present, plan, count, field)

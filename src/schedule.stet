@@ -250,6 +250,15 @@ pub spec fn due_by(bundles: [Bundle], moment: Moment) -> Int {
   bundles.find_where(bundle => bundle.at > moment) else bundles.size
 }
 
+// Returns how many bundles are due by this moment. They're the first ones.
+pub fn count_due(plan: [Bundle], moment: Moment) -> Int {
+  proved require is_in_order(plan)
+  claim 0 <= result <= plan.size and result == due_by(plan, moment)
+  claim every index, bundle in plan { (index < result) == (bundle.at <= moment) }
+
+  plan.partition_point(bundle => bundle.at <= moment)
+}
+
 spec fn with_bundle(bundles: [Bundle], bundle: Bundle, now: Moment) -> [Bundle]? {
   if bundle.at < now { return none }
   index = due_by(bundles, bundle.at)
@@ -430,4 +439,29 @@ pub fn Schedule.apply(edit self, commit: Commit, version: Int) {
   if not writes.is_empty() {
     @add(Bundle { name, version, at: when.moment(now), writes }, now)
   }
+}
+
+// Returns the bundles as the commit would leave them.
+pub fn Schedule.plan_for(self, commit: Commit, version: Int) -> List<Bundle> {
+  proved require not has_name(@bundles, commit.transaction.name)
+  claim match planned(@bundles, commit, version) {
+    some(plan) => succeeds and identical(result, plan)
+    none => fails Refusal.time_has_passed(_)
+      or fails Refusal.not_waiting(_)
+      or fails Refusal.no_edit(_, _)
+      or fails Refusal.not_once(_, _, _, _)
+  }
+
+  // Only steps need a copy of the schedule, which costs twice as much as its list.
+  Transaction { name, when, writes, steps, .. } = commit.transaction
+  at = when.moment(commit.made_at)
+  if steps.is_empty() and not writes.is_empty() and at >= commit.made_at {
+    var plan = @list()
+    plan.insert(count_due(plan, at), Bundle { name, version, at, writes })
+    return plan
+  }
+
+  var rearranged = copy self
+  rearranged.apply(commit, version)
+  rearranged.list()
 }
