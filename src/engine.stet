@@ -101,6 +101,11 @@ fn is_safe(restored: Timeline, plan: [Bundle]) -> Bool {
   claim result == rules_hold(restored)
 
   proof rules.direct_losses(restored.present, restored.waiting.bundles, restored.confirmed)
+  prove every link: Field {
+    rules.is_broken(restored.present, [], 0, link)
+      == rules.is_broken(restored.present, plan, 0, link)
+  }
+
   findings = forecast.review(restored.present, plan)
   not forecast.has_broken_link(restored.present)
     and not findings.breaks_link
@@ -349,6 +354,8 @@ fn Engine.check(self, commit: Commit, version: Int, failed: FailedEdit?) {
       or fails Refusal.no_edit(_, _)
       or fails Refusal.not_once(_, _, _, _)
   }
+
+  claim if succeeds or fails Refusal.conflicts(_) { failed is none }
 
   plan = @timeline.waiting.plan_for(commit, version)
   amended = commit.transaction.amended()

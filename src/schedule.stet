@@ -41,6 +41,39 @@ spec fn is_stored(
     }
 }
 
+// A place that's between two entries divides them there.
+proof fn counts_below(entries: [sorted.Entry<Place, Bundle>], place: Place, count: Int) {
+  require 0 <= count <= entries.size
+  require every index in 0..count { entries[index].key < place }
+  require count == entries.size or not (entries[count].key < place)
+
+  claim sorted.count_below(entries, place) == count
+
+  if count > 0 { counts_below(entries[1..], place, count - 1) }
+}
+
+// The next turn at a moment comes right after the bundles that are due by then.
+proof fn splits_after(waiting: Schedule, moment: Moment) {
+  spec entries = waiting.queue.entries()
+  spec place = (moment, waiting.next_turn)
+  spec due = due_by(waiting.bundles, moment)
+  claim identical(sorted.entries_below(entries, place), entries[..due])
+  claim identical(sorted.entries_above(entries, place), entries[due..])
+
+  counts_below(entries, place, due)
+}
+
+proof fn splits_around(waiting: Schedule, index: Int) {
+  require 0 <= index < waiting.queue.entries().size
+
+  spec entries = waiting.queue.entries()
+  claim identical(sorted.entries_below(entries, entries[index].key), entries[..index])
+  claim identical(sorted.entries_above(entries, entries[index].key), entries[index + 1..])
+
+  waiting.queue.is_ascending_when_valid()
+  counts_below(entries, entries[index].key, index)
+}
+
 pub spec fn has_name(bundles: [Bundle], name: Text) -> Bool {
   any bundle in bundles { bundle.name == name }
 }
@@ -61,11 +94,34 @@ pub fn Schedule.list(self) -> List<Bundle> {
   @queue.values()
 }
 
-pub fn Schedule.get(self, name: Str) -> read Bundle? { @queue.get(try @places.get(name)) }
+fn Schedule.place_of(self, name: Str) -> Place? {
+  claim match position_of(@bundles, name) {
+    some(index) => @queue.entries().get(index) is some(entry) and result == entry.key
+    none => result is none
+  }
+
+  @places.get(name)
+}
+
+pub fn Schedule.get(self, name: Str) -> read Bundle? { @queue.get(try @place_of(name)) }
 
 // Of the bundles that are due by this moment, returns the last that writes the field.
 pub fn Schedule.last_writer(self, field: Field, moment: Moment) -> read Bundle? {
+  spec due = due_by(@bundles, moment)
+  claim match result {
+    none => every index in 0..due { not @bundles[index].writes.has(field) }
+    some(writer) => writer.writes.has(field) and any index in 0..due {
+      identical(@bundles[index], writer)
+        and every later in index + 1..due { not @bundles[later].writes.has(field) }
+    }
+  }
+
+  proof splits_after(self, moment)
   for entry in @queue.iter().less_than((moment, @next_turn)).descending() {
+    invariant _rest.is_valid() and _rest.is_reversed() and _rest.entries().size <= due
+    invariant identical(_rest.entries(), @queue.entries()[.._rest.entries().size])
+    invariant every later in _rest.entries().size..due { not @bundles[later].writes.has(field) }
+
     if entry.value.writes.has(field) { return entry.value }
   }
 
@@ -107,19 +163,35 @@ fn Schedule.add(edit self, take bundle: Bundle, now: Moment) {
   }
 
   if bundle.at < now { fail Refusal.time_has_passed(bundle.at) }
+  proof splits_after(self, bundle.at)
   spec due = due_by(@bundles, bundle.at)
   @bundles = proof_only(@bundles[..due] + [bundle] + @bundles[due..])
   place = (bundle.at, @next_turn)
   @next_turn += 1
   @places[bundle.name] = place
+  spec entries = @queue.entries()
+  spec entry = sorted.Entry { key: place, value: bundle }
   _ = @queue.put(place, bundle)
+  prove identical(@queue.entries(), entries[..due] + [entry] + entries[due..])
 }
 
 fn Schedule.remove(edit self, name: Str) -> Bundle {
-  place = @places.swap_remove(name) else fail Refusal.not_waiting(name)
+  claim match position_of(old @bundles, name) {
+    some(at) => succeeds
+      and identical(result, (old @bundles)[at])
+      and identical(@bundles, (old @bundles).without(at))
+    none => fails Refusal.not_waiting(_) and identical(@bundles, old @bundles)
+  }
+
+  place = @place_of(name) else fail Refusal.not_waiting(name)
   spec index = position_of(@bundles, name) else 0
+  spec entries = @queue.entries()
+  proof splits_around(self, index)
+  @places.swap_remove(name)
   @bundles = proof_only(@bundles.without(index))
-  @queue.remove(place) else panic("each place has its bundle")
+  removed = @queue.remove(place) else panic("each place has its bundle")
+  prove identical(@queue.entries(), entries.without(index))
+  removed
 }
 
 fn Schedule.amend(edit self, amendment: Amendment, name: Text, version: Int) {
@@ -138,11 +210,16 @@ fn Schedule.amend(edit self, amendment: Amendment, name: Text, version: Int) {
     }
   }
 
-  place = @places.get(amendment.bundle) else fail Refusal.not_waiting(amendment.bundle)
+  place = @place_of(amendment.bundle) else fail Refusal.not_waiting(amendment.bundle)
   spec index = position_of(@bundles, amendment.bundle) else 0
+  proof splits_around(self, index)
+  spec entries = @queue.entries()
   edit bundle = @queue.get(place) else panic("each place has its bundle")
+  prove identical(bundle, @bundles[index])
   amendment.apply(edit bundle, name, version)
-  @bundles = proof_only(@bundles.with_item_at(index, bundle))
+  spec entry = sorted.Entry { key: place, value: bundle }
+  @bundles = proof_only(@bundles.with_item_at(index, entry.value))
+  prove identical(@queue.entries(), entries.with_item_at(index, entry))
 }
 
 // The bundle's time after the commit's first `count` steps, or none if they cancel it.
