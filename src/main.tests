@@ -577,6 +577,70 @@ test "the log has a page's replace lines in the first one's place, and a rerun r
   })
 }
 
+const raid = """
+  begin morning by ann at 2040-03-01T06:00:00Z
+    write raid Secret raid planned for noon
+    write budget Secret budget, draft
+    write weather Fine
+  commit
+  begin noon by bob at 2040-03-01T12:00:00Z
+    replace raid planned for noon => under way
+    replace budget draft => final
+  commit
+  begin evening by bob at 2040-03-01T18:00:00Z; replace raid under way => over; commit
+  """
+
+const raid_delayed = """
+  begin delay by ann
+    move morning to 2040-03-02T06:00:00Z
+    move noon to 2040-03-02T12:00:00Z
+    move evening to 2040-03-02T18:00:00Z
+  commit
+  begin word by cy
+    amend morning replace raid raid => search
+    amend noon replace raid raid => search
+    amend evening replace raid raid => search
+  commit
+  """
+
+fn carries(carrier: Str, source: Str, page: Str) -> Text {
+  "  {carrier} carries {source}'s text of {page}; cancel {carrier}, or rewrite or drop that edit"
+}
+
+test "a story can't be canceled, dropped or postponed while a replace carries it" with scenarios {
+  scenarios.run(main, autostart: false, () => {
+    set_clock(0h)
+    expect run_command("init news") == CommandResult {}
+    expect submit("{raid}; begin spike by ann; cancel morning; commit") == refused([
+      "morning: committed as version 1, waiting until 2040-03-01T06:00:00Z",
+      "noon: committed as version 2, waiting until 2040-03-01T12:00:00Z",
+      "evening: committed as version 3, waiting until 2040-03-01T18:00:00Z",
+      "spike: refused",
+      carries("noon", "morning", "budget"),
+      carries("noon", "morning", "raid"),
+    ])
+
+    delay = "move morning to 2040-03-01T13:00:00Z; confirm morning over noon on raid"
+    expect submit("begin delay by ann; amend noon drop budget; {delay}; commit")
+      == refused(["delay: refused", carries("noon", "morning", "raid")])
+
+    nothing = "amend noon write raid Nothing to report"
+    expect submit("{raid_delayed}; begin spike by ann; amend morning drop raid; {nothing}; commit")
+      == refused([
+        "delay: committed as version 4",
+        "word: committed as version 5",
+        "spike: refused",
+        carries("evening", "noon", "raid"),
+      ])
+
+    spike = "cancel morning; {nothing}; amend noon drop budget; cancel evening"
+    expect submit("begin spike by ann; {spike}; commit")
+      == printed(["spike: committed as version 6"])
+    expect run_command("preview news 2040-03-04T00:00:00Z")
+      == printed(["raid", "  | Nothing to report"])
+  })
+}
+
 test "two editors who replace different phrases at once both get their way" with scenarios {
   with_newsroom(() => {
     set_clock(7h)
