@@ -14,7 +14,15 @@ const slots: List<Text> = ["x", "y"]
 const max_delay = 5
 
 // `age` is when its transaction was made, and then when the entry that it amended was, or else -1.
-data Edit { field: Field, value: Text?, maker: Text, host: Text?, age: (Int, Int) }
+// A `replace` has the name of the entry that it was made on.
+data Edit {
+  field: Field,
+  value: Text?,
+  maker: Text,
+  host: Text?,
+  age: (Int, Int),
+  made_on: Text? = none,
+}
 
 data Entry { name: Text, made: Int, time: Int, writes: List<Edit> }
 
@@ -121,6 +129,11 @@ fn Model.amend(edit self, asked: Amendment, made: Int) -> Bool {
     maker: "t{made}",
     host: entry.name,
     age: (made, entry.made),
+    made_on: if asked.change is :replace(_, _) and place is some(at) {
+      entry.writes[at].made_on
+    } else {
+      none
+    },
   }
 
   if place is some(index) { entry.writes[index] = write } else { entry.writes.push(write) }
@@ -150,6 +163,30 @@ fn Model.finds_all(self, made: Int) -> Bool {
   }
 
   true
+}
+
+fn Model.writer_at(self, field: Field, time: Int) -> Text? {
+  due = @entries.filter(entry => entry.time <= time).sorted_by(entry => entry.time)
+  due.last_where(entry => entry.writes.any(write => write.field == field))?.name
+}
+
+// Returns the carrier, source and page of each tie that the steps have broken.
+fn Model.broken_ties(self, waiting: [Entry], amendments: [Amendment]) -> List<(Text, Text, Field)> {
+  var broken = List<(Text, Text, Field)>()
+  for entry in @entries.sorted_by(entry => entry.made) {
+    for write in entry.writes.sorted_by(write => write.field.page[..]) {
+      source = write.made_on else continue
+      if not waiting.any(other => other.name == source) { continue }
+      is_in_time = @entries.any(other => other.name == source and other.time <= entry.time)
+      is_rewritten = amendments.any(asked => {
+        asked.bundle == source and asked.field == write.field and asked.change is not :replace(_, _)
+      })
+
+      if is_rewritten or not is_in_time { broken.push((entry.name, source, write.field)) }
+    }
+  }
+
+  broken
 }
 
 fn draw_time(edit rng: random.Rng, now: Int) -> Int { now - 1 + rng.below(max_delay + 2) }
@@ -221,10 +258,10 @@ fn try_transaction(
   replaces: Bool,
 ) {
   now = real.now.seconds()
+  waiting = model.entries.filter(entry => entry.time > now)
   var next = copy model, steps = List<Step>(), amendments = List<Amendment>(), is_allowed = true
   for _ in 0..[0, 0, 0, 1, 1, 2, 4][rng.below(7)] {
     // These are mostly waiting ones, so that several steps in a row can succeed.
-    waiting = model.entries.filter(entry => entry.time > now)
     choices = if rng.below(4) == 0 { model.entries.last_items(4) } else { waiting[..] }
     chosen = rng.choice(choices) else continue
     if amends and rng.below(4) > 0 {
@@ -269,6 +306,7 @@ fn try_transaction(
       maker: name,
       host: none,
       age: (made, -1),
+      made_on: if transaction.replacements.has(field) { next.writer_at(field, time) } else { none },
     })
 
     next.entries.push(Entry { name, made, time, writes: own })
@@ -290,6 +328,7 @@ fn try_transaction(
     }
   }
 
+  ties = next.broken_ties(waiting, amendments)
   var is_accepted = true
   _ = real.commit(Transaction { ..transaction, steps }) catch refusal {
     is_accepted = false
@@ -298,7 +337,8 @@ fn try_transaction(
     }
   }
 
-  expect is_accepted == (is_allowed and left_out.is_empty() and next.links_hold_from(now))
+  expect is_accepted
+    == (is_allowed and ties.is_empty() and left_out.is_empty() and next.links_hold_from(now))
   if is_accepted { model = next }
 }
 
