@@ -1,7 +1,7 @@
 # Notes
 
 ## Open questions
-- **Should canceling or moving a bundle be refused while a waiting `replace` was made on its text?** Here it isn't, since the `replace` became a `write` of the whole resulting text when it was committed. So if noon replaces a phrase in morning's story, and morning is then canceled or its story is dropped, noon still publishes that story. If noon is moved ahead of morning, the story comes out then, once morning is confirmed over it.
+- **Should a tie that an older store left out of order hold again once its bundles are back in order?** Here it does, since canceling the source would otherwise leak its story.
 
 ## Rules that must always hold
 1. A reader never sees a bundle before its time.
@@ -16,6 +16,7 @@
 10. No older write replaces an amendment unless someone confirmed exactly that, and amending one field never excuses an overwrite on another. The amending transaction's own edit needs no confirming.
 11. A `replace` changes its one phrase and nothing else in the text that it's made on, or it's refused.
 12. No command on one folder changes another's pages or commits, even if their files are hard links to each other.
+13. No new transaction lets a `replace` publish a story early, or one that's canceled, dropped or rewritten. The one exception is a tie that an older store had already broken.
 
 ## Other rules
 - A correction is refused until its overwrites are dealt with, by confirming, amending, canceling or moving the bundles. No bundle is held back.
@@ -35,10 +36,12 @@
 - A time in the past is refused, and a released bundle can't be canceled, moved or amended. One that's moved to `now` is waiting until that transaction's `commit`.
 - An amended bundle keeps its name, version, author, time, and place among bundles with that time. A changed edit keeps its place, and an added one goes last, as does one that's dropped and then set again.
 - An amendment is refused at its line if its bundle isn't waiting or is the transaction's own, if there's no edit to `drop`, or if OLD doesn't occur exactly once. Overlapping occurrences count.
-- Then each amended bundle that wasn't canceled is refused if a field that the amendments name ends up as it was, if the bundle ends up empty, or if an edit that this transaction amended needs a page or a link that isn't there, in that order. The refusal gives one reason, for the bundle that the script amends first. Those come after the transaction's own time, and before its own edits, needless confirmations, broken links and overwrites.
+- Then each amended bundle that wasn't canceled is refused if a field that the amendments name ends up as it was, if the bundle ends up empty, or if an edit that this transaction amended needs a page or a link that isn't there, in that order. The refusal gives one reason, for the bundle that the script amends first. Those come after the transaction's own time, and before its own edits, ties, needless confirmations, broken links and overwrites.
 - An amended link's page is judged after all the bundles with that time. What an amendment withdraws or unlinks has to be there just before its own bundle.
 - A `replace` edit is made after all of its transaction's amendments, cancels and moves, wherever its line is, and after the other bundles with its time. Each further line for that page counts its OLD in the text that the lines before it left.
 - A `replace` edit that leaves the text as it was is accepted, as such a `write` is. One of an unpublished page doesn't count as publishing it, so a link that's put on that page fails too.
+- A `replace` edit is tied to the last waiting bundle ahead of it that writes its page, even one that only repeats the text. It stays tied to that bundle alone, whatever comes between them later. The two may be given the same time, in either order.
+- A tie in an older store is broken for good if its source was canceled, or that text was rewritten or dropped. One whose bundles are out of order blocks nothing while they are, and holds again once they aren't.
 - A transaction that's sent again is recognized by its `replace` lines, whatever the page says by then. One with a `write` of the same result is a different transaction.
 - A bundle's heading in `timeline` names each transaction that amended it once, in order, even in one page's history, and even if its amendment was later replaced. `log` keeps the bundle's original edits.
 - A transaction's name is used once, even if its bundle is canceled. A different transaction with that name is refused.

@@ -108,7 +108,9 @@ The exit code is 1 for a refusal or a page that isn't published, 2 for a bad com
 
 `amend`, `cancel`, `move` and `confirm` act at once and in order, whatever the transaction's TIME. An amended field counts as newly written, and the bundle's other fields stay as old as they were. A line that starts with `#` is a comment. NOTES.md has the finer rules.
 
-A `replace` is made when it's committed, on what `preview` would show after the transaction's own amendments, cancels and moves. From then on it's a `write` of the whole resulting text, as `timeline` shows, while `log` keeps its lines. So if it was made on a waiting bundle's story, canceling that bundle isn't enough to keep the story from coming out: cancel or amend the `replace` too.
+A `replace` is made when it's committed, on what `preview` would show after the transaction's own amendments, cancels and moves. From then on it's a `write` of the whole resulting text, as `timeline` shows, while `log` keeps its lines.
+
+If `noon` replaces a phrase in `morning`'s story, the two are tied while both wait. A transaction is refused if it cancels morning, amends that story by `write`, `withdraw` or `drop`, or leaves noon with an earlier time than morning. No confirmation lifts that. To end the tie, cancel noon, or amend its text of that page by `write`, `withdraw` or `drop`, in the same transaction if you like. Amending either by `replace` keeps it.
 
 ## How it's stored
 

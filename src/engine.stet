@@ -376,6 +376,8 @@ fn Engine.check(self, commit: Commit, version: Int, failed: FailedEdit?) {
   }
 
   if failed is some(first) { fail first.refusal }
+  broken = @timeline.ties.broken_by(commit.transaction, @timeline.waiting, plan)
+  if not broken.is_empty() { fail Refusal.tied(broken) }
   @check_plan(plan, commit.transaction)
 }
 

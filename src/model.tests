@@ -176,7 +176,7 @@ fn Model.broken_ties(self, waiting: [Entry], amendments: [Amendment]) -> List<(T
   for entry in @entries.sorted_by(entry => entry.made) {
     for write in entry.writes.sorted_by(write => write.field.page[..]) {
       source = write.made_on else continue
-      if not waiting.any(other => other.name == source) { continue }
+      if not [source, entry.name].all(name => waiting.any(other => other.name == name)) { continue }
       is_in_time = @entries.any(other => other.name == source and other.time <= entry.time)
       is_rewritten = amendments.any(asked => {
         asked.bundle == source and asked.field == write.field and asked.change is not :replace(_, _)
@@ -332,6 +332,11 @@ fn try_transaction(
   var is_accepted = true
   _ = real.commit(Transaction { ..transaction, steps }) catch refusal {
     is_accepted = false
+    expect (refusal is :tied(_)) == (is_allowed and not ties.is_empty())
+    if refusal is :tied(broken) {
+      expect broken.map(tie => (tie.carrier, tie.source, tie.page)) == ties
+    }
+
     if refusal is :conflicts(findings) {
       expect findings.losses.map(loss => loss.overwrite) == left_out
     }

@@ -4,6 +4,7 @@ import ./amendment { Amendment }
 import ./engine { Outcome }
 import ./forecast { BrokenLink, Overwrite }
 import ./site { Bundle, Field, Page }
+import ./ties { Tie }
 import ./timeline { Timeline }
 import ./transaction { Refusal, Step, Transaction }
 
@@ -49,6 +50,7 @@ pub fn refusal(name: Str, reason: Refusal) -> Lines {
     :not_once_in_page(field, phrase, count) => [
       "\"{phrase}\" occurs {count} times in {field} at that time",
     ]
+    :tied(broken) => broken.map(broken_tie)
     :nothing_to_confirm(asked) => [
       "nothing to confirm: {asked.bundle} wouldn't overwrite {correction(asked)} on {asked.field}",
     ]
@@ -57,6 +59,11 @@ pub fn refusal(name: Str, reason: Refusal) -> Lines {
   }
 
   ["{name}: refused"] + details.map(line => "  {line}")
+}
+
+fn broken_tie(tie: Tie) -> Text {
+  Tie { carrier, source, .. } = tie
+  "{carrier} carries {source}'s text of {tie.page}; cancel {carrier}, or rewrite or drop that edit"
 }
 
 fn broken_link(broken: BrokenLink) -> Text {

@@ -30,6 +30,7 @@ pub fn expect_same(first: Timeline, other: Timeline) {
   expect first.released == other.released and first.present == other.present
   expect first.waiting.list() == other.waiting.list()
   expect first.confirmed == other.confirmed and first.commits == other.commits
+  expect first.ties.made == other.ties.made and first.ties.rewritten == other.ties.rewritten
 }
 
 pub fn at_second(number: Int) -> When { :at(second(number)) }

@@ -94,7 +94,7 @@ pub fn Schedule.list(self) -> List<Bundle> {
   @queue.values()
 }
 
-fn Schedule.place_of(self, name: Str) -> Place? {
+pub fn Schedule.place_of(self, name: Str) -> Place? {
   claim match position_of(@bundles, name) {
     some(index) => @queue.entries().get(index) is some(entry) and result == entry.key
     none => result is none
@@ -103,7 +103,9 @@ fn Schedule.place_of(self, name: Str) -> Place? {
   @places.get(name)
 }
 
-pub fn Schedule.get(self, name: Str) -> read Bundle? { @queue.get(try @place_of(name)) }
+pub fn Schedule.at(self, place: Place) -> read Bundle? { @queue.get(place) }
+
+pub fn Schedule.get(self, name: Str) -> read Bundle? { @at(try @place_of(name)) }
 
 // Of the bundles that are due by this moment, returns the last that writes the field.
 pub fn Schedule.last_writer(self, field: Field, moment: Moment) -> read Bundle? {

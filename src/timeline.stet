@@ -5,6 +5,7 @@ import ./forecast { Overwrite }
 import ./ledger { Ledger, ledger_of }
 import ./schedule { Schedule, follows_commit, is_in_order, planned }
 import ./site { Bundle, Field, Site, cell_after, resume }
+import ./ties { Ties }
 import ./transaction { Commit, Refusal }
 
 // `released` records that the clock reached a moment, so that a bundle which readers may have seen
@@ -32,6 +33,7 @@ pub type Timeline {
   pub readonly waiting: Schedule = Schedule.new(),
   pub readonly confirmed: Set<Overwrite> = Set(),
   pub readonly commits: Map<Text, Commit> = Map(),  // These are keyed by name, in order of version.
+  pub readonly ties: Ties = Ties.new(),
 }
   // The present site has all of every released bundle, and nothing else.
   claim every field: Field {
@@ -137,8 +139,10 @@ pub fn Timeline.record(edit self, commit: Commit) {
     }
   }
 
+  version = @next_version()
   var plan = replace(edit @waiting, Schedule.new())
-  plan.apply(commit, @next_version())
+  plan.apply(commit, version)
+  @ties.record(commit, version, plan)
   @waiting = plan
   @confirmed.extend(commit.transaction.confirmations())
   @commits[commit.transaction.name] = commit

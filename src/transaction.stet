@@ -3,6 +3,7 @@ import ./amendment { Amendment }
 import ./forecast { Findings, Overwrite }
 import ./replacement { Replacement }
 import ./site { Field, Writes }
+import ./ties { Tie }
 
 pub type When = now | after(Duration) | at(Moment)
 
@@ -20,6 +21,15 @@ pub type Step =
   | move(bundle: Text, to: When)
   | confirm(Overwrite)
   | amend(Amendment)
+
+// Returns the name of the bundle that it changes.
+pub fn Step.bundle(self) -> Text? {
+  match self {
+    :cancel(name) | :move(name, _) => name
+    :amend(made) => made.bundle
+    :confirm(_) => none
+  }
+}
 
 // The steps happen at once. The writes, if there are any, become a bundle that has the
 // transaction's name and takes effect at `when`. A page that has replacements has a place among the
@@ -83,6 +93,9 @@ pub fn Transaction.moved(self) -> List<Text> {
   @steps.filter_map(step => if step is :move(bundle, _) { some(bundle) } else { none })
 }
 
+// Returns the names of the bundles that it cancels, moves or amends.
+pub fn Transaction.changed(self) -> List<Text> { @steps.filter_map(step => step.bundle()) }
+
 // Returns the fields that it amends in each bundle, in the order in which it first names them.
 pub fn Transaction.amended(self) -> Map<Text, Set<Field>> {
   var fields = Map<Text, Set<Field>>()
@@ -91,6 +104,14 @@ pub fn Transaction.amended(self) -> Map<Text, Set<Field>> {
   }
 
   fields
+}
+
+// Returns each bundle and field that it amends by anything but a `replace`.
+pub fn Transaction.rewrites(self) -> List<(Text, Field)> {
+  @steps.filter_map(step => {
+    :amend(made) = step else return none
+    if made.change is :replace(_, _) { none } else { some((made.bundle, made.field)) }
+  })
 }
 
 pub data Commit { made_at: Moment, transaction: Transaction }
@@ -105,5 +126,6 @@ pub type Refusal =
   | emptied(bundle: Text)
   | missing(Field)
   | not_once_in_page(page: Field, phrase: Text, count: Int)
+  | tied(List<Tie>)
   | nothing_to_confirm(Overwrite)
   | conflicts(Findings)

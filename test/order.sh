@@ -38,6 +38,11 @@ commit '' 'print "begin b" n " by cy;write ticker " n ";commit"' ''
 commit 'begin spike by bob' 'if (n < 100000) print "cancel a" n' commit
 [ "$(pages_at +100000h)" = 'a100000 ' ]
 
+# Nor may finding the bundle that a replace was made on.
+schedule n
+commit '' 'print "begin c" n " by cy at +" 200001 - n "h;replace a" n " Lead => Story;commit"' ''
+commit 'begin spike by bob' 'print "cancel a" n ";cancel c" n' commit
+
 schedule 1
 commit 'begin reverse by ann' 'print "move a" 100001 - n " to +2h"' commit
 [ "$(pages_at +1h)" = '' ]
