@@ -6,6 +6,7 @@ import ./replacement { FailedEdit }
 import ./rules
 import ./schedule { Schedule, follows_commit, is_in_order }
 import ./site { Bundle, Field, Site, cell_after }
+import ./ties { Tie }
 import ./timeline { Event, Timeline, clock_never_went_back }
 import ./transaction { Commit, Refusal, Step, Transaction }
 
@@ -185,6 +186,15 @@ pub fn Engine.commit(edit self, transaction: Transaction) -> Outcome {
     }
   }
 
+  // No `replace` is left to publish a story early, or one that's canceled, dropped or rewritten.
+  claim every tie: Tie {
+    was = old @timeline
+    ahead = @timeline.history()[was.released.size..]
+    if succeeds and result is :committed(_) {
+      not was.ties.is_broken_by(tie, transaction, was.waiting.bundles, ahead)
+    }
+  }
+
   // A conflict is only reported if the schedule that was asked for has one.
   claim if fails Refusal.conflicts(_) {
     any asked: Commit {
@@ -220,6 +230,14 @@ pub fn Engine.commit(edit self, transaction: Transaction) -> Outcome {
   spec planned = schedule.planned(before.waiting.bundles, commit, version) else []
   prove @allows(planned, transaction)
   @timeline.record(commit)
+  prove every tie: Tie {
+    not before.ties.is_broken_by(tie, commit.transaction, before.waiting.bundles, planned)
+  }
+
+  prove every tie: Tie {
+    not before.ties.is_broken_by(tie, transaction, before.waiting.bundles, planned)
+  }
+
   proof schedule.times_are_kept(before.waiting.bundles, planned, commit, version)
   if not only_adds {
     @outline = Outline.of(@timeline.waiting.list())
@@ -239,6 +257,7 @@ pub fn Engine.commit(edit self, transaction: Transaction) -> Outcome {
 
   proof allowed_is_safe(old self, planned, transaction, @timeline.confirmed)
   prove identical(@timeline.history(), before.released + planned)
+  prove identical(@timeline.history()[before.released.size..], planned)
   spec done = @timeline.released.size - before.released.size
   proof rules.release_is_safe(before.present, planned, done, @timeline.present, @timeline.confirmed)
   @unsaved.push(:committed(commit))
@@ -356,6 +375,11 @@ fn Engine.check(self, commit: Commit, version: Int, failed: FailedEdit?) {
   }
 
   claim if succeeds or fails Refusal.conflicts(_) { failed is none }
+  claim every tie: Tie {
+    if succeeds and schedule.planned(@timeline.waiting.bundles, commit, version) is some(wanted) {
+      not @timeline.ties.is_broken_by(tie, commit.transaction, @timeline.waiting.bundles, wanted)
+    }
+  }
 
   plan = @timeline.waiting.plan_for(commit, version)
   amended = commit.transaction.amended()

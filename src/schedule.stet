@@ -17,9 +17,7 @@ pub type Schedule {
   claim is_stored(@bundles, @queue, @places, @next_turn)
   claim is_in_order(@bundles)
   // A cancel or a move can't leave a namesake behind.
-  claim every later in 0..@bundles.size {
-    every earlier in 0..later { @bundles[earlier].name != @bundles[later].name }
-  }
+  claim has_distinct_names(@bundles)
 
 spec fn is_stored(
   bundles: [Bundle],
@@ -78,6 +76,12 @@ pub spec fn has_name(bundles: [Bundle], name: Text) -> Bool {
   any bundle in bundles { bundle.name == name }
 }
 
+pub spec fn has_distinct_names(bundles: [Bundle]) -> Bool {
+  every later in 0..bundles.size {
+    every earlier in 0..later { bundles[earlier].name != bundles[later].name }
+  }
+}
+
 pub spec fn is_in_order(bundles: [Bundle]) -> Bool {
   every later in 0..bundles.size {
     every earlier in 0..later { bundles[earlier].at <= bundles[later].at }
@@ -105,7 +109,14 @@ pub fn Schedule.place_of(self, name: Str) -> Place? {
 
 pub fn Schedule.at(self, place: Place) -> read Bundle? { @queue.get(place) }
 
-pub fn Schedule.get(self, name: Str) -> read Bundle? { @at(try @place_of(name)) }
+pub fn Schedule.get(self, name: Text) -> read Bundle? {
+  claim (result is not none) == has_name(@bundles, name)
+  claim every bundle in @bundles {
+    if bundle.name == name { result is some(found) and identical(found, bundle) }
+  }
+
+  @at(try @place_of(name))
+}
 
 // Of the bundles that are due by this moment, returns the last that writes the field.
 pub fn Schedule.last_writer(self, field: Field, moment: Moment) -> read Bundle? {
@@ -230,6 +241,8 @@ pub spec fn time_asked(bundle: Bundle, commit: Commit, count: Int) -> Moment? {
   claim result is none
     or result == bundle.at
     or any step in commit.transaction.steps { step is :move(_, _) }
+
+  claim result == bundle.at or any step in commit.transaction.steps { step.bundle() == bundle.name }
 
   match commit.transaction.steps.get(count - 1) {
     none => bundle.at
@@ -523,6 +536,10 @@ pub fn Schedule.apply(edit self, commit: Commit, version: Int) {
 // Returns the bundles as the commit would leave them.
 pub fn Schedule.plan_for(self, commit: Commit, version: Int) -> List<Bundle> {
   proved require not has_name(@bundles, commit.transaction.name)
+  claim if succeeds {
+    follows_commit(@bundles, result, commit, version) and has_distinct_names(result)
+  }
+
   claim match planned(@bundles, commit, version) {
     some(plan) => succeeds and identical(result, plan)
     none => fails Refusal.time_has_passed(_)

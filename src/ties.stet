@@ -1,6 +1,6 @@
 // A `replace` that's made on a waiting bundle's text holds a copy of a story that isn't out yet. So
 // it's tied to that bundle, and can't be left to publish the story by itself.
-import ./schedule { Schedule }
+import ./schedule { Schedule, has_distinct_names, has_name }
 import ./site { Bundle, Field }
 import ./transaction { Commit, Transaction }
 import ./writers { Writers }
@@ -15,14 +15,47 @@ pub type Ties {
   pub readonly rewritten: Map<(Text, Field), Int> = Map(),
   writers: Writers = Writers.new(),
 }
+  claim every carrier, ties in @made {
+    every tie in ties { tie.carrier == carrier }
+  }
 
 pub fn Ties.new() -> Ties { Ties {} }
 
+pub spec fn Ties.has(self, tie: Tie) -> Bool {
+  @made.get(tie.carrier) is some(ties) and ties.has(tie)
+}
+
 // `plan` is the schedule that the commit left.
 pub fn Ties.record(edit self, commit: Commit, version: Int, plan: Schedule) {
+  // No tie is forgotten, and only a rewrite counts as one.
+  claim every tie: Tie {
+    if (old self).has(tie) { @has(tie) }
+  }
+
+  claim every key: (Text, Field) {
+    @rewritten.get(key)
+      == if commit.transaction.has_rewrite(key.0, key.1) {
+        some(version)
+      } else {
+        (old @rewritten).get(key)
+      }
+  }
+
   Commit { made_at, transaction } = commit
   @writers.record(transaction, plan, made_at)
-  for rewrite in transaction.rewrites() { @rewritten[rewrite] = version }
+  rewrites = transaction.rewrites()
+  for count, rewrite in rewrites {
+    invariant every key: (Text, Field) {
+      @rewritten.get(key)
+        == if rewrites[..count].has(key) { some(version) } else { (old @rewritten).get(key) }
+    }
+
+    @rewritten[rewrite] = version
+  }
+
+  prove every key: (Text, Field) {
+    rewrites.has((key.0, key.1)) == transaction.has_rewrite(key.0, key.1)
+  }
 
   carrier = transaction.name
   if transaction.when.moment(made_at) <= made_at { return }
@@ -33,17 +66,50 @@ pub fn Ties.record(edit self, commit: Commit, version: Int, plan: Schedule) {
   }
 }
 
-fn Ties.is_rewritten(self, bundle: Text, tie: Tie) -> Bool {
-  @rewritten.get((bundle, tie.page)) is some(version) and version > tie.version
+// Either bundle's text has been rewritten or dropped since the tie was made.
+fn Ties.is_rewritten(self, tie: Tie) -> Bool {
+  @rewritten.has((tie.carrier, tie.page))
+    or (@rewritten.get((tie.source, tie.page)) is some(version) and version > tie.version)
 }
 
-// The tie hasn't ended, and an earlier version didn't leave it broken.
-pub fn Ties.holds(self, tie: Tie, waiting: Schedule) -> Bool {
+// The plan has both bundles, and the carrier doesn't come out before the source.
+spec fn is_in_time(tie: Tie, plan: [Bundle]) -> Bool {
+  any carrier in plan {
+    any source in plan {
+      carrier.name == tie.carrier and source.name == tie.source and source.at <= carrier.at
+    }
+  }
+}
+
+fn waits_in_time(tie: Tie, waiting: Schedule) -> Bool {
+  claim result == is_in_time(tie, waiting.bundles)
+
   waiting.get(tie.carrier) is some(carrier)
     and waiting.get(tie.source) is some(source)
     and source.at <= carrier.at
-    and not @is_rewritten(tie.carrier, tie)
-    and not @is_rewritten(tie.source, tie)
+}
+
+// The tie hasn't ended, and an earlier version didn't leave it broken.
+spec fn Ties.holds(self, tie: Tie, waiting: [Bundle]) -> Bool {
+  @has(tie) and is_in_time(tie, waiting) and not @is_rewritten(tie)
+}
+
+spec fn keeps_copy(tie: Tie, transaction: Transaction, plan: [Bundle]) -> Bool {
+  has_name(plan, tie.carrier) and not transaction.has_rewrite(tie.carrier, tie.page)
+}
+
+// By turning `was` into `plan`, the transaction leaves the carrier's copy to come out by itself.
+pub spec fn Ties.is_broken_by(
+  self,
+  tie: Tie,
+  transaction: Transaction,
+  was: [Bundle],
+  plan: [Bundle],
+) -> Bool {
+  opaque
+  @holds(tie, was)
+    and keeps_copy(tie, transaction, plan)
+    and (transaction.has_rewrite(tie.source, tie.page) or not is_in_time(tie, plan))
 }
 
 // Returns the ties that the transaction would break by turning `waiting` into `plan`, in order of
@@ -54,27 +120,75 @@ pub fn Ties.broken_by(
   waiting: Schedule,
   plan: [Bundle],
 ) -> List<Tie> {
-  changed = Set.of(transaction.changed())
-  if changed.is_empty() { return [] }
-  rewrites = Set.of(transaction.rewrites())
-
-  var at_stake = List<Tie>()
-  for carrier in plan {
-    for tie in @made.get(carrier.name) else continue {
-      if (changed.has(tie.carrier) or changed.has(tie.source))
-          and @holds(tie, waiting)
-          and not rewrites.has((tie.carrier, tie.page)) {
-        at_stake.push(tie)
-      }
-    }
+  proved require has_distinct_names(plan)
+  proved require every before in waiting.bundles {
+    (any step in transaction.steps { step.bundle() == before.name })
+      or any after in plan { after.name == before.name and after.at == before.at }
   }
 
-  if at_stake.is_empty() { return [] }
-  times = Map.of(plan, bundle => (bundle.name, bundle.at))
-  at_stake.retain(tie => {
+  claim every tie: Tie {
+    result.has(tie) == @is_broken_by(tie, transaction, waiting.bundles, plan)
+  }
+
+  var ties = @at_stake(transaction, waiting, plan)
+  if ties.is_empty() { return [] }
+  rewrites = Set.of(transaction.rewrites())
+  times = times_of(plan)
+  ties.retain(tie => {
     source_at = times.get(tie.source) else return true
     times[tie.carrier] < source_at or rewrites.has((tie.source, tie.page))
   })
 
-  at_stake.sorted_by(tie => (tie.version, tie.page.page[..]))
+  ties.sorted_by(tie => (tie.version, tie.page.page[..]))
+}
+
+// Returns the ties that hold and that the transaction doesn't end, if it changes either bundle.
+fn Ties.at_stake(self, transaction: Transaction, waiting: Schedule, plan: [Bundle]) -> List<Tie> {
+  claim every tie: Tie {
+    result.has(tie)
+      == (@holds(tie, waiting.bundles)
+        and keeps_copy(tie, transaction, plan)
+        and (transaction.changed().has(tie.carrier) or transaction.changed().has(tie.source)))
+  }
+
+  changed = Set.of(transaction.changed())
+  if changed.is_empty() { return [] }
+  rewrites = Set.of(transaction.rewrites())
+  @touching(changed, plan).filter(tie => {
+    waits_in_time(tie, waiting)
+      and not @is_rewritten(tie)
+      and not rewrites.has((tie.carrier, tie.page))
+  })
+}
+
+fn Ties.touching(self, changed: Set<Text>, plan: [Bundle]) -> List<Tie> {
+  claim every tie: Tie {
+    result.has(tie)
+      == (@has(tie)
+        and has_name(plan, tie.carrier)
+        and (changed.has(tie.carrier) or changed.has(tie.source)))
+  }
+
+  var found = List<Tie>()
+  for index, carrier in plan {
+    invariant every tie: Tie {
+      found.has(tie)
+        == (@has(tie)
+          and has_name(plan[..index], tie.carrier)
+          and (changed.has(tie.carrier) or changed.has(tie.source)))
+    }
+
+    ties = @made.get(carrier.name) else continue
+    found += ties.filter(tie => changed.has(tie.carrier) or changed.has(tie.source))
+  }
+
+  found
+}
+
+fn times_of(plan: [Bundle]) -> Map<Text, Moment> {
+  proved require has_distinct_names(plan)
+  claim every bundle in plan { result.get(bundle.name) == bundle.at }
+  claim every name, _ in result { has_name(plan, name) }
+
+  Map.of(plan, bundle => (bundle.name, bundle.at))
 }

@@ -94,7 +94,13 @@ pub fn Transaction.moved(self) -> List<Text> {
 }
 
 // Returns the names of the bundles that it cancels, moves or amends.
-pub fn Transaction.changed(self) -> List<Text> { @steps.filter_map(step => step.bundle()) }
+pub fn Transaction.changed(self) -> List<Text> {
+  claim every step in @steps {
+    if step.bundle() is some(bundle) { result.has(bundle) }
+  }
+
+  @steps.filter_map(step => step.bundle())
+}
 
 // Returns the fields that it amends in each bundle, in the order in which it first names them.
 pub fn Transaction.amended(self) -> Map<Text, Set<Field>> {
@@ -106,8 +112,21 @@ pub fn Transaction.amended(self) -> Map<Text, Set<Field>> {
   fields
 }
 
-// Returns each bundle and field that it amends by anything but a `replace`.
+// It amends that field of the bundle by anything but a `replace`.
+pub spec fn Transaction.has_rewrite(self, bundle: Text, field: Field) -> Bool {
+  any step in @steps {
+    step is :amend(made)
+      and made.bundle == bundle
+      and made.field == field
+      and made.change is not :replace(_, _)
+  }
+}
+
 pub fn Transaction.rewrites(self) -> List<(Text, Field)> {
+  claim every bundle: Text {
+    every field: Field { result.has((bundle, field)) == @has_rewrite(bundle, field) }
+  }
+
   @steps.filter_map(step => {
     :amend(made) = step else return none
     if made.change is :replace(_, _) { none } else { some((made.bundle, made.field)) }
