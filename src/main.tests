@@ -641,6 +641,73 @@ test "a story can't be canceled, dropped or postponed while a replace carries it
   })
 }
 
+const offer = """
+  begin promo by ann at 2040-03-01T01:00:00Z; write offer Half prce; commit
+  begin end by ann at 2040-03-01T05:00:00Z; withdraw offer; commit
+  begin typo by bob
+    amend promo replace offer prce => price
+    confirm end over typo in promo on offer
+  commit
+  """
+
+const roads = """
+  begin launch by ann; write storm Two hurt, roads shut; write rumor Mayor to quit at noon; commit
+  begin toll by ann at 2040-03-03T00:00:00Z; replace storm Two => Three; commit
+  begin roads by bob at 2040-03-01T12:00:00Z
+    replace storm shut => open
+    amend toll replace storm shut => open
+  commit
+  """
+
+const rumor = """
+  begin pull by ann at 2040-03-03T00:00:00Z; withdraw rumor; commit
+  begin update by bob at 2040-03-01T12:00:00Z
+    replace rumor at noon => today
+    confirm pull over update on rumor
+  commit
+  """
+
+test "a move that would undo an expiry or a correction needs confirming" with scenarios {
+  scenarios.run(main, autostart: false, () => {
+    set_clock(0h)
+    expect run_command("init news") == CommandResult {}
+    late = "begin late by ann; move promo to 2040-03-01T06:00:00Z"
+    expect submit("{offer}; {late}; commit") == refused([
+      "promo: committed as version 1, waiting until 2040-03-01T01:00:00Z",
+      "end: committed as version 2, waiting until 2040-03-01T05:00:00Z",
+      "typo: committed as version 3",
+      "late: refused",
+      "  promo would now come after end, and overwrite offer",
+      "    to allow that, add: confirm promo over end on offer",
+    ])
+
+    hurry = "begin hurry by ann; move toll to now"
+    expect submit("{late}; confirm promo over end on offer; commit; {roads}; {hurry}; commit")
+      == refused([
+        "late: committed as version 4",
+        "launch: committed as version 5",
+        "toll: committed as version 6, waiting until 2040-03-03T00:00:00Z",
+        "roads: committed as version 7, waiting until 2040-03-01T12:00:00Z",
+        "hurry: refused",
+        "  roads would now come after toll, and overwrite storm",
+        "    to allow that, add: confirm roads over roads in toll on storm",
+      ])
+
+    three = "amend roads replace storm Two => Three"
+    legal = "begin legal by ann; move pull to now; commit"
+    expect submit("{hurry}; {three}; commit; {rumor}; {legal}") == refused([
+      "hurry: committed as version 8",
+      "pull: committed as version 9, waiting until 2040-03-03T00:00:00Z",
+      "update: committed as version 10, waiting until 2040-03-01T12:00:00Z",
+      "legal: refused",
+      "  update would now come after pull, and overwrite rumor",
+      "    to allow that, add: confirm update over pull on rumor",
+    ])
+    expect run_command("preview news 2040-03-04T00:00:00Z")
+      == printed(["offer", "  | Half price", "storm", "  | Three hurt, roads open"])
+  })
+}
+
 test "two editors who replace different phrases at once both get their way" with scenarios {
   with_newsroom(() => {
     set_clock(7h)
