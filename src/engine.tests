@@ -465,3 +465,30 @@ test "a tie that an older store left out of order holds again once it's back in 
   room.save_unchecked(rearrange("back", [:move("morning", at_second(10))]))
   expect room.commit(rearrange("x", [each(tie_breakers())])) fails Refusal.tied(_)
 }
+
+test "no move changes which of two bundles has the last word, unless that's confirmed" {
+  (early, late) = each(("a", "b"), ("b", "a"))
+  var room = Newsroom {}
+  room.commit(edits("launch", :now, [write("storm", "Two")]))
+
+  // Either may be the older one, be amended, or withdraw the page.
+  var made = ["a", "b"].map(name => {
+    edits(name, at_second(if name == early { 10 } else { 20 }), [write("storm", name)])
+  })
+
+  if each(false, true) { made[1].steps.push(amend("a", write("storm", "By b"))) }
+  if each(false, true) {
+    made.push(rearrange("c", [
+      amend(each("a", "b"), each(write("storm", "By c"), withdraw("storm"))),
+    ]))
+  }
+
+  for asked in made {
+    room.commit(Transaction { ..asked, steps: asked.steps + room.asks(asked) })
+  }
+
+  move =
+    each(Step.move(early, at_second(20)), Step.move(early, at_second(30)), Step.move(late, :now))
+  expect room.commit(rearrange("x", [move])) fails Refusal.conflicts(_)
+  room.commit(rearrange("x", [move] + room.asks(rearrange("x", [move]))))
+}

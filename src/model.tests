@@ -61,8 +61,10 @@ fn Model.links_hold_from(self, now: Int) -> Bool {
 }
 
 // Each time a field changes, looks back for the newest of the entries that wrote its old value, and
-// then for the newest of all that wrote the field.
-fn Model.unconfirmed(self, now: Int) -> List<Overwrite> {
+// then for the newest of all that wrote the field. Last, it looks whether the write just before
+// came after it in `was`.
+fn Model.unconfirmed(self, was: Model, now: Int) -> List<Overwrite> {
+  order = was.entries.sorted_by(entry => entry.time).map(entry => entry.name)
   var found = List<Overwrite>(), history = Map<Field, List<Edit>>()
   for entry in @entries.sorted_by(entry => entry.time) {
     for write in entry.writes {
@@ -81,6 +83,16 @@ fn Model.unconfirmed(self, now: Int) -> List<Overwrite> {
               host: newest.host,
             })
           }
+        }
+
+        if order.find(entry.name) is some(index)
+            and order[index..].has(before.host else before.maker) {
+          found.push_unique(Overwrite {
+            bundle: entry.name,
+            correction: before.maker,
+            field,
+            host: before.host,
+          })
         }
       }
 
@@ -319,7 +331,7 @@ fn try_transaction(
     and next.finds_all(made)
 
   var left_out = List<Overwrite>()
-  for overwrite in next.unconfirmed(now) {
+  for overwrite in next.unconfirmed(model, now) {
     if rng.below(4) == 0 {
       left_out.push(overwrite)
     } else {
