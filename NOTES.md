@@ -2,6 +2,7 @@
 
 ## Open questions
 - **Should a tie that an older store left out of order hold again once its bundles are back in order?** Here it does, since canceling the source would otherwise leak its story.
+- **Should a swap need confirming if a third bundle ends up between the two?** Here it doesn't, since the ticket says "directly follows". So if two waiting bundles both write a story, and its withdrawal is moved ahead of both, only the first is asked. If that one withdraws it too, neither is, and the story stays for good.
 
 ## Rules that must always hold
 1. A reader never sees a bundle before its time.
@@ -11,23 +12,25 @@
 5. A transaction happens whole or not at all, and one that's refused changes nothing.
 6. A transaction that was reported as committed survives a kill or a power cut, and running its script again doesn't commit it twice.
 7. A canceled bundle never comes out, and a moved one comes out at its new time.
-8. A store that an earlier version could open still opens, with the same pages at every moment. One from before amendments gets the same answers until something is amended, and one from before the `replace` edit until that's used.
+8. A store that an earlier version could open still opens, with the same pages at every moment. One from before amendments gets the same answers until something is amended, and one from before the `replace` edit until that's used, except that a new swap needs confirming.
 9. An amendment changes only the field that it names, in a bundle that's still waiting. Readers see it with the rest of that bundle and never sooner, and the edit that it displaced never comes out.
-10. No older write replaces an amendment unless someone confirmed exactly that, and amending one field never excuses an overwrite on another. The amending transaction's own edit needs no confirming.
+10. No older write replaces an amendment unless someone confirmed exactly that, and amending one field never excuses an overwrite on another. The amending transaction's own edit needs no confirming, unless a move swaps the two.
 11. A `replace` changes its one phrase and nothing else in the text that it's made on, or it's refused.
 12. No command on one folder changes another's pages or commits, even if their files are hard links to each other.
 13. No new transaction lets a `replace` publish a story early, or one that's canceled, dropped or rewritten. The one exception is a tie that an older store had already broken.
+14. No new move swaps two waiting bundles, so that one directly follows the other's write of a field with a different value, unless someone confirmed it over that write.
 
 ## Other rules
 - A correction is refused until its overwrites are dealt with, by confirming, amending, canceling or moving the bundles. No bundle is held back.
 - There are no accounts. Anyone who can read the store's folder can preview, and an author's name is taken on trust. Give ordinary readers only the output of `read`.
 - A page's text and each of its links are separate fields, even for a withdrawal. Only writes to the same field can overwrite each other.
 - Any write, withdrawal or unlink counts as a correction to a bundle that was committed before it, even if it's itself scheduled. Moving a bundle doesn't make it newer.
-- A write is as old as its transaction's version. An amended field has the amending transaction's, and the bundle's other fields stay as old as they were. Among one transaction's writes to a field, its own edit is the oldest, and its amendments follow by their bundles' versions. Its own edit never needs confirming over them, even after a move.
+- A write is as old as its transaction's version. An amended field has the amending transaction's, and the bundle's other fields stay as old as they were. Among one transaction's writes to a field, its own edit is the oldest, and its amendments follow by their bundles' versions. Its own edit needs confirming over them only for a swap.
 - Each amended field is a correction of its own, such as `toll in morning`, which no confirmation over another write covers. A `drop` leaves no write, so it's no correction.
 - A bundle needs confirming over the correction that it directly replaces, and over the field's newest correction: the newest write among those that come out before it, released or waiting, if that's newer than its own. This is judged again after a `cancel` or a `move`.
 - Writing the value that's already there needs neither confirmation, and the correction stays protected from the bundles after it. Writing the newest correction's own value needs none over that correction.
-- A refusal lists each missing confirmation once, in the order in which the bundles come out. Where a bundle needs two on one field, the direct one is first.
+- A refusal lists each missing confirmation once, in the order in which the bundles come out. Where a bundle needs several on one field, the direct one is first, and a swap is last.
+- A swap is judged by the two bundles' order before and after the whole transaction, even if they share a time, and by their edits as it leaves them. A write directly follows the last waiting write of its field, even one that changes nothing. A swap can't be confirmed before or after the transaction that makes it.
 - An older store may have an unconfirmed overwrite of a newest correction, behind another bundle. It's released as scheduled, and can be confirmed. It blocks only a transaction that moves its bundle, or makes it a direct overwrite, and not one that amends the bundle's other fields. Once it has gone from the schedule, it can't come back unconfirmed.
 - A confirmation covers one bundle, one correction and one field, and still holds if the bundle is moved. One for an overwrite that wouldn't happen is refused.
 - Bundles with the same time come out together, in the order in which they were given that time. Links are judged after the last of them.

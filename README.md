@@ -102,11 +102,13 @@ The exit code is 1 for a refusal or a page that isn't published, 2 for a bad com
 | `amend BUNDLE drop PAGE[:SLOT]` | Takes that edit out of the bundle |
 | `cancel BUNDLE` | Drops a waiting bundle |
 | `move BUNDLE to TIME` | Reschedules a waiting bundle. `now` releases it |
-| `confirm BUNDLE over CORRECTION on PAGE[:SLOT]` | Lets a bundle undo a text, a withdrawal or a link that was written after it was made. Each old bundle needs its own, even behind one that's confirmed |
+| `confirm BUNDLE over CORRECTION on PAGE[:SLOT]` | Lets a bundle undo a text, a withdrawal or a link that was written after it was made. Each old bundle needs its own, even behind one that's confirmed. It also allows a swap, as below |
 | `confirm BUNDLE over CORRECTION in AMENDED on PAGE[:SLOT]` | The same, for an amendment that CORRECTION made in the bundle AMENDED |
 | `commit` | Ends the transaction, which is checked as a whole |
 
 `amend`, `cancel`, `move` and `confirm` act at once and in order, whatever the transaction's TIME. An amended field counts as newly written, and the bundle's other fields stay as old as they were. A line that starts with `#` is a comment. NOTES.md has the finer rules.
+
+If a transaction's moves swap two waiting bundles, so that one directly follows the other's write of a field with a different value, it needs confirming over that write, whichever is newer.
 
 A `replace` is made when it's committed, on what `preview` would show after the transaction's own amendments, cancels and moves. From then on it's a `write` of the whole resulting text, as `timeline` shows, while `log` keeps its lines.
 

@@ -6,6 +6,7 @@ import ./replacement { FailedEdit }
 import ./rules
 import ./schedule { Schedule, follows_commit, is_in_order }
 import ./site { Bundle, Field, Site, cell_after }
+import ./swaps
 import ./ties { Tie }
 import ./timeline { Event, Timeline, clock_never_went_back }
 import ./transaction { Commit, Refusal, Step, Transaction }
@@ -110,7 +111,9 @@ fn is_safe(restored: Timeline, plan: [Bundle]) -> Bool {
   findings = forecast.review(restored.present, plan)
   not forecast.has_broken_link(restored.present)
     and not findings.breaks_link
-    and findings.losses.all(loss => not loss.is_direct or restored.confirmed.has(loss.overwrite))
+    and findings.losses.all(
+      loss => loss.kind is not :direct or restored.confirmed.has(loss.overwrite)
+    )
 }
 
 pub type Outcome = committed(version: Int) | already_committed(version: Int)
@@ -426,7 +429,7 @@ fn Engine.check_edits(self, plan: [Bundle], index: Int, version: Int, stop_at: F
 // An older store may have indirect losses that nobody was asked to confirm. One of those is let be,
 // unless its bundle is moved.
 spec fn Engine.inherits(self, loss: Loss, transaction: Transaction) -> Bool {
-  not loss.is_direct
+  loss.kind is :indirect
     and rules.has_loss(@timeline.present, @timeline.waiting.bundles, loss)
     and not transaction.moved().has(loss.overwrite.bundle)
 }
@@ -436,11 +439,11 @@ fn Engine.drop_inherited(self, edit losses: List<Loss>, transaction: Transaction
     losses.has(loss) == ((old losses).has(loss) and not @inherits(loss, transaction))
   }
 
-  if losses.all(loss => loss.is_direct) { return }
+  if losses.all(loss => loss.kind is not :indirect) { return }
   existing = Set.of(forecast.review(@timeline.present, @timeline.waiting.list()).losses)
   moved = Set.of(transaction.moved())
   losses.retain(
-    loss => loss.is_direct or not existing.has(loss) or moved.has(loss.overwrite.bundle)
+    loss => loss.kind is not :indirect or not existing.has(loss) or moved.has(loss.overwrite.bundle)
   )
 }
 
@@ -465,6 +468,7 @@ fn Engine.check_plan(self, plan: [Bundle], transaction: Transaction) {
 
   confirmations = transaction.confirmations()
   var findings = forecast.review(@timeline.present, plan)
+  findings.losses += swaps.find(transaction, @timeline.waiting, plan)
 
   // Nobody can confirm an overwrite in advance, before there's a correction to look at.
   found = Set.of(findings.losses.map(loss => loss.overwrite))
@@ -482,12 +486,13 @@ fn Engine.check_plan(self, plan: [Bundle], transaction: Transaction) {
     findings.losses.has(loss) and rules.has_loss(@timeline.present, plan, loss)
   }
 
+  if not findings.breaks_link and findings.losses.is_empty() { return }
+  var conflicts = Findings { losses: swaps.merge(findings.losses, plan) }
   if findings.breaks_link {
-    broken_links = forecast.list_broken_links(@timeline.released, @timeline.present, plan)
-    fail Refusal.conflicts(Findings { broken_links, losses: findings.losses })
+    conflicts.broken_links = forecast.list_broken_links(@timeline.released, @timeline.present, plan)
   }
 
-  if not findings.losses.is_empty() { fail Refusal.conflicts(Findings { losses: findings.losses }) }
+  fail Refusal.conflicts(conflicts)
 }
 
 // Returns the site as it was at a past moment, or as it's scheduled to be at a future one.

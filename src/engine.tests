@@ -248,6 +248,7 @@ test "no confirmation over another write covers an amendment" {
     amend("morning", write("storm", "Over, three")),
     :move("noon", at_second(5)),
     confirm("noon", "fix"),
+    confirm("morning", "noon"),
   ]))
   delay = Step.move("noon", at_second(20))
   expect room.asks(rearrange("x", [delay])) == [confirm("noon", "fix", "morning")]
@@ -491,4 +492,34 @@ test "no move changes which of two bundles has the last word, unless that's conf
     each(Step.move(early, at_second(20)), Step.move(early, at_second(30)), Step.move(late, :now))
   expect room.commit(rearrange("x", [move])) fails Refusal.conflicts(_)
   room.commit(rearrange("x", [move] + room.asks(rearrange("x", [move]))))
+}
+
+// At 5, "flash" has a newer storm than morning, which is confirmed over it.
+fn flash_newsroom() -> Newsroom {
+  var room = newsroom()
+  room.commit(
+    edits("flash", at_second(5), [write("storm", "Worse")], [confirm("morning", "flash")])
+  )
+  room
+}
+
+test "a swap can be confirmed only as it's made, and that still counts the next time" {
+  var room = flash_newsroom()
+  (delay, allow) = (Step.move("flash", at_second(15)), confirm("flash", "morning"))
+  expect room.commit(rearrange("x", [allow])) fails Refusal.nothing_to_confirm(_)
+  expect room.asks(rearrange("x", [delay])) == [allow]
+  room.commit(rearrange("there-and-back", [delay, :move("flash", at_second(6))]))
+  room.commit(rearrange("x", [delay, allow]))
+  room.commit(rearrange("y", [:move("flash", at_second(5))]))
+  room.commit(rearrange("z", [delay]))
+}
+
+test "a swap in an older store stands" {
+  var room = flash_newsroom()
+  room.save_unchecked(rearrange("old", [:move("flash", at_second(15))]))
+  room.commit(rearrange("x", [:move("flash", at_second(20)), :move("morning", at_second(11))]))
+  expect room.commit(rearrange("y", [
+    confirm("flash", "morning"),
+  ])) fails Refusal.nothing_to_confirm(_)
+  expect room.read_at(20, "storm") == "Worse"
 }

@@ -10,7 +10,7 @@ pub data BrokenLink { at: Moment, link: Field, target: Text }
 // If the correction is an amendment, `host` names the bundle that it was made in.
 pub data Overwrite { bundle: Text, correction: Text, field: Field, host: Text? = none }
 
-fn Overwrite.of(bundle: Bundle, correction: Origin, field: Field) -> Overwrite {
+pub fn Overwrite.of(bundle: Bundle, correction: Origin, field: Field) -> Overwrite {
   Overwrite {
     bundle: bundle.name,
     correction: correction.transaction,
@@ -19,9 +19,12 @@ fn Overwrite.of(bundle: Bundle, correction: Origin, field: Field) -> Overwrite {
   }
 }
 
-// An overwrite is direct if the field still holds the correction. Otherwise it's of the field's
-// newest correction, which another old bundle has already replaced.
-pub data Loss { overwrite: Overwrite, is_direct: Bool }
+// An overwrite is direct if the field still holds the correction. An indirect one is of the field's
+// newest correction, which another old bundle has already replaced. A swap is of a write of any
+// age, which a move has just put ahead.
+pub type LossKind = direct | indirect | swap
+
+pub data Loss { overwrite: Overwrite, kind: LossKind }
 
 pub data Findings { broken_links: List<BrokenLink> = [], losses: List<Loss> = [] }
 
@@ -177,13 +180,13 @@ fn Forecast.lost_to(self, bundle: Bundle) -> List<Loss> {
     if cell.value == value { continue }
     origin = bundle.origin(field)
     if cell.origin.is_protected_from(origin) {
-      losses.push(Loss { overwrite: Overwrite.of(bundle, cell.origin, field), is_direct: true })
+      losses.push(Loss { overwrite: Overwrite.of(bundle, cell.origin, field), kind: :direct })
     }
 
     if cell.displaced is some(newest)
         and newest.origin.is_protected_from(origin)
         and newest.wrote != value {
-      losses.push(Loss { overwrite: Overwrite.of(bundle, newest.origin, field), is_direct: false })
+      losses.push(Loss { overwrite: Overwrite.of(bundle, newest.origin, field), kind: :indirect })
     }
   }
 

@@ -23,7 +23,7 @@ fn broken_lead(at: Int, target: Str) -> Findings {
 fn storm_overwritten(bundle_name: Str, correction: Str) -> Findings {
   field = Field { page: "storm" }
   overwrite = Overwrite { bundle: bundle_name, correction, field }
-  Findings { losses: [Loss { overwrite, is_direct: true }] }
+  Findings { losses: [Loss { overwrite, kind: :direct }] }
 }
 
 test "a link is broken even if its story follows a second later" {

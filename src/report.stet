@@ -2,7 +2,7 @@
 import time
 import ./amendment { Amendment }
 import ./engine { Outcome }
-import ./forecast { BrokenLink, Overwrite }
+import ./forecast { BrokenLink, Loss, Overwrite }
 import ./site { Bundle, Field, Page }
 import ./ties { Tie }
 import ./timeline { Timeline }
@@ -54,8 +54,8 @@ pub fn refusal(name: Str, reason: Refusal) -> Lines {
     :nothing_to_confirm(asked) => [
       "nothing to confirm: {asked.bundle} wouldn't overwrite {correction(asked)} on {asked.field}",
     ]
-    :conflicts(findings) => findings.broken_links.map(broken_link)
-      + findings.losses.flat_map(loss => overwrite(loss.overwrite))
+    :conflicts(findings) =>
+      findings.broken_links.map(broken_link) + findings.losses.flat_map(overwrite)
   }
 
   ["{name}: refused"] + details.map(line => "  {line}")
@@ -70,11 +70,15 @@ fn broken_link(broken: BrokenLink) -> Text {
   "at {stamp(broken.at)}, {broken.link} would link to {broken.target}, which wouldn't be published"
 }
 
-fn overwrite(found: Overwrite) -> Lines {
-  [
-    "{found.bundle} would overwrite the correction of {found.field} that {found.correction} made{in_host(found)} after it",
-    "  to allow that, add: {confirmation(found)}",
-  ]
+fn overwrite(loss: Loss) -> Lines {
+  found = loss.overwrite
+  reason = if loss.kind is :swap {
+    "{found.bundle} would now come after {found.host else found.correction}, and overwrite {found.field}"
+  } else {
+    "{found.bundle} would overwrite the correction of {found.field} that {found.correction} made{in_host(found)} after it"
+  }
+
+  [reason, "  to allow that, add: {confirmation(found)}"]
 }
 
 fn confirmation(allowed: Overwrite) -> Text {

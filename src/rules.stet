@@ -67,14 +67,13 @@ pub spec fn corrections_hold(present: Site, plan: [Bundle], confirmed: Set<Overw
 pub spec fn loses(bundle: Bundle, before: Cell?, loss: Loss) -> Bool {
   cell = before else return false
   value = bundle.writes.get(loss.overwrite.field) else return false
-  cell.value != value
-    and if loss.is_direct {
-      is_over(loss.overwrite, bundle, cell.origin)
-    } else {
-      cell.displaced is some(newest)
-        and newest.wrote != value
-        and is_over(loss.overwrite, bundle, newest.origin)
-    }
+  cell.value != value and match loss.kind {
+    :direct => is_over(loss.overwrite, bundle, cell.origin)
+    :indirect => cell.displaced is some(newest)
+      and newest.wrote != value
+      and is_over(loss.overwrite, bundle, newest.origin)
+    :swap => false
+  }
 }
 
 pub spec fn loses_at(present: Site, plan: [Bundle], index: Int, loss: Loss) -> Bool {
@@ -150,8 +149,8 @@ pub proof fn undoings_are_losses(
     == cell_after(none, overwrite.field, released, released.size)
 
   spec history = released + plan
-  spec direct = Loss { overwrite, is_direct: true }
-  spec indirect = Loss { overwrite, is_direct: false }
+  spec direct = Loss { overwrite, kind: :direct }
+  spec indirect = Loss { overwrite, kind: :indirect }
   claim if has_undoing(history, overwrite) {
     has_undoing(released, overwrite)
       or has_loss(present, plan, direct)
@@ -188,13 +187,13 @@ pub proof fn undoings_are_losses(
 // The plan's direct losses are exactly its overwrites.
 pub proof fn direct_losses(present: Site, plan: [Bundle], confirmed: Set<Overwrite>) {
   claim corrections_hold(present, plan, confirmed) == every loss: Loss {
-    if loss.is_direct and has_loss(present, plan, loss) { confirmed.has(loss.overwrite) }
+    if loss.kind is :direct and has_loss(present, plan, loss) { confirmed.has(loss.overwrite) }
   }
 
   prove every index in 0..plan.size {
     every overwrite: Overwrite {
       overwrites(present, plan, index, overwrite)
-        == loses_at(present, plan, index, Loss { overwrite, is_direct: true })
+        == loses_at(present, plan, index, Loss { overwrite, kind: :direct })
     }
   }
 }

@@ -118,6 +118,11 @@ pub fn Schedule.get(self, name: Text) -> read Bundle? {
   @at(try @place_of(name))
 }
 
+// Both bundles are waiting, and come out in this order.
+pub fn Schedule.has_ahead(self, earlier: Text, later: Text) -> Bool {
+  @place_of(earlier) is some(first) and @place_of(later) is some(second) and first < second
+}
+
 // Of the bundles that are due by this moment, returns the last that writes the field.
 pub fn Schedule.last_writer(self, field: Field, moment: Moment) -> read Bundle? {
   spec due = due_by(@bundles, moment)

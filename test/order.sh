@@ -43,6 +43,10 @@ schedule n
 commit '' 'print "begin c" n " by cy at +" 200001 - n "h;replace a" n " Lead => Story;commit"' ''
 commit 'begin spike by bob' 'print "cancel a" n ";cancel c" n' commit
 
+# Nor may looking for swaps, when every bundle writes the same page.
+commit '' 'print "begin d" n " by cy at +" n "h;write ticker " n ";commit"' ''
+commit 'begin delay by ann' 'print "move d" n " to +" n + 24 "h"' commit
+
 schedule 1
 commit 'begin reverse by ann' 'print "move a" 100001 - n " to +2h"' commit
 [ "$(pages_at +1h)" = '' ]
