@@ -198,6 +198,17 @@ pub fn Engine.commit(edit self, transaction: Transaction) -> Outcome {
     }
   }
 
+  // No move changes which of two neighboring writes has the last word, unless that's confirmed.
+  claim every loss: Loss {
+    was = old @timeline
+    ahead = @timeline.history()[was.released.size..]
+    if succeeds
+        and result is :committed(_)
+        and swaps.has_swap(transaction, was.waiting.bundles, ahead, loss) {
+      @timeline.confirmed.has(loss.overwrite)
+    }
+  }
+
   // A conflict is only reported if the schedule that was asked for has one.
   claim if fails Refusal.conflicts(_) {
     any asked: Commit {
@@ -449,7 +460,8 @@ fn Engine.drop_inherited(self, edit losses: List<Loss>, transaction: Transaction
 
 spec fn Engine.allows(self, plan: [Bundle], transaction: Transaction) -> Bool {
   rules.links_hold(@timeline.present, plan) and every loss: Loss {
-    if rules.has_loss(@timeline.present, plan, loss) {
+    if rules.has_loss(@timeline.present, plan, loss)
+        or swaps.has_swap(transaction, @timeline.waiting.bundles, plan, loss) {
       @timeline.confirmed.has(loss.overwrite)
         or transaction.steps.has(:confirm(loss.overwrite))
         or @inherits(loss, transaction)
@@ -482,9 +494,7 @@ fn Engine.check_plan(self, plan: [Bundle], transaction: Transaction) {
   })
 
   @drop_inherited(edit findings.losses, transaction)
-  prove if findings.losses.first() is some(loss) {
-    findings.losses.has(loss) and rules.has_loss(@timeline.present, plan, loss)
-  }
+  prove if findings.losses.first() is some(loss) { findings.losses.has(loss) }
 
   if not findings.breaks_link and findings.losses.is_empty() { return }
   var conflicts = Findings { losses: swaps.merge(findings.losses, plan) }

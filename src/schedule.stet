@@ -120,6 +120,9 @@ pub fn Schedule.get(self, name: Text) -> read Bundle? {
 
 // Both bundles are waiting, and come out in this order.
 pub fn Schedule.has_ahead(self, earlier: Text, later: Text) -> Bool {
+  claim result == is_ahead(@bundles, earlier, later)
+
+  proof @queue.is_ascending_when_valid()
   @place_of(earlier) is some(first) and @place_of(later) is some(second) and first < second
 }
 
@@ -364,6 +367,12 @@ spec fn with_bundle(bundles: [Bundle], bundle: Bundle, now: Moment) -> [Bundle]?
 
 spec fn position_of(bundles: [Bundle], name: Str) -> Int? {
   bundles.find_where(bundle => bundle.name == name)
+}
+
+pub spec fn is_ahead(bundles: [Bundle], earlier: Text, later: Text) -> Bool {
+  position_of(bundles, earlier) is some(first)
+    and position_of(bundles, later) is some(second)
+    and first < second
 }
 
 // A proof's numbers have no limit. A real version always fits.

@@ -84,11 +84,13 @@ pub fn Transaction.confirmations(self) -> List<Overwrite> {
   @steps.filter_map(step => if step is :confirm(overwrite) { some(overwrite) } else { none })
 }
 
+pub spec fn Transaction.moves(self, bundle: Text) -> Bool {
+  any step in @steps { step is :move(name, _) and name == bundle }
+}
+
 // Returns the names of the bundles that it moves.
 pub fn Transaction.moved(self) -> List<Text> {
-  claim every step in @steps {
-    if step is :move(bundle, _) { result.has(bundle) }
-  }
+  claim every bundle: Text { result.has(bundle) == @moves(bundle) }
 
   @steps.filter_map(step => if step is :move(bundle, _) { some(bundle) } else { none })
 }
