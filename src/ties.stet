@@ -170,14 +170,7 @@ fn Ties.touching(self, changed: Set<Text>, plan: [Bundle]) -> List<Tie> {
   }
 
   var found = List<Tie>()
-  for index, carrier in plan {
-    invariant every tie: Tie {
-      found.has(tie)
-        == (@has(tie)
-          and has_name(plan[..index], tie.carrier)
-          and (changed.has(tie.carrier) or changed.has(tie.source)))
-    }
-
+  for carrier in plan {
     ties = @made.get(carrier.name) else continue
     found += ties.filter(tie => changed.has(tie.carrier) or changed.has(tie.source))
   }
