@@ -4,7 +4,7 @@ import ./forecast { Findings, Loss, Overwrite }
 import ./outline { Outline }
 import ./replacement { FailedEdit }
 import ./rules
-import ./schedule { Schedule, follows_commit, is_in_order }
+import ./schedule { follows_commit, is_in_order }
 import ./site { Bundle, Field, Site, cell_after }
 import ./swaps
 import ./ties { Tie }

@@ -240,6 +240,9 @@ fn Schedule.amend(edit self, amendment: Amendment, name: Text, version: Int) {
   amendment.apply(edit bundle, name, version)
   spec entry = sorted.Entry { key: place, value: bundle }
   @bundles = proof_only(@bundles.with_item_at(index, entry.value))
+
+  // This step keeps the next one's search short.
+  prove identical(@queue.entries(), sorted.with_entry(entries, entry))
   prove identical(@queue.entries(), entries.with_item_at(index, entry))
 }
 
