@@ -2,7 +2,7 @@
 
 ## Open questions
 - **Should a tie that an older store left out of order hold again once its bundles are back in order?** Here it does, since canceling the source would otherwise leak its story.
-- **Should a swap need confirming if a third bundle ends up between the two?** Here it doesn't, since the ticket says "directly follows". So if two waiting bundles both write a story, and its withdrawal is moved ahead of both, only the first is asked. If that one withdraws it too, neither is, and the story stays for good.
+- **Should a swap need confirming if a third bundle ends up between the two?** Here it doesn't, since the ticket says "directly follows". So if two waiting bundles both edit a story, and its withdrawal is moved ahead of both, only the first is asked. If the first is itself a withdrawal, neither is, and the second's story stays for good.
 
 ## Rules that must always hold
 1. A reader never sees a bundle before its time.
@@ -30,6 +30,7 @@
 - A bundle needs confirming over the correction that it directly replaces, and over the field's newest correction: the newest write among those that come out before it, released or waiting, if that's newer than its own. This is judged again after a `cancel` or a `move`.
 - Writing the value that's already there needs neither confirmation, and the correction stays protected from the bundles after it. Writing the newest correction's own value needs none over that correction.
 - A refusal lists each missing confirmation once, in the order in which the bundles come out. Where a bundle needs several on one field, the direct one is first, and a swap is last.
+- A refusal lists broken links in order of time, and one page's in the order in which they were first made.
 - A swap is judged by the two bundles' order before and after the whole transaction, even if they share a time, and by their edits as it leaves them. A write directly follows the last waiting write of its field, even one that changes nothing. A swap can't be confirmed before or after the transaction that makes it.
 - An older store may have an unconfirmed overwrite of a newest correction, behind another bundle. It's released as scheduled, and can be confirmed. It blocks only a transaction that moves its bundle, or makes it a direct overwrite, and not one that amends the bundle's other fields. Once it has gone from the schedule, it can't come back unconfirmed.
 - A confirmation covers one bundle, one correction and one field, and still holds if the bundle is moved. One for an overwrite that wouldn't happen is refused.

@@ -126,7 +126,7 @@ Stores from earlier versions open as they are. Once this version has saved any t
 
 Each command reads the whole journal into memory. With 20,000 stories of 1 KB, reading a page or committing takes about 0.05 s and 80 MB, and with 200,000 about 0.4 s and 750 MB.
 
-Readers wait while a script is checked. Most transactions that only add a bundle are checked at once: 20,000 of them take under a second, with as many waiting. The others replay the whole schedule, which takes about 1 ms for each 1,000 waiting bundles. They include any with an `amend`, a `cancel`, a `move` or a `confirm`, and any that withdraws or brings back a page that has had links on it or to it. So put a large batch of those in one transaction. They replay it twice while an older store has an unconfirmed overwrite waiting. A long schedule also slows later commands a little: 20,000 commits that took effect while 20,000 bundles were waiting add about half a second to each. Amending each of 20,000 waiting bundles adds 0.3 s, and dropping 10,000 edits from a bundle of 20,000 adds about a second. Replacing a phrase in each of 20,000 waiting stories takes about two seconds. A `replace` saves the whole resulting text, so later commands don't make it again.
+Readers wait while a script is checked. Most transactions that only add a bundle are checked at once: 20,000 of them take under a second, with as many waiting. The others replay the whole schedule, which takes about 1 ms for each 1,000 waiting bundles. They include any with an `amend`, a `cancel`, a `move` or a `confirm`, and any that withdraws or brings back a page that has links on it or to it, now or scheduled. So put a large batch of those in one transaction. They replay it twice while an older store has an unconfirmed overwrite waiting. Scheduling 100,000 bundles in any order takes under a second, and so does moving or amending them all in one transaction. A later `read` then takes 0.2 to 0.4 s. Dropping 10,000 edits from a bundle of 20,000 adds about a second to each later command. Replacing a phrase in each of 20,000 waiting stories takes about two seconds. A `replace` saves the whole resulting text, so later commands don't make it again.
 
 ## What's proved, and what isn't
 
@@ -135,13 +135,14 @@ A field is a page's text, or one of its links. Of two writes to a field, the one
 Proved of the schedule:
 - No bundle is released until the clock has reached its time, and none is still waiting after that.
 - No page links to an unpublished story, now or at any scheduled moment.
-- An accepted `cancel` removes its bundle, and a moved bundle gets the time of its last `move`. No other bundle is lost, and none is changed unless it's moved or amended. So a canceled story can still come out through a `replace` that was made on it.
+- An accepted `cancel` removes its bundle, and a moved bundle gets the time of its last `move`. No other bundle is lost, and none is changed unless it's moved or amended.
 - A refused or repeated transaction changes nothing, and no commit changes a bundle that has been released.
 
 Proved of corrections:
 - An older write never changes what a correction put there, unless someone confirmed its bundle over that correction.
 - However many bundles come between, an older write can't change a field to anything but its newest correction, unless someone confirmed its bundle over that one. Such an overwrite that's already in a store from an earlier version is let be, until its bundle is moved.
 - Both of those have an exception: a transaction's own edit can overwrite its own amendments with no confirmation.
+- If a transaction moves a bundle past another, so that one directly follows the other's write of a field with a different value, it's accepted only if someone has confirmed that bundle over that write.
 - A transaction is refused for a broken link or an unconfirmed overwrite only if the schedule that it asks for has one or the other.
 
 Proved of `amend` and `replace`:
@@ -149,6 +150,7 @@ Proved of `amend` and `replace`:
 - An amendment changes its own field as asked. The bundle's other fields keep their edits, and don't count as newly written.
 - `amend BUNDLE replace` is accepted only if OLD occurs once in that bundle's text, and changes just that phrase.
 - A plain `replace` is accepted only if OLD occurs once in the text that the page has at the transaction's time, after its amendments, cancels, moves and earlier `replace` lines. It changes just that phrase, and leaves the transaction's other edits as they were.
+- No accepted transaction breaks a tie that was found and still holds: it doesn't cancel the source, rewrite or drop that text, or leave the carrying bundle with an earlier time, unless it ends the tie too. Finding the ties is only tested.
 
 Proved of the pages:
 - The present site has all of each released bundle, applied in order, and nothing else. `read` takes its pages from there, and never from a preview.
@@ -167,7 +169,9 @@ Only tested:
 - The lock: that commands which run at once take turns, and read the clock during their turn.
 - The files: that the head is safely replaced, and so that a commit survives a kill, a power cut or a full disk. Also that a sound store opens, even from an earlier version, that damage is noticed, that a store and its snapshots stay apart, and what happens when a store is replaced while in use.
 - That a reader records a release before showing it, and that a preview of the past has no broken link.
+- Which bundle a `replace` is tied to, and that a store has the same ties each time it's opened. So the rule that no story leaks through a `replace` is tested, by following stories through random transactions.
 - That a transaction with nothing wrong is accepted, even beside an overwrite that an earlier version left.
 - When a transaction is refused for a taken name, a page or a link that isn't there, a needless confirmation, a `drop` of nothing, or an amendment that changes nothing or empties its bundle.
-- What a refusal says: which of several faults it reports, the links and confirmations that it lists, and its count of a phrase.
+- What a refusal says: which of several faults it reports, the links, ties and confirmations that it lists, and its count of a phrase.
+- How long commands take.
 - Reading scripts, working out which moment a TIME means, and all printing: the pages, the timeline, the log, and the order of a bundle's edits.
