@@ -126,7 +126,7 @@ Stores from earlier versions open as they are. Once this version has saved any t
 
 Each command reads the whole journal into memory. With 20,000 stories of 1 KB, reading a page or committing takes about 0.05 s and 80 MB, and with 200,000 about 0.4 s and 750 MB.
 
-Readers wait while a script is checked. Most transactions that only add a bundle are checked at once: 20,000 of them take under a second, with as many waiting. The others replay the whole schedule, which takes about 1 ms for each 1,000 waiting bundles. They include any with an `amend`, a `cancel`, a `move` or a `confirm`, and any that withdraws or brings back a page that has links on it or to it, now or scheduled. So put a large batch of those in one transaction. They replay it twice while an older store has an unconfirmed overwrite waiting. Scheduling 100,000 bundles in any order takes under a second, and so does moving or amending them all in one transaction. A later `read` then takes 0.2 to 0.4 s. Dropping 10,000 edits from a bundle of 20,000 adds about a second to each later command. Replacing a phrase in each of 20,000 waiting stories takes about two seconds. A `replace` saves the whole resulting text, so later commands don't make it again.
+Readers wait while a script is checked. Most transactions that only add a bundle are checked at once: 20,000 of them take under a second, with as many waiting. The others replay the whole schedule, which takes about 1 ms for each 1,000 waiting bundles. They include any with an `amend`, a `cancel`, a `move` or a `confirm`, and any that withdraws or brings back a page that has links on it or to it, now or scheduled. So put a large batch of those in one transaction. They replay it twice while an older store has an unconfirmed overwrite waiting. Scheduling 100,000 bundles in any order takes under a second, and so does moving or amending them all in one transaction. A later `read` then takes 0.2 to 0.4 s. Dropping 10,000 edits from a bundle of 20,000 adds about a second to each later command. Replacing a phrase in each of 20,000 waiting stories takes under a second. A `replace` saves the whole resulting text, so later commands don't make it again.
 
 ## What's proved, and what isn't
 
