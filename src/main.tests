@@ -37,16 +37,26 @@ const tomorrow = """
 
   """
 
+// These commands show the site before and after morning's time.
+const both_editions: List<Text> = ["read news", "preview news 2030-01-02T00:00:00Z"]
+
 fn set_clock(since_midnight: Duration) {
   midnight = time.Date { year: 2030, month: 1, day: 1 }.start_of_day()
   move_clock(midnight + since_midnight - Clock.now())
 }
 
-// Runs the scene at midnight, with the store "news" holding the launch script.
-fn with_newsroom(scene: fn()) {
+// Runs the scene at midnight, with an empty store named "news".
+fn with_empty_store(scene: fn()) {
   scenarios.run(main, autostart: false, files: [("launch", launch)], () => {
     set_clock(0h)
     expect run_command("init news") == CommandResult {}
+    scene()
+  })
+}
+
+// The same, once the launch script has been committed.
+fn with_newsroom(scene: fn()) {
+  with_empty_store(() => {
     expect run_command("run news launch") == printed([
       "launch: committed as version 1",
       "morning: committed as version 2, waiting until 2030-01-01T06:00:00Z",
@@ -65,6 +75,30 @@ fn complaint(exit_code: u8, message: Str) -> CommandResult {
 // A semicolon stands for a line break.
 fn script_of(lines: Str) -> Text { lines.replace("; ", "\n") }
 fn submit(lines: Str) -> CommandResult { run_command("run news", input: script_of(lines)) }
+
+// Drops the fraction from the time that starts each line, since commands take a few milliseconds.
+fn lines_of(command: Str) -> List<Text> {
+  run_command(command).stdout.lines().map(line => {
+    if line.cut('.') is (seconds, some(rest)) and rest.cut('Z') is (_, some(words)) {
+      "{seconds}Z{words}"
+    } else {
+      "{line}"
+    }
+  })
+}
+
+// The lines of a refusal that ask for one confirmation.
+fn asks(bundle: Str, correction: Str, field: Str = "storm") -> Text {
+  "  {bundle} would overwrite the correction of {field} that {correction} made after it\n"
+    + "    to allow that, add: confirm {bundle} over {correction} on {field}"
+}
+
+// This is what `cp -al news snap` does.
+fn take_snapshot() {
+  io.make_folders("snap")
+  file_details.make_hard_link("news/head", "snap/head")
+  file_details.make_hard_link("news/journal", "snap/journal")
+}
 
 test "readers see none of a bundle before its time, and then all of it" with scenarios {
   with_newsroom(() => {
@@ -163,12 +197,6 @@ test "a refusal says how to confirm the overwrite" with scenarios {
   })
 }
 
-// The lines of a refusal that ask for one confirmation.
-fn asks(bundle: Str, correction: Str, field: Str = "storm") -> Text {
-  "  {bundle} would overwrite the correction of {field} that {correction} made after it\n"
-    + "    to allow that, add: confirm {bundle} over {correction} on {field}"
-}
-
 const old_bundles = """
   begin launch by ann; write storm Two hurt; commit
   begin morning by ann at 2040-03-01T06:00:00Z; write storm Storm passes; commit
@@ -184,9 +212,7 @@ const old_links = """
   """
 
 test "each old bundle that would undo a correction needs confirming" with scenarios {
-  scenarios.run(main, autostart: false, () => {
-    set_clock(0h)
-    expect run_command("init news") == CommandResult {}
+  with_empty_store(() => {
     toll = "begin toll by bob; write storm Three hurt"
     morning = "confirm morning over toll on storm"
     noon = "confirm noon over toll on storm"
@@ -312,17 +338,6 @@ test "each other refusal gives its reason" with scenarios {
   })
 }
 
-// Drops the fraction from the time that starts each line, since commands take a few milliseconds.
-fn lines_of(command: Str) -> List<Text> {
-  run_command(command).stdout.lines().map(line => {
-    if line.cut('.') is (seconds, some(rest)) and rest.cut('Z') is (_, some(words)) {
-      "{seconds}Z{words}"
-    } else {
-      "{line}"
-    }
-  })
-}
-
 test "the timeline is in order of effect, and the log in the order made" with scenarios {
   with_newsroom(() => {
     set_clock(1h)
@@ -392,9 +407,7 @@ const extra = """
   """
 
 test "a waiting bundle is amended, and each amendment is protected" with scenarios {
-  scenarios.run(main, autostart: false, () => {
-    set_clock(0h)
-    expect run_command("init news") == CommandResult {}
+  with_empty_store(() => {
     typo = "by cy; amend morning replace budget budgte => budget; commit"
     toll = "begin toll by bob; write storm Three hurt"
     three = "replace storm Two hurt => Three hurt"
@@ -508,9 +521,7 @@ const titles = """
   """
 
 test "a phrase is replaced now or at a stated time, as a write would be" with scenarios {
-  scenarios.run(main, autostart: false, () => {
-    set_clock(0h)
-    expect run_command("init news") == CommandResult {}
+  with_empty_store(() => {
     expect submit(corrections) == printed([
       "launch: committed as version 1",
       "toll: committed as version 2",
@@ -608,9 +619,7 @@ fn carries(carrier: Str, source: Str, page: Str) -> Text {
 }
 
 test "a story can't be canceled, dropped or postponed while a replace carries it" with scenarios {
-  scenarios.run(main, autostart: false, () => {
-    set_clock(0h)
-    expect run_command("init news") == CommandResult {}
+  with_empty_store(() => {
     expect submit("{raid}; begin spike by ann; cancel morning; commit") == refused([
       "morning: committed as version 1, waiting until 2040-03-01T06:00:00Z",
       "noon: committed as version 2, waiting until 2040-03-01T12:00:00Z",
@@ -668,9 +677,7 @@ const rumor = """
   """
 
 test "a move that would undo an expiry or a correction needs confirming" with scenarios {
-  scenarios.run(main, autostart: false, () => {
-    set_clock(0h)
-    expect run_command("init news") == CommandResult {}
+  with_empty_store(() => {
     late = "begin late by ann; move promo to 2040-03-01T06:00:00Z"
     expect submit("{offer}; {late}; commit") == refused([
       "promo: committed as version 1, waiting until 2040-03-01T01:00:00Z",
@@ -781,8 +788,6 @@ const replace_morning = """
     write storm Three hurt
   commit
   """
-
-const both_editions: List<Text> = ["read news", "preview news 2030-01-02T00:00:00Z"]
 
 test "whatever fails, a script is saved whole or not at all, and a rerun finishes it"
     with scenarios {
@@ -923,13 +928,6 @@ test "a command works on one store, whenever another is moved into its place" wi
     expect (first + second).count(added) == if command == "run news" { 1 } else { 0 }
     if command == "read news" { expect result.stdout == first or result.stdout == second }
   })
-}
-
-// This is what `cp -al news snap` does.
-fn take_snapshot() {
-  io.make_folders("snap")
-  file_details.make_hard_link("news/head", "snap/head")
-  file_details.make_hard_link("news/journal", "snap/journal")
 }
 
 test "a command on a hard-linked snapshot leaves the live store its correction" with scenarios {
