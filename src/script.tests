@@ -144,6 +144,11 @@ test "a no-break space after a page's name doesn't send a correction to a new pa
 
 expect error_in("begin t by ann; write a 5\u{a0}km; withdraw b\u{a0}c; commit") is none
 
+test "a zero-width space is part of a name, and a bare CR is part of a line" {
+  expect parse("begin t by ann\r\nwrite a\u{200b} b\rwrite c d\r\ncommit")
+    == [edits("t", :now, [write("a\u{200b}", "b\rwrite c d")])]
+}
+
 // The names that would be added to a store, and not those that have to be in it already.
 fn new_names(made: Transaction) -> List<Text> {
   var names: List<Text> = [made.name, made.author]

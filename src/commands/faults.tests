@@ -1,4 +1,5 @@
 // Damage, full disks, kills and power cuts.
+import io
 import sim
 import server/scenarios {
   CommandResult, check_all_or_nothing, move_clock, run_command, set_disk_fault, write_file,
@@ -23,6 +24,14 @@ test "a damaged store shows nothing" with scenarios {
       "news/head",
       each("", `{"size":0,"checksum":1}`, `{"size":99999999999999,"checksum":1}`),
     )
+    expect run_command("read news") == complaint(3, "the store's files are damaged")
+  })
+}
+
+test "a journal that's been written over is damage" with scenarios {
+  with_newsroom(() => {
+    write_file("news/journal", "A journal whose head is lost\n")
+    if each(false, true) { io.remove("news/head") }
     expect run_command("read news") == complaint(3, "the store's files are damaged")
   })
 }

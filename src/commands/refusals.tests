@@ -1,7 +1,8 @@
 // What `run` says when it refuses a transaction, and what it keeps.
-import server/scenarios { CommandResult, run_command }
+import server/scenarios { CommandResult, run_command, write_file }
 import ../main {
-  asks, printed, refused, set_clock, submit, tonight, with_empty_store, with_newsroom,
+  asks, complaint, printed, refused, script_of, set_clock, submit, tonight, with_empty_store,
+  with_newsroom,
 }
 
 const old_bundles = """
@@ -16,6 +17,20 @@ const old_links = """
   begin desk by ann; write front The Daily; write vote Passed; write budget Out; commit
   begin early by ann at 2040-03-02T01:00:00Z; link front:lead vote; commit
   begin later by ann at 2040-03-02T06:00:00Z; link front:lead budget; commit
+  """
+
+const pulled_stories = """
+  # Tonight, and tomorrow morning
+  begin launch by ann
+    write front The Daily
+    write storm Two hurt
+    write map Flooded roads
+    link storm:see map
+  commit
+  begin pull by bob; withdraw storm; withdraw map; commit
+  begin result by ann at 2040-03-01T05:00:00Z; write vote Passed; commit
+  begin lead by ann at 2040-03-01T07:00:00+01:00; link front:lead vote; commit
+  begin hold by cy; move result to 2040-03-01T06:00:00Z; commit
   """
 
 test "a refusal says how to confirm the overwrite" with scenarios {
@@ -98,6 +113,56 @@ test "a script keeps what came before a refusal, and tries nothing after it" wit
     set_clock(1h)
     expect submit(noon) == printed(["noon: already committed as version 3"])
     expect run_command("read news") == CommandResult { stdout: tonight }
+  })
+}
+
+test "a withdrawn story can come back only with the story that it links to" with scenarios {
+  with_empty_store(() => {
+    back = "begin back by bob at 2040-03-01T08:00:00Z; write storm Three hurt"
+    sport = "begin sport by cy; write sport Won; commit"
+    write_file("plan", script_of("{pulled_stories}; {back}; commit; {sport}"))
+    expect run_command("run news plan") == refused([
+      "launch: committed as version 1",
+      "pull: committed as version 2",
+      "result: committed as version 3, waiting until 2040-03-01T05:00:00Z",
+      "lead: committed as version 4, waiting until 2040-03-01T06:00:00Z",
+      "hold: committed as version 5",
+      "back: refused",
+      "  at 2040-03-01T08:00:00Z, storm:see would link to map, which wouldn't be published",
+      "sport: not tried",
+    ])
+
+    trim = "begin trim by cy; amend result drop vote; commit"
+    expect submit("{back}; |; | The bridge is shut.; write map Open roads; commit; {trim}")
+      == refused([
+        "back: committed as version 6, waiting until 2040-03-01T08:00:00Z",
+        "trim: refused",
+        "  result would be empty, so cancel it instead",
+      ])
+    expect run_command("preview news 2040-03-01T05:59:59.999999Z vote")
+      == complaint(1, "vote isn't published")
+    expect run_command("preview news 2040-03-01T03:00:00-05:00") == printed([
+      "front\n  | The Daily\n  lead -> vote",
+      "map\n  | Open roads",
+      "storm\n  | Three hurt\n  |\n  | The bridge is shut.\n  see -> map",
+      "vote\n  | Passed",
+    ])
+  })
+}
+
+test "a canceled bundle keeps its name, and sending it again schedules nothing" with scenarios {
+  with_empty_store(() => {
+    sport = "begin sport by cy at 2040-03-01T07:00:00Z; write sport"
+    spike = "begin spike by ann; cancel sport; commit"
+    expect submit("{sport} Won; commit; {spike}; {sport} Won; commit; {sport} Lost; commit")
+      == refused([
+        "sport: committed as version 1, waiting until 2040-03-01T07:00:00Z",
+        "spike: committed as version 2",
+        "sport: already committed as version 1",
+        "sport: refused",
+        "  a different transaction already has this name",
+      ])
+    expect run_command("timeline news") == CommandResult {}
   })
 }
 
