@@ -7,7 +7,7 @@ import ./forecast { Overwrite }
 import ./samples { at_second, edits, second }
 import ./site { Bundle, Field, Link, Page }
 import ./timeline { Event }
-import ./transaction { Step, Transaction }
+import ./transaction { Step, Transaction, When }
 
 const page_names: List<Text> = ["a", "b", "c"]
 const slots: List<Text> = ["x", "y"]
@@ -28,6 +28,8 @@ data Entry { name: Text, made: Int, time: Int, writes: List<Edit> }
 
 // The entries are in the order in which they were last given a time.
 data Model { entries: List<Entry> = [], confirmed: List<Overwrite> = [] }
+
+fn Model.waiting_at(self, now: Int) -> List<Entry> { @entries.filter(entry => entry.time > now) }
 
 fn Model.values_at(self, time: Int) -> Map<Field, Text> {
   var values = Map<Field, Text>()
@@ -182,9 +184,11 @@ fn Model.writer_at(self, field: Field, time: Int) -> Text? {
   due.last_where(entry => entry.writes.any(write => write.field == field))?.name
 }
 
-// Returns the carrier, source and page of each tie that the steps have broken.
-fn Model.broken_ties(self, waiting: [Entry], amendments: [Amendment]) -> List<(Text, Text, Field)> {
-  var broken = List<(Text, Text, Field)>()
+// A carrier, its source and their page.
+type BrokenTie = (Text, Text, Field)
+
+fn Model.broken_ties(self, waiting: [Entry], amendments: [Amendment]) -> List<BrokenTie> {
+  var broken = List<BrokenTie>()
   for entry in @entries.sorted_by(entry => entry.made) {
     for write in entry.writes.sorted_by(write => write.field.page[..]) {
       source = write.made_on else continue
@@ -200,6 +204,89 @@ fn Model.broken_ties(self, waiting: [Entry], amendments: [Amendment]) -> List<(T
 
   broken
 }
+
+fn seconds_of(when: When) -> Int {
+  :at(moment) = when else panic("only exact times are drawn")
+  moment.seconds()
+}
+
+// Takes every step that it can, and returns whether they all made sense.
+fn Model.take_steps(edit self, steps: [Step], made: Int, now: Int) -> Bool {
+  waiting = @waiting_at(now).map(entry => entry.name)
+  var makes_sense = true
+  for step in steps {
+    is_taken = match step {
+      :amend(asked) => waiting.has(asked.bundle) and @amend(asked, made)
+      :move(name, to) => waiting.has(name) and @move(name, seconds_of(to), now)
+      :cancel(name) => waiting.has(name) and @move(name, none, now)
+      :confirm(_) => panic("confirmations are drawn after the prediction")
+    }
+
+    if not is_taken { makes_sense = false }
+  }
+
+  makes_sense
+}
+
+// Returns the writes that the `replace` lines come to, or none if one of them can't be made.
+fn Model.replaced_pages(self, asked: Transaction) -> List<samples.Write>? {
+  values = @values_at(seconds_of(asked.when))
+  var writes = List<samples.Write>()
+  for page, lines in asked.replacements {
+    var text = try values.get(page)
+    for line in lines { text = try reworded(text, line.phrase, line.new_phrase) }
+    writes.push((page, text))
+  }
+
+  writes
+}
+
+// Adds the transaction's own edits as an entry, and returns whether they make sense.
+fn Model.add_entry(edit self, asked: Transaction, made: Int, now: Int) -> Bool {
+  if asked.writes.is_empty() { return true }
+  time = seconds_of(asked.when)
+  replaced = @replaced_pages(asked)
+  var writes = asked.writes.filter((field, _) => not asked.replacements.has(field)).into_list()
+  if replaced is some(more) { writes += more }
+  own = writes.map(((field, value)) => Edit {
+    field,
+    value,
+    maker: asked.name,
+    host: none,
+    age: (made, -1),
+    made_on: if asked.replacements.has(field) { @writer_at(field, time) } else { none },
+  })
+
+  @entries.push(Entry { name: asked.name, made, time, writes: own })
+  replaced is not none and time >= now
+}
+
+// What a transaction would lead to, with the ties that it breaks and its unconfirmed overwrites.
+data Prediction {
+  next: Model,
+  makes_sense: Bool,
+  ties: List<BrokenTie>,
+  overwrites: List<Overwrite>,
+}
+
+fn Model.predict(self, asked: Transaction, made: Int, now: Int) -> Prediction {
+  var next = copy self
+  took_steps = next.take_steps(asked.steps, made, now)
+  added_entry = next.add_entry(asked, made, now)
+  amendments = asked.steps.filter_map(step => if step is :amend(one) { some(one) } else { none })
+  makes_sense = took_steps
+    and added_entry
+    and amendments.all(one => next.edit_of(one) != @edit_of(one))
+    and next.entries.all(entry => not entry.writes.is_empty())
+    and next.finds_all(made)
+
+  ties = next.broken_ties(@waiting_at(now), amendments)
+  overwrites = next.unconfirmed(self, now)
+  Prediction { next, makes_sense, ties, overwrites }
+}
+
+// The kinds of line that may be drawn, besides plain edits, cancels and moves.
+data Mix { amends: Bool, replaces: Bool }
 
 fn draw_time(edit rng: random.Rng, now: Int) -> Int { now - 1 + rng.below(max_delay + 2) }
 
@@ -236,13 +323,41 @@ fn draw_amendment(edit rng: random.Rng, entry: Entry) -> Amendment {
   Amendment { bundle: entry.name, field, change }
 }
 
-// Adds some `replace` lines to the transaction. Returns the writes that they come to, or none if
-// one of them can't be made on these values.
-fn draw_replaces(
-  edit rng: random.Rng,
-  edit asked: Transaction,
-  values: Map<Field, Text>,
-) -> List<samples.Write>? {
+// An amendment often goes to other entries too, so that one transaction's writes meet.
+fn draw_amend_steps(edit rng: random.Rng, chosen: Entry, waiting: [Entry]) -> List<Step> {
+  drawn = draw_amendment(edit rng, chosen)
+  others = waiting.filter(other => other.name != chosen.name and rng.below(3) == 0)
+  (others + [chosen]).map(target => {
+    var asked = Amendment { ..drawn, bundle: target.name }
+    if asked.field.slot is none and asked.change is :set(some(_)) {
+      asked.change = :set("text {rng.below(3)}")
+    }
+
+    Step.amend(asked)
+  })
+}
+
+fn draw_steps(edit rng: random.Rng, model: Model, now: Int, mix: Mix) -> List<Step> {
+  waiting = model.waiting_at(now)
+  var steps = List<Step>()
+  for _ in 0..[0, 0, 0, 1, 1, 2, 4][rng.below(7)] {
+    // These are mostly waiting ones, so that several steps in a row can succeed.
+    choices = if rng.below(4) == 0 { model.entries.last_items(4) } else { waiting[..] }
+    chosen = rng.choice(choices) else continue
+    if mix.amends and rng.below(4) > 0 {
+      steps += draw_amend_steps(edit rng, chosen, waiting)
+    } else if rng.below(2) == 0 {
+      steps.push(:move(chosen.name, at_second(draw_time(edit rng, now))))
+    } else {
+      steps.push(:cancel(chosen.name))
+    }
+  }
+
+  steps
+}
+
+// Adds some `replace` lines to the transaction, for pages that hold these values.
+fn draw_replaces(edit rng: random.Rng, edit asked: Transaction, values: Map<Field, Text>) {
   pages = page_names.filter(page => not asked.writes.has(Field { page }))
   var texts = Map<Field, Text?>()
   for _ in 0..[0, 0, 1, 1, 2, 3][rng.below(6)] {
@@ -256,107 +371,61 @@ fn draw_replaces(
     asked = samples.with_replace(asked, page, phrase, new_phrase)
     if text is some(before) { text = reworded(before, phrase, new_phrase) }
   }
-
-  if texts.any((_, text) => text is none) { none } else { texts.into_list() }
 }
 
-// Makes a random transaction on both, and expects the same verdict and missing confirmations.
-fn try_transaction(
+fn draw_transaction(
   edit rng: random.Rng,
-  edit real: Engine,
-  edit model: Model,
+  model: Model,
   made: Int,
-  amends: Bool,
-  replaces: Bool,
-) {
-  now = real.now.seconds()
-  waiting = model.entries.filter(entry => entry.time > now)
-  var next = copy model, steps = List<Step>(), amendments = List<Amendment>(), is_allowed = true
-  for _ in 0..[0, 0, 0, 1, 1, 2, 4][rng.below(7)] {
-    // These are mostly waiting ones, so that several steps in a row can succeed.
-    choices = if rng.below(4) == 0 { model.entries.last_items(4) } else { waiting[..] }
-    chosen = rng.choice(choices) else continue
-    if amends and rng.below(4) > 0 {
-      // It often goes to other entries too, so that one transaction's writes meet.
-      drawn = draw_amendment(edit rng, chosen)
-      others = waiting.filter(other => other.name != chosen.name and rng.below(3) == 0)
-      for target in others + [chosen] {
-        var asked = Amendment { ..drawn, bundle: target.name }
-        if asked.field.slot is none and asked.change is :set(some(_)) {
-          asked.change = :set("text {rng.below(3)}")
-        }
-
-        if target.time <= now or not next.amend(asked, made) { is_allowed = false }
-        steps.push(:amend(asked))
-        amendments.push(asked)
-      }
-
-      continue
-    }
-
-    time = if rng.below(2) == 0 { some(draw_time(edit rng, now)) } else { none }
-    steps.push(
-      if time is some(to) { :move(chosen.name, at_second(to)) } else { :cancel(chosen.name) }
-    )
-    if chosen.time <= now or not next.move(chosen.name, time, now) { is_allowed = false }
+  now: Int,
+  mix: Mix,
+) -> Transaction {
+  steps = draw_steps(edit rng, model, now, mix)
+  time = draw_time(edit rng, now)
+  var asked = edits("t{made}", at_second(time), draw_writes(edit rng), steps)
+  if mix.replaces {
+    var rearranged = copy model
+    _ = rearranged.take_steps(asked.steps, made, now)
+    draw_replaces(edit rng, edit asked, rearranged.values_at(time))
   }
 
-  (name, time) = ("t{made}", draw_time(edit rng, now))
-  var writes = draw_writes(edit rng)
-  var transaction = edits(name, at_second(time), writes)
-  if replaces {
-    match draw_replaces(edit rng, edit transaction, next.values_at(time)) {
-      some(more) => writes += more
-      none => is_allowed = false
-    }
-  }
+  asked
+}
 
-  if not writes.is_empty() {
-    own = writes.map(((field, value)) => Edit {
-      field,
-      value,
-      maker: name,
-      host: none,
-      age: (made, -1),
-      made_on: if transaction.replacements.has(field) { next.writer_at(field, time) } else { none },
-    })
-
-    next.entries.push(Entry { name, made, time, writes: own })
-    if time < now { is_allowed = false }
-  }
-
-  is_allowed = is_allowed
-    and amendments.all(asked => next.edit_of(asked) != model.edit_of(asked))
-    and next.entries.all(entry => not entry.writes.is_empty())
-    and next.finds_all(made)
-
-  var left_out = List<Overwrite>()
-  for overwrite in next.unconfirmed(model, now) {
+// Confirms most of the predicted overwrites, and leaves the others in the prediction.
+fn draw_confirmations(edit rng: random.Rng, edit asked: Transaction, edit expected: Prediction) {
+  for overwrite in replace(edit expected.overwrites, []) {
     if rng.below(4) == 0 {
-      left_out.push(overwrite)
+      expected.overwrites.push(overwrite)
     } else {
-      steps.push(:confirm(overwrite))
-      next.confirmed.push(overwrite)
+      asked.steps.push(:confirm(overwrite))
+      expected.next.confirmed.push(overwrite)
     }
   }
+}
 
-  ties = next.broken_ties(waiting, amendments)
+// Expects the predicted verdict, ties and missing confirmations. Returns whether it was accepted.
+fn commit_and_compare(edit real: Engine, asked: Transaction, expected: Prediction) -> Bool {
+  Prediction { next, makes_sense, ties, overwrites } = expected
   var is_accepted = true
-  _ = real.commit(Transaction { ..transaction, steps }) catch refusal {
+  _ = real.commit(asked) catch refusal {
     is_accepted = false
-    expect (refusal is :tied(_)) == (is_allowed and not ties.is_empty())
+    expect (refusal is :tied(_)) == (makes_sense and not ties.is_empty())
     if refusal is :tied(broken) {
       expect broken.map(tie => (tie.carrier, tie.source, tie.page)) == ties
     }
 
     if refusal is :conflicts(findings) {
-      expect findings.losses.map(loss => loss.overwrite) == left_out
+      expect findings.losses.map(loss => loss.overwrite) == overwrites
     }
   }
 
   expect is_accepted
-    == (is_allowed and ties.is_empty() and left_out.is_empty() and next.links_hold_from(now))
-  if is_accepted { model = next }
+    == (makes_sense
+      and ties.is_empty()
+      and overwrites.is_empty()
+      and next.links_hold_from(real.now.seconds()))
+  is_accepted
 }
 
 test "the engine accepts, refuses and shows what the model does" (seed: u32) {
@@ -366,7 +435,11 @@ test "the engine accepts, refuses and shows what the model does" (seed: u32) {
     if rng.below(3) == 0 { now += rng.below(4) }
     var real = Engine.open(events, second(now))
     for turn in 0..3 {
-      try_transaction(edit rng, edit real, edit model, run * 3 + turn, amends, replaces)
+      made = run * 3 + turn
+      var asked = draw_transaction(edit rng, model, made, now, Mix { amends, replaces })
+      var expected = model.predict(asked, made, now)
+      draw_confirmations(edit rng, edit asked, edit expected)
+      if commit_and_compare(edit real, asked, expected) { model = expected.next }
       expect real.timeline.present.pages() == model.pages_at(now)
     }
 
