@@ -2,15 +2,16 @@
 # Runs long scripts against a long schedule. Readers wait while a script is checked, so each has to
 # be quick. They take about a second, and the limit leaves room for a slow machine.
 set -eu
+. "$(dirname "$0")/timed.sh"
+limit=30
+count=20000
 
-# Commits 20,000 transactions, which this awk statement prints for each n.
 commit_all() {
-  awk "BEGIN { for (n = 1; n <= 20000; n++) { $1 } }" | tr ';' '\n' > script
-  timeout 30 "$PROGRAM" run news script > out || { echo "too slow, or refused: $1" >&2; exit 1; }
-  [ "$(grep -c ': committed ' out)" = 20000 ]
+  commit_each "$1"
+  [ "$(grep -c ': committed ' out)" = "$count" ]
 }
 
-"$PROGRAM" init news
+new_store
 printf 'begin launch by ann\nwrite front News\ncommit\n' | "$PROGRAM" run news > out
 
 # A new lead story for each hour.

@@ -2,28 +2,24 @@
 # Schedules a much-linked page to come and go daily for a year. Readers wait while that's checked.
 # It takes under a second, and the limit leaves room for a slow machine.
 set -eu
-
-# Runs the script that this awk statement prints.
-run() {
-  awk "BEGIN { $1 }" | tr ';' '\n' > script
-  timeout 10 "$PROGRAM" run "$store" script > out || { echo "too slow, or refused: $store" >&2; exit 1; }
-}
+. "$(dirname "$0")/timed.sh"
+limit=10
 
 # Makes a store whose stories each have the link $3. Then, at the time $4, it withdraws `live` and
 # makes the edit $5 for each story. The year's schedule comes after that.
 try() {
-  store=$1
+  echo "trying: $1"
   each="for (n = 1; n <= $2; n++)"
-  "$PROGRAM" init "$store"
-  run "print \"begin vote by ann;write front News;write live Results\"
+  new_store
+  commit_printed "print \"begin vote by ann;write front News;write live Results\"
     $each print \"write s\" n \" Story;\" $3
     print \"commit;begin over by ann at $4;withdraw live\"
     $each print $5
     print \"commit\""
-  run 'for (n = 1; n <= 365; n++) {
+  commit_printed 'for (n = 1; n <= 365; n++) {
     print "begin on" n " by ann at +" n "d;write live On air;commit"
     print "begin off" n " by ann at +" n "d2h;withdraw live;commit" }'
-  "$PROGRAM" preview "$store" +365d1h live | grep -q '| On air$'
+  "$PROGRAM" preview news +365d1h live | grep -q '| On air$'
 }
 
 try unlinked 1000 '"link s" n ":live live"' now '"unlink s" n ":live"'
