@@ -1,7 +1,7 @@
 // A change to one of a waiting bundle's edits.
+import ./phrases { count_occurrences, is_replaced, replace_once }
 import ./site { Bundle, Field, Host, Origin }
 import ./transaction { Refusal }
-import ./phrases { count_occurrences, is_replaced, replace_once }
 
 // Setting none makes the edit a withdrawal or an unlink, where `drop` leaves no edit at all.
 pub type Change = set(value: Text?) | replace(phrase: Text, replacement: Text) | drop

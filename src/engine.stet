@@ -1,7 +1,8 @@
 // A store as of one moment: it has caught up with the clock, and takes only those transactions that
 // leave every scheduled state safe. It uses no clock and no files of its own.
-import ./forecast { Findings, Loss, Overwrite }
+import ./forecast { Findings }
 import ./outline { Outline }
+import ./overwrites { Loss, Overwrite }
 import ./replacement { FailedEdit }
 import ./rules
 import ./schedule { follows_commit, is_in_order }
@@ -9,7 +10,7 @@ import ./site { Bundle, Field, Site, cell_after }
 import ./swaps
 import ./ties { Tie }
 import ./timeline { Event, Timeline, clock_never_went_back }
-import ./transaction { Commit, Refusal, Step, Transaction }
+import ./transaction { Commit, Refusal, Transaction }
 
 pub type Engine {
   pub readonly timeline: Timeline,

@@ -36,7 +36,7 @@ fn newsroom() -> Newsroom {
 }
 
 fn confirm(bundle: Str, correction: Str, host: Text? = none) -> Step {
-  :confirm(forecast.Overwrite { bundle, correction, field: Field { page: "storm" }, host })
+  :confirm(Overwrite { bundle, correction, field: Field { page: "storm" }, host })
 }
 
 fn fix(take steps: List<Step>) -> Transaction {

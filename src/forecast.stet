@@ -1,30 +1,11 @@
 // Plays the waiting bundles forward from the present site, and reports what would go wrong. The
 // work grows with what's waiting and the links that it touches, and not with the size of the site.
+import ./overwrites { Loss, Overwrite }
 import ./rules
-import ./site { Bundle, Cell, Field, Origin, Site, is_listed, written }
+import ./site { Bundle, Cell, Field, Site, is_listed, written }
 
 // From `at` on, a published page would link to `target`, which wouldn't be published.
 pub data BrokenLink { at: Moment, link: Field, target: Text }
-
-// `bundle` would replace what `correction` put in `field`, though the correction was made after it.
-// If the correction is an amendment, `host` names the bundle that it was made in.
-pub data Overwrite { bundle: Text, correction: Text, field: Field, host: Text? = none }
-
-pub fn Overwrite.of(bundle: Bundle, correction: Origin, field: Field) -> Overwrite {
-  Overwrite {
-    bundle: bundle.name,
-    correction: correction.transaction,
-    field,
-    host: correction.host?.name,
-  }
-}
-
-// An overwrite is direct if the field still holds the correction. An indirect one is of the field's
-// newest correction, which another old bundle has already replaced. A swap is of a write of any
-// age, which a move has just put ahead.
-pub type LossKind = direct | indirect | swap
-
-pub data Loss { overwrite: Overwrite, kind: LossKind }
 
 pub data Findings { broken_links: List<BrokenLink> = [], losses: List<Loss> = [] }
 

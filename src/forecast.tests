@@ -87,7 +87,7 @@ test "a bundle that repeats a correction doesn't hide it from the next" {
 // The bundle's text for the storm is an amendment, which version 9 made.
 fn amended_by_v9(version: Int, at: Int, take others: List<samples.Write> = []) -> Bundle {
   made = bundle(version, at, [write("storm", "Amended in v{version}")] + others)
-  origin = Origin {
+  origin = site.Origin {
     transaction: "v9",
     version: 9,
     host: Frozen.of(site.Host { name: made.name, version }),

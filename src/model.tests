@@ -3,7 +3,7 @@
 import random
 import ./amendment { Amendment, Change }
 import ./engine { Engine }
-import ./forecast { Overwrite }
+import ./overwrites { Overwrite }
 import ./samples { at_second, edits, second }
 import ./site { Bundle, Field, Link, Page }
 import ./timeline { Event }

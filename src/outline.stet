@@ -1,6 +1,6 @@
 // A summary of the waiting bundles. It shows that most new bundles are safe without playing the
 // schedule forward, so a script's time doesn't grow with its length times the schedule's.
-import ./forecast { Loss, Overwrite }
+import ./overwrites { Loss, Overwrite }
 import ./rules { cell_in }
 import ./schedule { Schedule, due_by, is_in_order }
 import ./site { Bundle, Field, Site, written }

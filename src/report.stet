@@ -2,7 +2,8 @@
 import time
 import ./amendment { Amendment }
 import ./engine { Outcome }
-import ./forecast { BrokenLink, Loss, Overwrite }
+import ./forecast { BrokenLink }
+import ./overwrites { Loss, Overwrite }
 import ./site { Bundle, Field, Page }
 import ./ties { Tie }
 import ./timeline { Timeline }

@@ -1,7 +1,7 @@
 // What it means for a plan to be safe. These definitions are only for proofs, so they can speak of
 // every field in every state. State `count` is the present site after the plan's first `count`
 // bundles.
-import ./forecast { Loss, Overwrite }
+import ./overwrites { Loss, Overwrite }
 import ./site { Bundle, Cell, Field, Origin, Site, cell_after, is_newer, is_protected }
 
 pub spec fn cell_in(present: Site, plan: [Bundle], count: Int, field: Field) -> Cell? {

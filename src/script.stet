@@ -1,7 +1,7 @@
 // Reads the scripts that README.md describes.
 import time
 import ./amendment { Amendment, Change }
-import ./forecast { Overwrite }
+import ./overwrites { Overwrite }
 import ./replacement { Replacement }
 import ./site { Field, Writes }
 import ./transaction { Step, Transaction, When }

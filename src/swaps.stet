@@ -1,6 +1,6 @@
 // A move that swaps two bundles changes which has the last word on a field. That could undo an
 // expiry or a correction whichever write is newer, so it's judged by order and not by age.
-import ./forecast { Loss, Overwrite }
+import ./overwrites { Loss, Overwrite }
 import ./schedule { Schedule, is_ahead }
 import ./site { Bundle, Field }
 import ./transaction { Transaction }

@@ -1,8 +1,8 @@
 // Everything that a store knows, and how to rebuild it from the events that were saved. Nothing
 // here checks links or corrections. That's the engine's job.
 import bytes { Bytes }
-import ./forecast { Overwrite }
 import ./ledger { Ledger, ledger_of }
+import ./overwrites { Overwrite }
 import ./schedule { Schedule, follows_commit, is_in_order, planned }
 import ./site { Bundle, Field, Site, cell_after, resume }
 import ./ties { Ties }

@@ -1,6 +1,7 @@
 // What an editor asks for, and the reasons why it may be refused.
 import ./amendment { Amendment }
-import ./forecast { Findings, Overwrite }
+import ./forecast { Findings }
+import ./overwrites { Overwrite }
 import ./replacement { Replacement }
 import ./site { Field, Writes }
 import ./ties { Tie }
