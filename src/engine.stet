@@ -1,12 +1,12 @@
 // A store as of one moment: it has caught up with the clock, and takes only those transactions that
 // leave every scheduled state safe. It uses no clock and no files of its own.
-import ./forecast { Findings }
+import ./checks { rules_hold }
 import ./outline { Outline }
 import ./overwrites { Loss, Overwrite }
 import ./replacement { FailedEdit }
 import ./rules
 import ./schedule { follows_commit, is_in_order }
-import ./site { Bundle, Field, Site, cell_after }
+import ./site { Bundle, Field }
 import ./swaps
 import ./ties { Tie }
 import ./timeline { Event, Timeline, clock_never_went_back }
@@ -66,14 +66,9 @@ pub fn Engine.open(events: [Event], now: Moment) -> Engine {
   }
 
   plan = restored.waiting.list()
-  if not is_safe(restored, plan) { fail InvalidHistory {} }
+  if not checks.is_safe(restored, plan) { fail InvalidHistory {} }
   summary = Outline.of(plan)
   Engine { timeline: restored, now, unsaved, saved: proof_only(events), outline: summary }
-}
-
-spec fn rules_hold(state: Timeline) -> Bool {
-  rules.links_hold(state.present, state.waiting.bundles)
-    and rules.corrections_hold(state.present, state.waiting.bundles, state.confirmed)
 }
 
 proof fn replay_continues(
@@ -95,26 +90,6 @@ proof fn replay_continues(
   rules.release_is_safe(
     original.present, original.waiting.bundles, done, caught_up.present, caught_up.confirmed,
   )
-}
-
-// Replaying doesn't check each commit again, so this checks where they ended up. Only direct
-// overwrites count, since an older store may have others that nobody was asked to confirm.
-fn is_safe(restored: Timeline, plan: [Bundle]) -> Bool {
-  proved require identical(plan, restored.waiting.bundles)
-  claim result == rules_hold(restored)
-
-  proof rules.direct_losses(restored.present, restored.waiting.bundles, restored.confirmed)
-  prove every link: Field {
-    rules.is_broken(restored.present, [], 0, link)
-      == rules.is_broken(restored.present, plan, 0, link)
-  }
-
-  findings = forecast.review(restored.present, plan)
-  not forecast.has_broken_link(restored.present)
-    and not findings.breaks_link
-    and findings.losses.all(
-      loss => loss.kind is not :direct or restored.confirmed.has(loss.overwrite)
-    )
 }
 
 pub type Outcome = committed(version: Int) | already_committed(version: Int)
@@ -216,7 +191,7 @@ pub fn Engine.commit(edit self, transaction: Transaction) -> Outcome {
       @makes(transaction, asked)
         and schedule.planned(@timeline.waiting.bundles, asked, @timeline.commits.size + 1)
           is some(wanted)
-        and not @allows(wanted, asked.transaction)
+        and not checks.allows(@timeline, wanted, asked.transaction)
     }
   }
 
@@ -238,12 +213,12 @@ pub fn Engine.commit(edit self, transaction: Transaction) -> Outcome {
     proof newest_is_safe(self, own)
     proof rules.direct_losses(@timeline.present, @timeline.waiting.bundles, @timeline.confirmed)
   } else {
-    @check(commit, version, failed)
+    checks.check_commit(@timeline, commit, version, failed)
   }
 
   spec before = @timeline
   spec planned = schedule.planned(before.waiting.bundles, commit, version) else []
-  prove @allows(planned, transaction)
+  prove checks.allows(@timeline, planned, transaction)
   @timeline.record(commit)
   prove every tie: Tie {
     not before.ties.is_broken_by(tie, commit.transaction, before.waiting.bundles, planned)
@@ -326,7 +301,7 @@ proof fn allowed_is_safe(
 ) {
   spec state = current.timeline
 
-  require current.allows(plan, transaction)
+  require checks.allows(state, plan, transaction)
   require every overwrite: Overwrite {
     confirmed.has(overwrite)
       == (state.confirmed.has(overwrite) or transaction.steps.has(:confirm(overwrite)))
@@ -374,200 +349,4 @@ proof fn newest_is_safe(current: Engine, own: Bundle) {
   }
 
   outline.cleared_is_safe(current.outline, state.present, was, own, state.confirmed)
-}
-
-// Plays the whole schedule forward. A bundle that takes effect now is checked as the first of the
-// plan, like any other.
-fn Engine.check(self, commit: Commit, version: Int, failed: FailedEdit?) {
-  proved require not @timeline.commits.has(commit.transaction.name)
-  claim match schedule.planned(@timeline.waiting.bundles, commit, version) {
-    some(wanted) => (if succeeds { @allows(wanted, commit.transaction) })
-      and if fails Refusal.conflicts(_) { not @allows(wanted, commit.transaction) }
-    none => fails Refusal.time_has_passed(_)
-      or fails Refusal.not_waiting(_)
-      or fails Refusal.no_edit(_, _)
-      or fails Refusal.not_once(_, _, _, _)
-  }
-
-  claim if succeeds or fails Refusal.conflicts(_) { failed is none }
-  claim every tie: Tie {
-    if succeeds and schedule.planned(@timeline.waiting.bundles, commit, version) is some(wanted) {
-      not @timeline.ties.is_broken_by(tie, commit.transaction, @timeline.waiting.bundles, wanted)
-    }
-  }
-
-  plan = @timeline.waiting.plan_for(commit, version)
-  amended = commit.transaction.amended()
-  var positions = Map<Text, Int>()
-  for index, bundle in plan {
-    if bundle.version == version or amended.has(bundle.name) { positions[bundle.name] = index }
-  }
-
-  for name, fields in amended {
-    index = positions.get(name) else continue  // One that was then canceled needs no check.
-    @check_amended(plan[index], fields)
-    @check_edits(plan, index, version)
-  }
-
-  // Of the transaction's own edits, the first that fails gives the reason.
-  if positions.get(commit.transaction.name) is some(index) {
-    @check_edits(plan, index, version, stop_at: failed?.field)
-  }
-
-  if failed is some(first) { fail first.refusal }
-  broken = @timeline.ties.broken_by(commit.transaction, @timeline.waiting, plan)
-  if not broken.is_empty() { fail Refusal.tied(broken) }
-  @check_plan(plan, commit.transaction)
-}
-
-fn Engine.check_amended(self, after: Bundle, fields: Set<Field>) {
-  name = after.name
-  before = @timeline.waiting.get(name) else panic("only a waiting bundle is amended")
-  for field in fields {
-    if after.writes.get(field) == before.writes.get(field) {
-      fail Refusal.nothing_to_amend(name, field)
-    }
-  }
-
-  if after.writes.is_empty() { fail Refusal.emptied(name) }
-}
-
-fn Engine.check_edits(self, plan: [Bundle], index: Int, version: Int, stop_at: Field? = none) {
-  if forecast.find_missing(@timeline.present, plan, index, version, stop_at) is some(field) {
-    fail Refusal.missing(field)
-  }
-}
-
-// An older store may have indirect losses that nobody was asked to confirm. One of those is let be,
-// unless its bundle is moved.
-spec fn Engine.inherits(self, loss: Loss, transaction: Transaction) -> Bool {
-  loss.kind is :indirect
-    and rules.has_loss(@timeline.present, @timeline.waiting.bundles, loss)
-    and not transaction.moved().has(loss.overwrite.bundle)
-}
-
-fn Engine.drop_inherited(self, edit losses: List<Loss>, transaction: Transaction) {
-  claim every loss: Loss {
-    losses.has(loss) == ((old losses).has(loss) and not @inherits(loss, transaction))
-  }
-
-  if losses.all(loss => loss.kind is not :indirect) { return }
-  existing = Set.of(forecast.review(@timeline.present, @timeline.waiting.list()).losses)
-  moved = Set.of(transaction.moved())
-  losses.retain(
-    loss => loss.kind is not :indirect or not existing.has(loss) or moved.has(loss.overwrite.bundle)
-  )
-}
-
-spec fn Engine.allows(self, plan: [Bundle], transaction: Transaction) -> Bool {
-  rules.links_hold(@timeline.present, plan) and every loss: Loss {
-    if rules.has_loss(@timeline.present, plan, loss)
-        or swaps.has_swap(transaction, @timeline.waiting.bundles, plan, loss) {
-      @timeline.confirmed.has(loss.overwrite)
-        or transaction.steps.has(:confirm(loss.overwrite))
-        or @inherits(loss, transaction)
-    }
-  }
-}
-
-fn Engine.check_plan(self, plan: [Bundle], transaction: Transaction) {
-  claim if succeeds { @allows(plan, transaction) }
-  claim if fails Refusal.conflicts(_) { not @allows(plan, transaction) }
-
-  // `review` needs today's links to hold, and they do.
-  prove rules.links_hold_in(@timeline.present, plan, 0) by {
-    prove rules.links_hold_in(@timeline.present, @timeline.waiting.bundles, 0)
-  }
-
-  confirmations = transaction.confirmations()
-  var findings = forecast.review(@timeline.present, plan)
-  findings.losses += swaps.find(transaction, @timeline.waiting, plan)
-
-  // Nobody can confirm an overwrite in advance, before there's a correction to look at.
-  found = Set.of(findings.losses.map(loss => loss.overwrite))
-  if confirmations.first_where(overwrite => not found.has(overwrite)) is some(needless) {
-    fail Refusal.nothing_to_confirm(needless)
-  }
-
-  confirmed_now = Set.of(confirmations)
-  findings.losses.retain(loss => {
-    not confirmed_now.has(loss.overwrite) and not @timeline.confirmed.has(loss.overwrite)
-  })
-
-  @drop_inherited(edit findings.losses, transaction)
-  prove if findings.losses.first() is some(loss) { findings.losses.has(loss) }
-
-  if not findings.breaks_link and findings.losses.is_empty() { return }
-  var conflicts = Findings { losses: swaps.merge(findings.losses, plan) }
-  if findings.breaks_link {
-    conflicts.broken_links = forecast.list_broken_links(@timeline.released, @timeline.present, plan)
-  }
-
-  fail Refusal.conflicts(conflicts)
-}
-
-// Returns the site as it was at a past moment, or as it's scheduled to be at a future one.
-pub fn Engine.preview(self, moment: Moment) -> Site {
-  claim if moment >= @now { rules.links_hold_in(result, [], 0) }
-  claim if moment >= @now {
-    due = schedule.due_by(@timeline.waiting.bundles, moment)
-    every field: Field {
-      result.cells.get(field)
-        == rules.cell_in(@timeline.present, @timeline.waiting.bundles, due, field)
-    }
-  }
-
-  claim if moment < @now {
-    shown = count_shown(@timeline.released, moment)
-    every field: Field {
-      result.cells.get(field) == cell_after(none, field, @timeline.released, shown)
-    }
-  }
-
-  if moment < @now { return @past_site(moment) }
-  var future = copy @timeline.present
-  plan = @timeline.waiting.list()
-  count = schedule.count_due(plan, moment)
-  future.apply_all(plan[..count])
-  prove every field: Field {
-    future.cells.get(field) == rules.cell_in(@timeline.present, plan, count, field)
-  }
-
-  future
-}
-
-// How many of the released bundles had come out by a past moment.
-spec fn count_shown(released: [Bundle], moment: Moment) -> Int {
-  claim 0 <= result <= released.size
-  claim every index in result..released.size { released[index].at > moment }
-  claim result == 0 or released[result - 1].at <= moment
-
-  // If their times are in order, those are exactly the bundles whose time had come.
-  claim if is_in_order(released) {
-    every index, bundle in released { (index < result) == (bundle.at <= moment) }
-  }
-
-  last = released.last() else return 0
-  if last.at <= moment { released.size } else { count_shown(released[..released.size - 1], moment) }
-}
-
-// If the clock was ever set back, the released bundles' times aren't in order. Taking all of them
-// up to the last one that fits still gives a site that really existed.
-fn Engine.past_site(self, moment: Moment) -> Site {
-  spec shown = count_shown(@timeline.released, moment)
-  claim every field: Field {
-    result.cells.get(field) == cell_after(none, field, @timeline.released, shown)
-  }
-
-  var past = Site.new()
-  if @timeline.released.find_last_where(bundle => bundle.at <= moment) is some(last) {
-    past.apply_all(@timeline.released[..last + 1])
-    prove every field: Field {
-      past.cells.get(field) == cell_after(none, field, @timeline.released, shown)
-    } by {
-      site.resume(none, field, @timeline.released, 0, @timeline.released[..last + 1], shown)
-    }
-  }
-
-  past
 }

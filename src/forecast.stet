@@ -306,40 +306,3 @@ pub fn has_broken_link(present: Site) -> Bool {
 
   false
 }
-
-// Looks at the edits that this version made in the bundle at `index`, up to its edit of `stop_at`.
-// Returns a page or a link that they remove, or a page that they put a link on, which won't be
-// there at the bundle's time. That's most likely a typo, and a mistyped withdrawal mustn't be
-// reported as done.
-pub fn find_missing(
-  present: Site,
-  plan: [Bundle],
-  index: Int,
-  version: Int,
-  stop_at: Field?,
-) -> Field? {
-  bundle = plan[index]
-
-  // An amended bundle may be followed by others that come out together with it.
-  due = plan.partition_point(other => other.at <= bundle.at)
-  for field, value in bundle.writes {
-    if field == stop_at { break }
-    if bundle.origin(field).version != version { continue }
-    if value is none {
-      if not has_value_after(present, plan[..index], field) { return field }
-    } else if field.slot is not none {
-      page = Field { page: field.page }
-      if not has_value_after(present, plan[..due], page) { return page }
-    }
-  }
-
-  none
-}
-
-fn has_value_after(present: Site, plan: [Bundle], field: Field) -> Bool {
-  if plan.last_where(bundle => bundle.writes.has(field)) is some(writer) {
-    return writer.writes[field] is not none
-  }
-
-  present.cells.get(field) is some(cell) and cell.value is not none
-}

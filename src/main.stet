@@ -4,6 +4,7 @@ import io
 import printf
 import ./engine { Engine, InvalidHistory }
 import ./journal { Journal, OpenError }
+import ./preview
 import ./report { Lines }
 import ./script { Mistake, ScriptError }
 import ./site { Site }
@@ -127,7 +128,7 @@ fn run(command: Command) -> u8 {
     :preview(folder, time, page) => {
       when = script.parse_when(time)
       current = store.read(folder.path())
-      print_pages(current.preview(when.moment(current.now)), page)
+      print_pages(preview.site_at(current, when.moment(current.now)), page)
     }
     :timeline(folder, page) => print(report.bundles(store.read(folder.path()).timeline, page))
     :log(folder) => print(report.log(store.read(folder.path()).timeline))

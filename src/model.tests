@@ -4,6 +4,7 @@ import random
 import ./amendment { Amendment, Change }
 import ./engine { Engine }
 import ./overwrites { Overwrite }
+import ./preview
 import ./samples { at_second, edits, second }
 import ./site { Bundle, Field, Link, Page }
 import ./timeline { Event }
@@ -444,7 +445,7 @@ test "the engine accepts, refuses and shows what the model does" (seed: u32) {
     }
 
     time = rng.below(now + max_delay + 1)
-    expect real.preview(second(time)).pages() == model.pages_at(time)
+    expect preview.site_at(real, second(time)).pages() == model.pages_at(time)
     events += real.unsaved
     samples.expect_same(Engine.open(events, second(now)).timeline, real.timeline)
   }
@@ -472,7 +473,7 @@ test "however the clock jumps, nothing that was released is taken back, and no l
     seen = real.timeline.released
     events += real.unsaved
 
-    pages = real.preview(second(now + rng.below(21) - 10)).pages()
+    pages = preview.site_at(real, second(now + rng.below(21) - 10)).pages()
     names = pages.map(page => page.name)
     expect pages.all(page => page.links.all(link => names.has(link.target)))
   }

@@ -1,14 +1,13 @@
-import ./engine { Engine }
 import ./newsrooms { newsroom }
 import ./samples { at_second, edits, link, second, write }
 
 test "a preview reads the past or the future, and releases nothing" {
   var room = newsroom()
-  expect room.open().preview(second(10)).page("storm")?.text == "Over"
+  expect site_at(room.open(), second(10)).page("storm")?.text == "Over"
   expect room.read_at(0, "storm") == "Two"
   room.clock = 20
-  expect room.open().preview(second(9)).page("storm")?.text == "Two"
-  expect room.open().preview(second(-1)).pages().is_empty()
+  expect site_at(room.open(), second(9)).page("storm")?.text == "Two"
+  expect site_at(room.open(), second(-1)).pages().is_empty()
 }
 
 test "a preview of the past has all the bundles of its moment, however long the history" {
@@ -21,7 +20,7 @@ test "a preview of the past has all the bundles of its moment, however long the 
   later = Engine.open(engine.unsaved, second(200))
   for at in 1..=100 {
     for moment in [second(at), second(at + 1) - 1us] {
-      past = later.preview(moment)
+      past = site_at(later, moment)
       expect past.page("front")?.text == "{at}" and past.pages().size == at + 1
     }
   }
@@ -34,6 +33,6 @@ test "after the clock is set back, a preview of the past keeps the stories that 
   room.commit(edits("more", :now, [link("storm", "next", "vote")]))
   seen = room.open().timeline.present.pages()
   room.clock = 20
-  expect room.open().preview(second(5)).pages() == seen
-  expect room.open().preview(second(4)).page("vote") is none
+  expect site_at(room.open(), second(5)).pages() == seen
+  expect site_at(room.open(), second(4)).page("vote") is none
 }
