@@ -206,9 +206,8 @@ pub fn Engine.commit(edit self, transaction: Transaction) -> Outcome {
   failed = @resolve(edit commit.transaction, version)
 
   // The outline settles most new bundles, and the rest get the full check.
-  Transaction { name, when, writes, steps, .. } = commit.transaction
-  own = Bundle { name, version, at: when.moment(@now), writes }
-  only_adds = steps.is_empty() and not writes.is_empty() and own.at >= @now
+  own = commit.own_bundle(version)
+  only_adds = commit.only_adds()
   if only_adds and failed is none and @outline.clears(@timeline.present, own) {
     proof newest_is_safe(self, own)
     proof rules.direct_losses(@timeline.present, @timeline.waiting.bundles, @timeline.confirmed)

@@ -508,8 +508,7 @@ pub fn Schedule.apply(edit self, commit: Commit, version: Int) {
       or any before in old @bundles { before.name == bundle.name and before.at == bundle.at }
   }
 
-  now = commit.made_at
-  Transaction { name, when, writes, steps, .. } = commit.transaction
+  Transaction { name, writes, steps, .. } = commit.transaction
   for count, step in steps {
     invariant identical(
       after_steps(@bundles, steps[count..], commit, version),
@@ -545,9 +544,7 @@ pub fn Schedule.apply(edit self, commit: Commit, version: Int) {
     }
   }
 
-  if not writes.is_empty() {
-    @add(Bundle { name, version, at: when.moment(now), writes }, now)
-  }
+  if not writes.is_empty() { @add(commit.own_bundle(version), commit.made_at) }
 }
 
 // Returns the bundles as the commit would leave them.
@@ -566,11 +563,10 @@ pub fn Schedule.plan_for(self, commit: Commit, version: Int) -> List<Bundle> {
   }
 
   // Only steps need a copy of the schedule, which costs twice as much as its list.
-  Transaction { name, when, writes, steps, .. } = commit.transaction
-  at = when.moment(commit.made_at)
-  if steps.is_empty() and not writes.is_empty() and at >= commit.made_at {
+  if commit.only_adds() {
+    own = commit.own_bundle(version)
     var plan = @list()
-    plan.insert(count_due(plan, at), Bundle { name, version, at, writes })
+    plan.insert(count_due(plan, own.at), own)
     return plan
   }
 

@@ -3,7 +3,7 @@ import ./amendment { Amendment }
 import ./forecast { Findings }
 import ./overwrites { Overwrite }
 import ./replacement { Replacement }
-import ./site { Field, Writes }
+import ./site { Bundle, Field, Writes }
 import ./ties { Tie }
 
 pub type When = now | after(Duration) | at(Moment)
@@ -137,6 +137,18 @@ pub fn Transaction.rewrites(self) -> List<(Text, Field)> {
 }
 
 pub data Commit { made_at: Moment, transaction: Transaction }
+
+// Returns the bundle that the transaction's own edits become.
+pub fn Commit.own_bundle(self, version: Int) -> Bundle {
+  Transaction { name, when, writes, .. } = @transaction
+  Bundle { name, version, at: when.moment(@made_at), writes }
+}
+
+// It adds its own bundle, at a time that hasn't passed, and touches no other.
+pub fn Commit.only_adds(self) -> Bool {
+  Transaction { when, writes, steps, .. } = @transaction
+  steps.is_empty() and not writes.is_empty() and when.moment(@made_at) >= @made_at
+}
 
 pub type Refusal =
   | name_taken
