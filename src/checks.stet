@@ -11,13 +11,22 @@ import ./ties { Tie }
 import ./timeline { Timeline }
 import ./transaction { Commit, Refusal, Transaction }
 
+// The commit can be carried out, the schedule that it asks for is allowed, and it breaks no tie.
+pub spec fn accepts(state: Timeline, commit: Commit, version: Int) -> Bool {
+  schedule.planned(state.waiting.bundles, commit, version) is some(plan)
+    and allows(state, plan, commit.transaction)
+    and every tie: Tie {
+      not state.ties.is_broken_by(tie, commit.transaction, state.waiting.bundles, plan)
+    }
+}
+
 // Plays the whole schedule forward. A bundle that takes effect now is checked as the first of the
 // plan, like any other.
 pub fn check_commit(state: Timeline, commit: Commit, version: Int, failed: FailedEdit?) {
   proved require rules_hold(state), not state.commits.has(commit.transaction.name)
+  claim if succeeds { accepts(state, commit, version) }
   claim match schedule.planned(state.waiting.bundles, commit, version) {
-    some(wanted) => (if succeeds { allows(state, wanted, commit.transaction) })
-      and if fails Refusal.conflicts(_) { not allows(state, wanted, commit.transaction) }
+    some(wanted) => if fails Refusal.conflicts(_) { not allows(state, wanted, commit.transaction) }
     none => fails Refusal.time_has_passed(_)
       or fails Refusal.not_waiting(_)
       or fails Refusal.no_edit(_, _)
@@ -25,11 +34,6 @@ pub fn check_commit(state: Timeline, commit: Commit, version: Int, failed: Faile
   }
 
   claim if succeeds or fails Refusal.conflicts(_) { failed is none }
-  claim every tie: Tie {
-    if succeeds and schedule.planned(state.waiting.bundles, commit, version) is some(wanted) {
-      not state.ties.is_broken_by(tie, commit.transaction, state.waiting.bundles, wanted)
-    }
-  }
 
   plan = state.waiting.plan_for(commit, version)
   amended = commit.transaction.amended()

@@ -12,6 +12,8 @@ import ./ties { Tie }
 import ./timeline { Event, Timeline, clock_never_went_back }
 import ./transaction { Commit, Refusal, Transaction }
 
+part engine_proofs
+
 pub type Engine {
   pub readonly timeline: Timeline,
   pub readonly now: Moment,
@@ -71,33 +73,13 @@ pub fn Engine.open(events: [Event], now: Moment) -> Engine {
   Engine { timeline: restored, now, unsaved, saved: proof_only(events), outline: summary }
 }
 
-proof fn replay_continues(
-  original: Timeline,
-  replayed: Timeline,
-  caught_up: Timeline,
-  now: Moment,
-) {
-  require identical(original.ledger(), replayed.ledger()), rules_hold(original)
-  require caught_up.continues(replayed, now)
-
-  claim caught_up.continues(original, now) and rules_hold(caught_up)
-
-  prove every overwrite: Overwrite {
-    original.confirmed.has(overwrite) == replayed.confirmed.has(overwrite)
-  }
-
-  done = caught_up.released.size - original.released.size
-  rules.release_is_safe(
-    original.present, original.waiting.bundles, done, caught_up.present, caught_up.confirmed,
-  )
-}
-
 pub type Outcome = committed(version: Int) | already_committed(version: Int)
 
 // Sending the same transaction again is harmless, so a script can be rerun after a crash.
 pub fn Engine.commit(edit self, transaction: Transaction) -> Outcome {
+  spec was = old @timeline
   claim if fails or result is :already_committed(_) { identical(self, old self) }
-  claim if (old @timeline.commits).has(transaction.name) { identical(self, old self) }
+  claim if was.commits.has(transaction.name) { identical(self, old self) }
   claim if succeeds { @timeline.commits.has(transaction.name) }
 
   claim identical(@saved, old @saved)
@@ -115,9 +97,9 @@ pub fn Engine.commit(edit self, transaction: Transaction) -> Outcome {
   }
 
   // A commit can't rewrite the past, or release a bundle early.
-  claim @now == old @now and @timeline.released.size >= old @timeline.released.size
+  claim @now == old @now and @timeline.released.size >= was.released.size
   claim every index, bundle in @timeline.released {
-    if (old @timeline.released).get(index) is some(earlier) {
+    if was.released.get(index) is some(earlier) {
       identical(bundle, earlier)
     } else {
       bundle.at <= @now
@@ -127,26 +109,23 @@ pub fn Engine.commit(edit self, transaction: Transaction) -> Outcome {
   // Only a bundle whose time hasn't come can be amended, and that alone shows readers nothing new.
   claim every step in transaction.steps {
     if succeeds and result is :committed(_) and step is :amend(made) {
-      any bundle in old @timeline.waiting.bundles {
-        bundle.name == made.bundle and bundle.at > @now
-      }
+      any bundle in was.waiting.bundles { bundle.name == made.bundle and bundle.at > @now }
     }
   }
 
   claim if transaction.writes.is_empty()
       and transaction.replacements.is_empty()
       and every step in transaction.steps { step is not :move(_, _) } {
-    @timeline.released.size == old @timeline.released.size
+    @timeline.released.size == was.released.size
   }
 
   // Only the transaction's own steps confirm anything.
   claim every overwrite in @timeline.confirmed {
-    (old @timeline.confirmed).has(overwrite) or transaction.steps.has(:confirm(overwrite))
+    was.confirmed.has(overwrite) or transaction.steps.has(:confirm(overwrite))
   }
 
   // The schedule changes as asked. Corrections are safe even from a bundle that's released at once.
   claim if succeeds and result is :committed(number) {
-    was = old @timeline
     ahead = @timeline.released[was.released.size..] + @timeline.waiting.bundles
     number == was.commits.size + 1
       and @timeline.commits.get(transaction.name) is some(made)
@@ -158,16 +137,12 @@ pub fn Engine.commit(edit self, transaction: Transaction) -> Outcome {
   // confirmed. An older store may have had one already, and then it's left as it was.
   claim every overwrite: Overwrite {
     if succeeds and result is :committed(_) and rules.has_undoing(@timeline.history(), overwrite) {
-      @timeline.confirmed.has(overwrite)
-        or (rules.has_undoing((old @timeline).history(), overwrite)
-          and (rules.has_undoing(old @timeline.released, overwrite)
-            or not transaction.moved().has(overwrite.bundle)))
+      @timeline.confirmed.has(overwrite) or is_old_undoing(was, transaction, overwrite)
     }
   }
 
   // No `replace` is left to publish a story early, or one that's canceled, dropped or rewritten.
   claim every tie: Tie {
-    was = old @timeline
     ahead = @timeline.history()[was.released.size..]
     if succeeds and result is :committed(_) {
       not was.ties.is_broken_by(tie, transaction, was.waiting.bundles, ahead)
@@ -176,7 +151,6 @@ pub fn Engine.commit(edit self, transaction: Transaction) -> Outcome {
 
   // No move changes which of two neighboring writes has the last word, unless that's confirmed.
   claim every loss: Loss {
-    was = old @timeline
     ahead = @timeline.history()[was.released.size..]
     if succeeds
         and result is :committed(_)
@@ -204,53 +178,22 @@ pub fn Engine.commit(edit self, transaction: Transaction) -> Outcome {
   var commit = Commit { made_at: @now, transaction }
   version = @timeline.next_version()
   failed = @resolve(edit commit.transaction, version)
-
-  // The outline settles most new bundles, and the rest get the full check.
-  own = commit.own_bundle(version)
-  only_adds = commit.only_adds()
-  if only_adds and failed is none and @outline.clears(@timeline.present, own) {
-    proof newest_is_safe(self, own)
-    proof rules.direct_losses(@timeline.present, @timeline.waiting.bundles, @timeline.confirmed)
-  } else {
+  if failed is not none or not @is_plainly_safe(commit, version) {
     checks.check_commit(@timeline, commit, version, failed)
   }
 
-  spec before = @timeline
-  spec planned = schedule.planned(before.waiting.bundles, commit, version) else []
-  prove checks.allows(@timeline, planned, transaction)
   @timeline.record(commit)
-  prove every tie: Tie {
-    not before.ties.is_broken_by(tie, commit.transaction, before.waiting.bundles, planned)
-  }
-
-  prove every tie: Tie {
-    not before.ties.is_broken_by(tie, transaction, before.waiting.bundles, planned)
-  }
-
-  proof schedule.times_are_kept(before.waiting.bundles, planned, commit, version)
-  if not only_adds {
-    @outline = Outline.of(@timeline.waiting.list())
-  } else if own.at > @now {
-    spec place = schedule.due_by(before.waiting.bundles, own.at)
-    prove identical(
-      planned,
-      before.waiting.bundles[..place] + [own] + before.waiting.bundles[place..],
-    )
-    prove identical(@timeline.waiting.bundles, planned)
-    @outline.add(own)
-    proof outline.added_is_described(old @outline, @outline, before.waiting.bundles, place, own)
-  } else {
-    prove identical(planned, [own] + before.waiting.bundles)
-    prove identical(@timeline.waiting.bundles, before.waiting.bundles)
-  }
-
-  proof allowed_is_safe(old self, planned, transaction, @timeline.confirmed)
-  prove identical(@timeline.history(), before.released + planned)
-  prove identical(@timeline.history()[before.released.size..], planned)
-  spec done = @timeline.released.size - before.released.size
-  proof rules.release_is_safe(before.present, planned, done, @timeline.present, @timeline.confirmed)
+  @outline.follow(commit, version, @timeline.waiting)
+  proof commit_is_safe(old self, @timeline, transaction, commit)
   @unsaved.push(:committed(commit))
   :committed(version)
+}
+
+// The store had this undoing before the transaction, which doesn't move it within the schedule.
+spec fn is_old_undoing(was: Timeline, transaction: Transaction, overwrite: Overwrite) -> Bool {
+  rules.has_undoing(was.history(), overwrite)
+    and (rules.has_undoing(was.released, overwrite)
+      or not transaction.moved().has(overwrite.bundle))
 }
 
 // The commit is what was asked for, with each `replace` made on the text that a preview of its time
@@ -292,60 +235,15 @@ fn Engine.resolve(self, edit transaction: Transaction, version: Int) -> FailedEd
   replacement.resolve(edit transaction, present, plan, Outline.of(plan.list()), at)
 }
 
-proof fn allowed_is_safe(
-  current: Engine,
-  plan: [Bundle],
-  transaction: Transaction,
-  confirmed: Set<Overwrite>,
-) {
-  spec state = current.timeline
+// This is the shortcut: the outline settles most new bundles, which then need no full check.
+fn Engine.is_plainly_safe(self, commit: Commit, version: Int) -> Bool {
+  proved require version == @timeline.commits.size + 1
+  claim if result { checks.accepts(@timeline, commit, version) }
 
-  require checks.allows(state, plan, transaction)
-  require every overwrite: Overwrite {
-    confirmed.has(overwrite)
-      == (state.confirmed.has(overwrite) or transaction.steps.has(:confirm(overwrite)))
-  }
-
-  claim rules.corrections_hold(state.present, plan, confirmed)
-  claim every overwrite: Overwrite {
-    if rules.has_undoing(state.released + plan, overwrite) {
-      confirmed.has(overwrite)
-        or (rules.has_undoing(state.history(), overwrite)
-          and (rules.has_undoing(state.released, overwrite)
-            or not transaction.moved().has(overwrite.bundle)))
-    }
-  } by {
-    rules.undoings_are_losses(state.released, state.present, plan, overwrite)
-    rules.undoings_are_losses(state.released, state.present, state.waiting.bundles, overwrite)
-  }
-
-  rules.direct_losses(state.present, plan, confirmed)
-}
-
-proof fn newest_is_safe(current: Engine, own: Bundle) {
-  spec state = current.timeline
-  spec was = state.waiting.bundles
-  spec place = schedule.due_by(was, own.at)
-
-  require own.version == state.commits.size + 1, own.amended is none
-  require current.outline.clears(state.present, own)
-
-  claim rules.links_hold(state.present, was[..place] + [own] + was[place..])
-  claim rules.corrections_hold(state.present, was[..place] + [own] + was[place..], state.confirmed)
-  claim every loss: Loss {
-    if rules.has_loss(state.present, was[..place] + [own] + was[place..], loss) {
-      rules.has_loss(state.present, was, loss)
-    }
-  }
-
-  prove every field: Field {
-    if rules.cell_in(state.present, was, place, field) is some(cell) {
-      cell.origin.version < own.version and cell.newest().origin.version < own.version
-    }
-  } by {
-    site.no_newer_than(state.commits.size, none, field, state.released, state.released.size)
-    site.no_newer_than(state.commits.size, state.present.cells.get(field), field, was, place)
-  }
-
-  outline.cleared_is_safe(current.outline, state.present, was, own, state.confirmed)
+  if not commit.only_adds() { return false }
+  own = commit.own_bundle(version)
+  if not @outline.clears(@timeline.present, own) { return false }
+  proof newest_is_safe(self, own)
+  proof rules.direct_losses(@timeline.present, @timeline.waiting.bundles, @timeline.confirmed)
+  true
 }

@@ -4,6 +4,7 @@ import ./overwrites { Loss, Overwrite }
 import ./rules { cell_in }
 import ./schedule { Schedule, due_by, is_in_order }
 import ./site { Bundle, Field, Site, written }
+import ./transaction { Commit }
 
 // When the waiting bundles first and last write a field, and whether any of them removes it.
 data Span { first: Moment, last: Moment, has_removal: Bool }
@@ -42,31 +43,38 @@ pub fn Outline.of(plan: [Bundle]) -> Outline {
   built
 }
 
-pub spec fn Outline.has_added(self, before: Outline, bundle: Bundle) -> Bool {
-  (every field, value in bundle.writes { @has_write(field, value, bundle.at) })
-    and (every page in before.linked { @linked.has(page) })
-    and every field: Field {
-      @spans.get(field) == match bundle.writes.get(field) {
-        some(value) => some(widened(before.spans.get(field), bundle.at, value is none))
-        none => before.spans.get(field)
-      }
+// Keeps up with a commit that has left these bundles waiting.
+pub fn Outline.follow(edit self, commit: Commit, version: Int, waiting: Schedule) {
+  claim every was: List<Bundle> {
+    if (old self).describes(was) and leaves(commit, version, was, waiting.bundles) {
+      @describes(waiting.bundles)
     }
+  }
+
+  if not commit.only_adds() {
+    self = Outline.of(waiting.list())
+    return
+  }
+
+  own = commit.own_bundle(version)
+  if own.at > commit.made_at { @add(own) }  // Otherwise it has been released already.
+
+  // The other bundles are as they were. Saying so shortens the claim's search.
+  prove every was: List<Bundle> {
+    place = due_by(was, own.at)
+    added = if own.at > commit.made_at { was[..place] + [own] + was[place..] } else { was }
+    if leaves(commit, version, was, waiting.bundles) { identical(waiting.bundles, added) }
+  }
 }
 
-pub proof fn added_is_described(
-  before: Outline,
-  after: Outline,
-  was: [Bundle],
-  place: Int,
-  bundle: Bundle,
-) {
-  require before.describes(was), after.has_added(before, bundle), 0 <= place <= was.size
-
-  spec plan = was[..place] + [bundle] + was[place..]
-  claim after.describes(plan)
+// None of `was` was due, and `rest` is still waiting after the commit.
+spec fn leaves(commit: Commit, version: Int, was: [Bundle], rest: [Bundle]) -> Bool {
+  (every bundle in was { bundle.at > commit.made_at })
+    and schedule.planned(was, commit, version) is some(plan)
+    and identical(rest, plan[due_by(plan, commit.made_at)..])
 }
 
-pub fn Outline.add(edit self, bundle: Bundle) {
+fn Outline.add(edit self, bundle: Bundle) {
   claim every field, value in bundle.writes { @has_write(field, value, bundle.at) }
   claim every page in old @linked { @linked.has(page) }
   claim every field: Field {
