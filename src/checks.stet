@@ -1,15 +1,16 @@
 // Decides whether a commit, or a whole store that has just been replayed, keeps the rules. The
 // order of the checks decides which of several faults a refusal reports.
-import ./forecast { Findings }
+import ./broken_links
 import ./overwrites { Loss }
 import ./replacement { FailedEdit }
+import ./review { Review }
 import ./rules
 import ./schedule { Schedule }
 import ./site { Bundle, Field, Site }
 import ./swaps
 import ./ties { Tie }
 import ./timeline { Timeline }
-import ./transaction { Commit, Refusal, Transaction }
+import ./transaction { Commit, Conflicts, Refusal, Transaction }
 
 // The commit can be carried out, the schedule that it asks for is allowed, and it breaks no tie.
 pub spec fn accepts(state: Timeline, commit: Commit, version: Int) -> Bool {
@@ -117,33 +118,33 @@ fn check_plan(state: Timeline, plan: [Bundle], transaction: Transaction) {
   claim if succeeds { allows(state, plan, transaction) }
   claim if fails Refusal.conflicts(_) { not allows(state, plan, transaction) }
 
-  // `review` needs today's links to hold, and they do.
+  // A review needs today's links to hold, and they do.
   prove rules.links_hold_in(state.present, plan, 0) by {
     prove rules.links_hold_in(state.present, state.waiting.bundles, 0)
   }
 
   confirmations = transaction.confirmations()
-  var findings = forecast.review(state.present, plan)
-  findings.losses += swaps.find(transaction, state.waiting, plan)
+  var review = Review.of(state.present, plan)
+  review.losses += swaps.find(transaction, state.waiting, plan)
 
   // Nobody can confirm an overwrite in advance, before there's a correction to look at.
-  found = Set.of(findings.losses.map(loss => loss.overwrite))
+  found = Set.of(review.losses.map(loss => loss.overwrite))
   if confirmations.first_where(overwrite => not found.has(overwrite)) is some(needless) {
     fail Refusal.nothing_to_confirm(needless)
   }
 
   confirmed_now = Set.of(confirmations)
-  findings.losses.retain(loss => {
+  review.losses.retain(loss => {
     not confirmed_now.has(loss.overwrite) and not state.confirmed.has(loss.overwrite)
   })
 
-  drop_inherited(state, edit findings.losses, transaction)
-  prove if findings.losses.first() is some(loss) { findings.losses.has(loss) }
+  drop_inherited(state, edit review.losses, transaction)
+  prove if review.losses.first() is some(loss) { review.losses.has(loss) }
 
-  if not findings.breaks_link and findings.losses.is_empty() { return }
-  var conflicts = Findings { losses: swaps.merge(findings.losses, plan) }
-  if findings.breaks_link {
-    conflicts.broken_links = forecast.list_broken_links(state.released, state.present, plan)
+  if not review.breaks_link and review.losses.is_empty() { return }
+  var conflicts = Conflicts { losses: swaps.merge(review.losses, plan) }
+  if review.breaks_link {
+    conflicts.broken_links = broken_links.list(state.released, state.present, plan)
   }
 
   fail Refusal.conflicts(conflicts)
@@ -163,7 +164,7 @@ fn drop_inherited(state: Timeline, edit losses: List<Loss>, transaction: Transac
   }
 
   if losses.all(loss => loss.kind is not :indirect) { return }
-  existing = Set.of(forecast.review(state.present, state.waiting.list()).losses)
+  existing = Set.of(Review.of(state.present, state.waiting.list()).losses)
   moved = Set.of(transaction.moved())
   losses.retain(
     loss => loss.kind is not :indirect or not existing.has(loss) or moved.has(loss.overwrite.bundle)
@@ -187,10 +188,10 @@ pub fn is_safe(restored: Timeline, plan: [Bundle]) -> Bool {
       == rules.is_broken(restored.present, plan, 0, link)
   }
 
-  findings = forecast.review(restored.present, plan)
-  not forecast.has_broken_link(restored.present)
-    and not findings.breaks_link
-    and findings.losses.all(
+  review = Review.of(restored.present, plan)
+  not broken_links.any_in(restored.present)
+    and not review.breaks_link
+    and review.losses.all(
       loss => loss.kind is not :direct or restored.confirmed.has(loss.overwrite)
     )
 }

@@ -34,8 +34,8 @@ fn draw_transaction(edit rng: random.Rng, current: Engine, name: Str) -> Transac
 }
 
 fn commit_confirming_all(edit current: Engine, take asked: Transaction) {
-  _ = current.commit(asked) catch Refusal.conflicts(findings) {
-    asked.steps += findings.losses.map(loss => Step.confirm(loss.overwrite))
+  _ = current.commit(asked) catch Refusal.conflicts(conflicts) {
+    asked.steps += conflicts.losses.map(loss => Step.confirm(loss.overwrite))
     current.commit(asked)
   }
 }

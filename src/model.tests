@@ -416,8 +416,8 @@ fn commit_and_compare(edit real: Engine, asked: Transaction, expected: Predictio
       expect broken.map(tie => (tie.carrier, tie.source, tie.page)) == ties
     }
 
-    if refusal is :conflicts(findings) {
-      expect findings.losses.map(loss => loss.overwrite) == overwrites
+    if refusal is :conflicts(conflicts) {
+      expect conflicts.losses.map(loss => loss.overwrite) == overwrites
     }
   }
 

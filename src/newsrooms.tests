@@ -32,8 +32,8 @@ pub fn Newsroom.read_at(edit self, clock: Int, page: Str) -> Text? {
 // Returns the confirmations that the transaction is missing.
 pub fn Newsroom.asks(self, transaction: Transaction) -> List<Step> {
   var engine = @open()
-  _ = engine.commit(transaction) catch Refusal.conflicts(findings) {
-    return findings.losses.map(loss => Step.confirm(loss.overwrite))
+  _ = engine.commit(transaction) catch Refusal.conflicts(conflicts) {
+    return conflicts.losses.map(loss => Step.confirm(loss.overwrite))
   }
 
   []

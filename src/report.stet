@@ -1,8 +1,8 @@
 // The words that the command prints. Each function returns whole lines.
 import time
 import ./amendment { Amendment }
+import ./broken_links { BrokenLink }
 import ./engine { Outcome }
-import ./forecast { BrokenLink }
 import ./overwrites { Loss, Overwrite }
 import ./site { Bundle, Field, Page }
 import ./ties { Tie }
@@ -55,8 +55,8 @@ pub fn refusal(name: Str, reason: Refusal) -> Lines {
     :nothing_to_confirm(asked) => [
       "nothing to confirm: {asked.bundle} wouldn't overwrite {correction(asked)} on {asked.field}",
     ]
-    :conflicts(findings) =>
-      findings.broken_links.map(broken_link) + findings.losses.flat_map(overwrite)
+    :conflicts(conflicts) =>
+      conflicts.broken_links.map(broken_link) + conflicts.losses.flat_map(overwrite)
   }
 
   ["{name}: refused"] + details.map(line => "  {line}")

@@ -1,7 +1,7 @@
 // What an editor asks for, and the reasons why it may be refused.
 import ./amendment { Amendment }
-import ./forecast { Findings }
-import ./overwrites { Overwrite }
+import ./broken_links { BrokenLink }
+import ./overwrites { Loss, Overwrite }
 import ./replacement { Replacement }
 import ./site { Bundle, Field, Writes }
 import ./ties { Tie }
@@ -150,6 +150,8 @@ pub fn Commit.only_adds(self) -> Bool {
   steps.is_empty() and not writes.is_empty() and when.moment(@made_at) >= @made_at
 }
 
+pub data Conflicts { broken_links: List<BrokenLink> = [], losses: List<Loss> = [] }
+
 pub type Refusal =
   | name_taken
   | time_has_passed(Moment)
@@ -162,4 +164,4 @@ pub type Refusal =
   | not_once_in_page(page: Field, phrase: Text, count: Int)
   | tied(List<Tie>)
   | nothing_to_confirm(Overwrite)
-  | conflicts(Findings)
+  | conflicts(Conflicts)

@@ -1,4 +1,8 @@
+import ./broken_links { BrokenLink }
+import ./overwrites { Overwrite }
 import ./samples { bundle, link, second, site_of, unlink, withdraw, write }
+import ./site { Host, Origin }
+import ./transaction { Conflicts }
 
 fn released() -> List<Bundle> {
   [
@@ -7,38 +11,38 @@ fn released() -> List<Bundle> {
   ]
 }
 
-fn findings_in(plan: [Bundle]) -> Findings {
+fn conflicts_in(plan: [Bundle]) -> Conflicts {
   present = site_of(released())
-  Review { breaks_link, losses } = review(present, plan)
-  broken_links = list_broken_links(released(), present, plan)
-  expect breaks_link == not broken_links.is_empty()
-  Findings { broken_links, losses }
+  Review { breaks_link, losses } = Review.of(present, plan)
+  listed = broken_links.list(released(), present, plan)
+  expect breaks_link == not listed.is_empty()
+  Conflicts { broken_links: listed, losses }
 }
 
-fn broken_lead(at: Int, target: Str) -> Findings {
+fn broken_lead(at: Int, target: Str) -> Conflicts {
   lead = Field { page: "front", slot: "lead" }
-  Findings { broken_links: [BrokenLink { at: second(at), link: lead, target }] }
+  Conflicts { broken_links: [BrokenLink { at: second(at), link: lead, target }] }
 }
 
-fn storm_overwritten(bundle_name: Str, correction: Str) -> Findings {
+fn storm_overwritten(bundle_name: Str, correction: Str) -> Conflicts {
   field = Field { page: "storm" }
   overwrite = Overwrite { bundle: bundle_name, correction, field }
-  Findings { losses: [Loss { overwrite, kind: :direct }] }
+  Conflicts { losses: [Loss { overwrite, kind: :direct }] }
 }
 
 test "a link is broken even if its story follows a second later" {
   plan = [bundle(6, 10, [link("front", "lead", "vote")]), bundle(7, 11, [write("vote", "Yes")])]
-  expect findings_in(plan) == broken_lead(10, "vote")
+  expect conflicts_in(plan) == broken_lead(10, "vote")
 }
 
 test "bundles with the same time are judged together" {
   plan = [bundle(6, 10, [link("front", "lead", "vote")]), bundle(7, 10, [write("vote", "Yes")])]
-  expect findings_in(plan) == Findings {}
+  expect conflicts_in(plan) == Conflicts {}
 }
 
 test "a withdrawal breaks a link that's there today, unless it removes that too" {
-  expect findings_in([bundle(6, 10, [withdraw("storm")])]) == broken_lead(10, "storm")
-  expect findings_in([bundle(6, 10, [withdraw("storm"), unlink("front", "lead")])]) == Findings {}
+  expect conflicts_in([bundle(6, 10, [withdraw("storm")])]) == broken_lead(10, "storm")
+  expect conflicts_in([bundle(6, 10, [withdraw("storm"), unlink("front", "lead")])]) == Conflicts {}
 }
 
 test "a withdrawal breaks a link that's only scheduled" {
@@ -46,7 +50,7 @@ test "a withdrawal breaks a link that's only scheduled" {
     bundle(6, 10, [write("vote", "Yes"), link("front", "lead", "vote")]),
     bundle(7, 20, [withdraw("vote")]),
   ]
-  expect findings_in(plan) == broken_lead(20, "vote")
+  expect conflicts_in(plan) == broken_lead(20, "vote")
 }
 
 test "a withdrawn page's links are checked again when it comes back" {
@@ -54,7 +58,7 @@ test "a withdrawn page's links are checked again when it comes back" {
     bundle(6, 10, [withdraw("front"), withdraw("storm")]),
     bundle(7, 20, [write("front", "Back")]),
   ]
-  expect findings_in(plan) == broken_lead(20, "storm")
+  expect conflicts_in(plan) == broken_lead(20, "storm")
 }
 
 test "a link is still watched after both of its ends have come and gone" {
@@ -65,39 +69,39 @@ test "a link is still watched after both of its ends have come and gone" {
     bundle(9, 40, [write("front", "Back")]),
     bundle(10, 50, [withdraw("storm")]),
   ]
-  expect findings_in(plan) == broken_lead(50, "storm")
+  expect conflicts_in(plan) == broken_lead(50, "storm")
 }
 
 test "only a bundle that was made before a correction overwrites it" {
-  expect findings_in([bundle(2, 10, [write("storm", "Over")])]) == storm_overwritten("v2", "v5")
-  expect findings_in([bundle(2, 10, [write("front", "Tomorrow")])]) == Findings {}
-  expect findings_in([bundle(6, 10, [write("storm", "Over")])]) == Findings {}
+  expect conflicts_in([bundle(2, 10, [write("storm", "Over")])]) == storm_overwritten("v2", "v5")
+  expect conflicts_in([bundle(2, 10, [write("front", "Tomorrow")])]) == Conflicts {}
+  expect conflicts_in([bundle(6, 10, [write("storm", "Over")])]) == Conflicts {}
 }
 
 test "a correction that's itself scheduled is protected" {
   plan = [bundle(7, 10, [write("storm", "Four")]), bundle(6, 20, [write("storm", "Over")])]
-  expect findings_in(plan) == storm_overwritten("v6", "v7")
+  expect conflicts_in(plan) == storm_overwritten("v6", "v7")
 }
 
 test "a bundle that repeats a correction doesn't hide it from the next" {
   plan = [bundle(2, 10, [write("storm", "Three")]), bundle(3, 20, [write("storm", "Over")])]
-  expect findings_in(plan) == storm_overwritten("v3", "v5")
+  expect conflicts_in(plan) == storm_overwritten("v3", "v5")
 }
 
 // The bundle's text for the storm is an amendment, which version 9 made.
 fn amended_by_v9(version: Int, at: Int, take others: List<samples.Write> = []) -> Bundle {
   made = bundle(version, at, [write("storm", "Amended in v{version}")] + others)
-  origin = site.Origin {
+  origin = Origin {
     transaction: "v9",
     version: 9,
-    host: Frozen.of(site.Host { name: made.name, version }),
+    host: Frozen.of(Host { name: made.name, version }),
   }
 
   Bundle { ..made, amended: Frozen.of(Map.of_pairs([(Field { page: "storm" }, origin)])) }
 }
 
 fn overwrites_in(plan: [Bundle]) -> List<Text> {
-  findings_in(plan).losses.map(loss => {
+  conflicts_in(plan).losses.map(loss => {
     Overwrite { bundle: name, correction, host, .. } = loss.overwrite
     "{name} over {correction} in {host else "itself"}"
   })
