@@ -1,22 +1,49 @@
 // A change to one of a waiting bundle's edits.
-import ./phrases { count_occurrences, is_replaced, replace_once }
+import ./replacement { Replacement, replaced }
 import ./site { Bundle, Field, Host, Origin }
 import ./transaction { Refusal }
 
 // Setting none makes the edit a withdrawal or an unlink, where `drop` leaves no edit at all.
-pub type Change = set(value: Text?) | replace(phrase: Text, replacement: Text) | drop
+pub type Change = set(value: Text?) | replace(Replacement) | drop
+
+// The journal has an amendment's two phrases side by side, so a Change is saved as this.
+pub type SavedChange = set(value: Text?) | replace(phrase: Text, new_phrase: Text) | drop
+
+pub Change is StandIn {
+  is_lossless = true
+
+  fn stand_in(self) -> SavedChange {
+    match self {
+      :set(value) => :set(value)
+      :replace(asked) => :replace(asked.phrase, asked.new_phrase)
+      :drop => :drop
+    }
+  }
+
+  fn from_stand_in(take saved: SavedChange) -> Change? {
+    match take saved {
+      :set(value) => Change.set(value)
+      :replace(phrase, new_phrase) => Change.replace(Replacement { phrase, new_phrase })
+      :drop => Change.drop
+    }
+  }
+}
+
+claim every change: Change { Change.from_stand_in(change.stand_in()) == change }
 
 pub data Amendment { bundle: Text, field: Field, change: Change }
 
-fn Amendment.replaced(self, bundle: Bundle, phrase: Text, replacement: Text) -> Text {
+fn Amendment.replace_in(self, bundle: Bundle, replacement: Replacement) -> Text {
   claim if succeeds {
-    bundle.writes.get(@field) is some(some(text)) and is_replaced(text, result, phrase, replacement)
+    bundle.writes.get(@field) is some(some(text))
+      and replaced(text, replacement) == some(result.bytes)
   }
 
+  phrase = replacement.phrase
   some(some(text)) =
     bundle.writes.get(@field) else fail Refusal.not_once(@bundle, @field, phrase, 0)
-  replace_once(text, phrase, replacement)
-    else fail Refusal.not_once(@bundle, @field, phrase, count_occurrences(text, phrase))
+  replacement.apply(text)
+    else fail Refusal.not_once(@bundle, @field, phrase, replacement.count_in(text))
 }
 
 // The field has the same edit, or lack of one, and is no newer than it was.
@@ -39,7 +66,7 @@ pub spec fn shows_change(
     and origin.host == Frozen.of(Host { name: bundle.name, version: bundle.version })
     and match change {
       :set(value) => bundle.writes.get(field) == some(value)
-      :replace(_, _) => bundle.writes.get(field) is some(some(_))
+      :replace(_) => bundle.writes.get(field) is some(some(_))
       :drop => not bundle.writes.has(field)
     }
 }
@@ -61,16 +88,16 @@ pub fn Amendment.apply(self, edit bundle: Bundle, name: Text, version: Int) {
     identical(bundle, old bundle)
   }
 
-  claim if succeeds and @change is :replace(phrase, replacement) {
+  claim if succeeds and @change is :replace(replacement) {
     (old bundle).writes.get(@field) is some(some(before))
       and bundle.writes.get(@field) is some(some(after))
-      and is_replaced(before, after, phrase, replacement)
+      and replaced(before, replacement) == some(after.bytes)
   }
 
   match @change {
     :set(value) => bundle.writes.edit_value(writes => writes.set(@field, value))
-    :replace(phrase, replacement) => {
-      text = @replaced(bundle, phrase, replacement)
+    :replace(replacement) => {
+      text = @replace_in(bundle, replacement)
       bundle.writes.edit_value(writes => writes.set(@field, text))
     }
     :drop => {

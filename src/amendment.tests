@@ -4,14 +4,11 @@ import ./samples {
 }
 import ./transaction { Step }
 
-fn replace_in(edit_of_storm: samples.Write, phrase: Str, replacement: Str = "X") -> Text? {
+fn replace_in(edit_of_storm: samples.Write, phrase: Str, new_phrase: Str = "X") -> Text? {
   field = Field { page: "storm" }
   var morning = bundle(2, 10, [edit_of_storm])
-  Amendment { bundle: "v2", field, change: :replace(phrase, replacement) }.apply(
-    edit morning,
-    "fix",
-    3,
-  )
+  change = Change.replace(Replacement { phrase, new_phrase })
+  Amendment { bundle: "v2", field, change }.apply(edit morning, "fix", 3)
   morning.writes[field]
 }
 

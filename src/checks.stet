@@ -2,7 +2,7 @@
 // order of the checks decides which of several faults a refusal reports.
 import ./broken_links
 import ./overwrites { Loss }
-import ./replacement { FailedEdit }
+import ./resolution { FailedEdit }
 import ./review { Review }
 import ./rules
 import ./schedule { Schedule }

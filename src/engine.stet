@@ -3,7 +3,7 @@
 import ./checks { rules_hold }
 import ./outline { Outline }
 import ./overwrites { Loss, Overwrite }
-import ./replacement { FailedEdit }
+import ./resolution { FailedEdit }
 import ./rules
 import ./schedule { follows_commit, is_in_order }
 import ./site { Bundle, Field }
@@ -205,7 +205,7 @@ spec fn Engine.makes(self, asked: Transaction, made: Commit) -> Bool {
     and made.transaction.fills_in(asked)
     and if not asked.replacements.is_empty() {
       rearranged is some(plan)
-        and replacement.is_resolved(
+        and resolution.is_resolved(
           made.transaction,
           @timeline.present,
           plan,
@@ -227,12 +227,12 @@ fn Engine.resolve(self, edit transaction: Transaction, version: Int) -> FailedEd
   present = @timeline.present
   at = transaction.when.moment(@now)
   if transaction.steps.is_empty() {
-    return replacement.resolve(edit transaction, present, @timeline.waiting, @outline, at)
+    return resolution.resolve(edit transaction, present, @timeline.waiting, @outline, at)
   }
 
   var plan = copy @timeline.waiting
   plan.apply(Commit { made_at: @now, transaction: transaction.only_steps() }, version)
-  replacement.resolve(edit transaction, present, plan, Outline.of(plan.list()), at)
+  resolution.resolve(edit transaction, present, plan, Outline.of(plan.list()), at)
 }
 
 // This is the shortcut: the outline settles most new bundles, which then need no full check.

@@ -5,6 +5,7 @@ import ./amendment { Amendment, Change }
 import ./engine { Engine }
 import ./overwrites { Overwrite }
 import ./preview
+import ./replacement { Replacement }
 import ./samples { at_second, edits, second }
 import ./site { Bundle, Field, Link, Page }
 import ./timeline { Event }
@@ -115,10 +116,10 @@ fn Model.move(edit self, name: Str, time: Int?, now: Int) -> Bool {
   later >= now
 }
 
-fn reworded(text: Str, phrase: Str, replacement: Str) -> Text? {
+fn reworded(text: Str, phrase: Str, new_phrase: Str) -> Text? {
   starts = List.filled_by(text.size, at => at).filter(at => text[at..].starts_with(phrase))
   [start] = starts else return none
-  "{text[..start]}{replacement}{text[start + phrase.size..]}"
+  "{text[..start]}{new_phrase}{text[start + phrase.size..]}"
 }
 
 fn Model.amend(edit self, asked: Amendment, made: Int) -> Bool {
@@ -131,10 +132,10 @@ fn Model.amend(edit self, asked: Amendment, made: Int) -> Bool {
       _ = entry.writes.remove(index)
       return true
     }
-    :replace(phrase, replacement) => {
+    :replace(line) => {
       index = place else return false
       text = entry.writes[index].value else return false
-      reworded(text, phrase, replacement) else return false
+      reworded(text, line.phrase, line.new_phrase) else return false
     }
   }
 
@@ -144,7 +145,7 @@ fn Model.amend(edit self, asked: Amendment, made: Int) -> Bool {
     maker: "t{made}",
     host: entry.name,
     age: (made, entry.made),
-    made_on: if asked.change is :replace(_, _) and place is some(at) {
+    made_on: if asked.change is :replace(_) and place is some(at) {
       entry.writes[at].made_on
     } else {
       none
@@ -196,7 +197,7 @@ fn Model.broken_ties(self, waiting: [Entry], amendments: [Amendment]) -> List<Br
       if not [source, entry.name].all(name => waiting.any(other => other.name == name)) { continue }
       is_in_time = @entries.any(other => other.name == source and other.time <= entry.time)
       is_rewritten = amendments.any(asked => {
-        asked.bundle == source and asked.field == write.field and asked.change is not :replace(_, _)
+        asked.bundle == source and asked.field == write.field and asked.change is not :replace(_)
       })
 
       if is_rewritten or not is_in_time { broken.push((entry.name, source, write.field)) }
@@ -316,8 +317,10 @@ fn draw_amendment(edit rng: random.Rng, entry: Entry) -> Amendment {
 
   field = entry.writes[rng.below(entry.writes.size)].field
   change: Change = match rng.below(4) {
-    0 | 1 if field.slot is none => :replace("{rng.below(3)}", "{rng.below(3)}")
-    2 if field.slot is none => :replace(["t", "x", "xx"][rng.below(3)], "xxx")
+    0 | 1 if field.slot is none =>
+      :replace(Replacement { phrase: "{rng.below(3)}", new_phrase: "{rng.below(3)}" })
+    2 if field.slot is none =>
+      :replace(Replacement { phrase: ["t", "x", "xx"][rng.below(3)], new_phrase: "xxx" })
     else => :drop
   }
 

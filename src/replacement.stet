@@ -1,83 +1,39 @@
-// A `replace` as one of a transaction's own edits. It's made once, when the transaction is
-// committed, and from then on it's a write of the resulting text.
-import ./outline { Outline, value_in }
-import ./phrases { count_occurrences, replace_once, replaced }
-import ./schedule { Schedule, due_by }
-import ./site { Bundle, Field, Site }
-import ./transaction { Refusal, Transaction }
+// The `OLD => NEW` of a `replace`, whether that's an amendment or a transaction's own edit.
 
 pub data Replacement { phrase: Text, new_phrase: Text }
 
-// Each one is made on the text that those before it leave.
-spec fn after_replacements(text: [u8], replacements: [Replacement]) -> [u8]? {
-  last = replacements.last() else return text
-  before = try after_replacements(text, replacements[..replacements.size - 1])
-  replaced(before, last.phrase, last.new_phrase)
+spec fn occurs_only_at(text: [u8], phrase: [u8], at: Int) -> Bool {
+  appears_at(text, phrase, at)
+    and every other in 0..=text.size { other == at or not appears_at(text, phrase, other) }
 }
 
-spec fn gives(before: Text?, replacements: [Replacement], after: Text?) -> Bool {
-  before is some(first)
-    and after is some(last)
-    and after_replacements(first, replacements) == some(last.bytes)
+// The text with its one occurrence of the phrase replaced, or none if it hasn't just one.
+pub spec fn replaced(text: [u8], replacement: Replacement) -> [u8]? {
+  Replacement { phrase, new_phrase } = replacement
+  at = try range_list(0, text.size + 1).find_where(start => occurs_only_at(text, phrase, start))
+  text[..at] + new_phrase.bytes + text[at + phrase.size..]
 }
 
-fn replace_each(page: Field, before: Text?, replacements: [Replacement]) -> Text {
-  claim if succeeds { gives(before, replacements, result) }
-  claim if before is none { fails Refusal.missing(_) }
-  claim if before is some(text) {
-    if after_replacements(text, replacements) is none {
-      fails Refusal.not_once_in_page(_, _, _)
-    } else {
-      succeeds
-    }
+// Returns none unless the phrase's first occurrence is also its last.
+pub fn Replacement.apply(self, text: Str) -> Text? {
+  claim (result is not none) == any at in 0..=text.size { occurs_only_at(text, @phrase, at) }
+  claim match replaced(text, self) {
+    some(wanted) => result is some(after) and after.bytes == wanted
+    none => result is none
   }
 
-  var text = before else fail Refusal.missing(page)
-  for count, replacement in replacements {
-    invariant gives(before, replacements[..count], text)
-
-    Replacement { phrase, new_phrase } = replacement
-    text = replace_once(text, phrase, new_phrase)
-      else fail Refusal.not_once_in_page(page, phrase, count_occurrences(text, phrase))
-  }
-
-  text
+  (before, some(after)) = text.cut_text(@phrase) else return none
+  if text.cut_last_text(@phrase).0.size != before.size { return none }
+  "{before}{@new_phrase}{after}"
 }
 
-pub data FailedEdit { field: Field, refusal: Refusal } where refusal is not :conflicts(_)
-
-// Each replaced page is published in the plan at that moment, and the transaction writes what its
-// replacements make of that text.
-pub spec fn is_resolved(made: Transaction, present: Site, plan: [Bundle], at: Moment) -> Bool {
-  every field, replacements in made.replacements {
-    made.writes.get(field) is some(text)
-      and gives(value_in(present, plan, due_by(plan, at), field), replacements, text)
-  }
-}
-
-// Gives each replaced page its resulting text, and returns the first edit that fails. Another fault
-// may have to be reported before that one, so a page whose edit fails is left as it was.
-pub fn resolve(
-  edit transaction: Transaction,
-  present: Site,
-  plan: Schedule,
-  summary: Outline,
-  at: Moment,
-) -> FailedEdit? {
-  proved require summary.describes(plan.bundles)
-  claim transaction.fills_in(old transaction)
-  claim if result is none { is_resolved(transaction, present, plan.bundles, at) }
-
-  var failed: FailedEdit? = none
-  for field, replacements in transaction.replacements {
-    before = summary.value_at(present, plan, field, at)
-    text = some(replace_each(field, before, replacements)) catch refusal {
-      if failed is none { failed = FailedEdit { field, refusal } }
-      before
-    }
-
-    transaction.writes.edit_value(writes => writes.set(field, text))
+// Counts the phrase's occurrences, including those that overlap.
+pub fn Replacement.count_in(self, text: [u8]) -> Int {
+  phrase = @phrase.bytes
+  var count = 0
+  for at in 0..text.size {
+    if text[at..].starts_with(phrase) { count += 1 }
   }
 
-  failed
+  count
 }

@@ -4,6 +4,7 @@ import ./amendment { Amendment }
 import ./broken_links { BrokenLink }
 import ./engine { Outcome }
 import ./overwrites { Loss, Overwrite }
+import ./replacement { Replacement }
 import ./site { Bundle, Field, Page }
 import ./ties { Tie }
 import ./timeline { Timeline }
@@ -143,7 +144,7 @@ fn own_edit_lines(made: Transaction) -> Lines {
   made.writes
     .map((field, value) => {
       replacements = made.replacements.get(field) else return edit_lines(field, value)
-      replacements.map(asked => "  replace {field} {asked.phrase} => {asked.new_phrase}")
+      replacements.map(asked => replace_line(field, asked))
     })
     .join([])
 }
@@ -161,9 +162,13 @@ fn amendment_lines(made: Amendment) -> Lines {
   start = "  amend {made.bundle} "
   match made.change {
     :set(value) => edit_lines(made.field, value, start)
-    :replace(phrase, replacement) => ["{start}replace {made.field} {phrase} => {replacement}"]
+    :replace(asked) => [replace_line(made.field, asked, start)]
     :drop => ["{start}drop {made.field}"]
   }
+}
+
+fn replace_line(field: Field, asked: Replacement, start: Str = "  ") -> Text {
+  "{start}replace {field} {asked.phrase} => {asked.new_phrase}"
 }
 
 // These are a script's lines, so that an editor can copy a bundle in order to replace it.

@@ -54,8 +54,12 @@ pub fn drop(name: Str, page: Str, slot: Text? = none) -> Step {
   :amend(Amendment { bundle: name, field: Field { page, slot }, change: :drop })
 }
 
-pub fn reword(name: Str, page: Str, phrase: Str, replacement: Str) -> Step {
-  :amend(Amendment { bundle: name, field: Field { page }, change: :replace(phrase, replacement) })
+pub fn reword(name: Str, page: Str, phrase: Str, new_phrase: Str) -> Step {
+  :amend(Amendment {
+    bundle: name,
+    field: Field { page },
+    change: :replace(Replacement { phrase, new_phrase }),
+  })
 }
 
 // Adds a `replace` line to the end of the transaction.

@@ -100,9 +100,9 @@ fn parse_edit(verb: Verb, words: [Str], line: Str) -> (Field, Text?) {
 fn parse_replace(words: [Str], line: Str) -> (Field, Replacement) {
   page = parse_page(words[1])
   rest = after_words(line, words[..2])
-  (phrase, some(replacement)) = rest.cut_text(" => ") else fail Mistake.bad_replace
-  if phrase.trim().is_empty() or replacement.trim().is_empty() { fail Mistake.bad_replace }
-  (page, Replacement { phrase: phrase.trim(), new_phrase: replacement.trim() })
+  (phrase, some(new_phrase)) = rest.cut_text(" => ") else fail Mistake.bad_replace
+  if phrase.trim().is_empty() or new_phrase.trim().is_empty() { fail Mistake.bad_replace }
+  (page, Replacement { phrase: phrase.trim(), new_phrase: new_phrase.trim() })
 }
 
 // Reads what follows `amend BUNDLE`.
@@ -110,7 +110,7 @@ fn parse_change(words: [Str], line: Str) -> (Field, Change) {
   match words {
     ["replace", _, ..] => {
       (page, asked) = parse_replace(words, line)
-      (page, :replace(asked.phrase, asked.new_phrase))
+      (page, :replace(asked))
     }
     ["drop", name] => (parse_field(name), :drop)
     else => {

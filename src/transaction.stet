@@ -121,7 +121,7 @@ pub spec fn Transaction.has_rewrite(self, bundle: Text, field: Field) -> Bool {
     step is :amend(made)
       and made.bundle == bundle
       and made.field == field
-      and made.change is not :replace(_, _)
+      and made.change is not :replace(_)
   }
 }
 
@@ -132,7 +132,7 @@ pub fn Transaction.rewrites(self) -> List<(Text, Field)> {
 
   @steps.filter_map(step => {
     :amend(made) = step else return none
-    if made.change is :replace(_, _) { none } else { some((made.bundle, made.field)) }
+    if made.change is :replace(_) { none } else { some((made.bundle, made.field)) }
   })
 }
 
