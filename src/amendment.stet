@@ -41,9 +41,9 @@ fn Amendment.replace_in(self, bundle: Bundle, replacement: Replacement) -> Text 
 
   phrase = replacement.phrase
   some(some(text)) =
-    bundle.writes.get(@field) else fail Refusal.not_once(@bundle, @field, phrase, 0)
+    bundle.writes.get(@field) else fail Refusal.amended_phrase_not_once(@bundle, @field, phrase, 0)
   replacement.apply(text)
-    else fail Refusal.not_once(@bundle, @field, phrase, replacement.count_in(text))
+    else fail Refusal.amended_phrase_not_once(@bundle, @field, phrase, replacement.count_in(text))
 }
 
 // The field has the same edit, or lack of one, and is no newer than it was.

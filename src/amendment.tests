@@ -25,7 +25,7 @@ test "a replace is refused unless its text occurs once, counting overlaps" {
     (write("vote", "Two"), "Two", 0),
     (withdraw("storm"), "Two", 0),
   ] {
-    expect replace_in(found, phrase) fails Refusal.not_once("v2", _, _, reported)
+    expect replace_in(found, phrase) fails Refusal.amended_phrase_not_once("v2", _, _, reported)
       and reported == count
   }
 }

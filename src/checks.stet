@@ -31,7 +31,7 @@ pub fn check_commit(state: Timeline, commit: Commit, version: Int, failed: Faile
     none => fails Refusal.time_has_passed(_)
       or fails Refusal.not_waiting(_)
       or fails Refusal.no_edit(_, _)
-      or fails Refusal.not_once(_, _, _, _)
+      or fails Refusal.amended_phrase_not_once(_, _, _, _)
   }
 
   claim if succeeds or fails Refusal.conflicts(_) { failed is none }

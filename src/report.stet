@@ -42,14 +42,14 @@ pub fn refusal(name: Str, reason: Refusal) -> Lines {
     :time_has_passed(moment) => ["{stamp(moment)} has already passed"]
     :not_waiting(bundle) => ["no bundle named {bundle} is waiting"]
     :no_edit(bundle, field) => ["{bundle} has no edit of {field}"]
-    :not_once(bundle, field, phrase, count) => [
+    :amended_phrase_not_once(bundle, field, phrase, count) => [
       "\"{phrase}\" occurs {count} times in {bundle}'s {field}",
     ]
     :nothing_to_amend(bundle, field) => ["nothing to amend: {field} would be unchanged in {bundle}"]
     :emptied(bundle) => ["{bundle} would be empty, so cancel it instead"]
     :missing(field) if field.slot is none => ["{field} isn't published at that time"]
     :missing(field) => ["there's no link {field} at that time"]
-    :not_once_in_page(field, phrase, count) => [
+    :own_phrase_not_once(field, phrase, count) => [
       "\"{phrase}\" occurs {count} times in {field} at that time",
     ]
     :tied(broken) => broken.map(broken_tie)

@@ -24,7 +24,7 @@ fn replace_each(page: Field, before: Text?, replacements: [Replacement]) -> Text
   claim if before is none { fails Refusal.missing(_) }
   claim if before is some(text) {
     if after_replacements(text, replacements) is none {
-      fails Refusal.not_once_in_page(_, _, _)
+      fails Refusal.own_phrase_not_once(_, _, _)
     } else {
       succeeds
     }
@@ -35,7 +35,7 @@ fn replace_each(page: Field, before: Text?, replacements: [Replacement]) -> Text
     invariant gives(before, replacements[..count], text)
 
     text = replacement.apply(text)
-      else fail Refusal.not_once_in_page(page, replacement.phrase, replacement.count_in(text))
+      else fail Refusal.own_phrase_not_once(page, replacement.phrase, replacement.count_in(text))
   }
 
   text

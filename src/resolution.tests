@@ -28,14 +28,14 @@ test "a replace is made on the text at its time, after its transaction's steps" 
 
 test "a replace needs its page and one occurrence at its time, and a refusal changes nothing" {
   var engine = newsroom().open()
-  expect engine.commit(replace_in_storm(10, "Two")) fails Refusal.not_once_in_page(_, "Two", 0)
+  expect engine.commit(replace_in_storm(10, "Two")) fails Refusal.own_phrase_not_once(_, "Two", 0)
   early = with_replace(edits("x", at_second(9), []), "vote", "Yes", "No")
   expect engine.commit(early) fails Refusal.missing(Field { page: "vote", .. })
   pulled = replace_in_storm(10, "Two", [amend("morning", withdraw("storm"))])
   expect engine.commit(pulled) fails Refusal.missing(Field { page: "storm", .. })
   banana = with_replace(replace_in_storm(10, "v"), "storm", "X", "banana")
   twice = with_replace(banana, "storm", "ana", "Y")
-  expect engine.commit(twice) fails Refusal.not_once_in_page(_, "ana", 2)
+  expect engine.commit(twice) fails Refusal.own_phrase_not_once(_, "ana", 2)
   expect engine.unsaved.is_empty()
   expect_same(engine.timeline, newsroom().open().timeline)
 }
@@ -73,11 +73,11 @@ test "a replace that fails neither withdraws its page nor publishes it" {
   var room = newsroom()
   links = edits("x", at_second(10), [link("storm", "a", "vote"), link("vote", "b", "storm")])
   both = with_replace(with_replace(links, "storm", "Two", "X"), "vote", each("Yes", "No"), "X")
-  expect room.commit(both) fails Refusal.not_once_in_page(_, "Two", 0)
+  expect room.commit(both) fails Refusal.own_phrase_not_once(_, "Two", 0)
 
   stray = with_replace(edits("x", :now, [link("sport", "a", "storm")]), "storm", "Over", "X")
   expect room.commit(with_replace(stray, "sport", "Won", "X")) fails Refusal.missing(_)
 
   steps: List<Step> = [drop("morning", "storm"), amend("morning", link("storm", "a", "vote"))]
-  expect room.commit(replace_in_storm(0, "Over", steps)) fails Refusal.not_once_in_page(_, _, 0)
+  expect room.commit(replace_in_storm(0, "Over", steps)) fails Refusal.own_phrase_not_once(_, _, 0)
 }

@@ -3,7 +3,7 @@ import ./amendment { Amendment }
 import ./replacement { Replacement }
 import ./site { Bundle, Field, Site }
 import ./timeline { Timeline }
-import ./transaction { Step, Transaction, When }
+import ./transaction { Step, Transaction, When, unresolved_text }
 
 pub type Write = (Field, Text?)
 
@@ -69,7 +69,7 @@ pub fn with_replace(
   phrase: Str,
   new_phrase: Str,
 ) -> Transaction {
-  made.writes.edit_value(writes => writes.set(Field { page }, none))
+  made.writes.edit_value(writes => writes.set(Field { page }, unresolved_text))
   made.replacements.get_or_insert(Field { page }, []).push(Replacement { phrase, new_phrase })
   made
 }

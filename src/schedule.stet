@@ -460,7 +460,7 @@ fn Schedule.take_step(edit self, step: Step, commit: Commit, version: Int) {
     none => fails Refusal.time_has_passed(_)
       or fails Refusal.not_waiting(_)
       or fails Refusal.no_edit(_, _)
-      or fails Refusal.not_once(_, _, _, _)
+      or fails Refusal.amended_phrase_not_once(_, _, _, _)
   }
 
   claim if succeeds and step is :cancel(name) { has_name(old @bundles, name) }
@@ -499,7 +499,7 @@ pub fn Schedule.apply(edit self, commit: Commit, version: Int) {
     none => fails Refusal.time_has_passed(_)
       or fails Refusal.not_waiting(_)
       or fails Refusal.no_edit(_, _)
-      or fails Refusal.not_once(_, _, _, _)
+      or fails Refusal.amended_phrase_not_once(_, _, _, _)
   }
 
   // Nothing is given a time in the past.
@@ -559,7 +559,7 @@ pub fn Schedule.plan_for(self, commit: Commit, version: Int) -> List<Bundle> {
     none => fails Refusal.time_has_passed(_)
       or fails Refusal.not_waiting(_)
       or fails Refusal.no_edit(_, _)
-      or fails Refusal.not_once(_, _, _, _)
+      or fails Refusal.amended_phrase_not_once(_, _, _, _)
   }
 
   // Only steps need a copy of the schedule, which costs twice as much as its list.

@@ -4,7 +4,7 @@ import ./amendment { Amendment, Change }
 import ./overwrites { Overwrite }
 import ./replacement { Replacement }
 import ./site { Field, Writes }
-import ./transaction { Step, Transaction, When }
+import ./transaction { Step, Transaction, When, unresolved_text }
 
 pub table Mistake | message: Str {
   unknown_verb    | "expected begin, write, |, replace, withdraw, link, unlink, amend, cancel, move, confirm or commit"
@@ -161,7 +161,7 @@ fn Draft.add(edit self, verb: Verb, words: [Str], line: Str) {
       (page, asked) = parse_replace(words, line)
       if @writes.has(page) and not @replacements.has(page) { fail Mistake.written_twice }
       @replacements.get_or_insert(page, []).push(asked)
-      @writes[page] = none  // This only holds the edit's place.
+      @writes[page] = unresolved_text
     }
     ["cancel", bundle] => @steps.push(:cancel(bundle))
     ["move", bundle, "to", when] => @steps.push(:move(bundle, parse_when(when)))

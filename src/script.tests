@@ -153,7 +153,9 @@ test "a zero-width space is part of a name, and a bare CR is part of a line" {
 fn new_names(made: Transaction) -> List<Text> {
   var names: List<Text> = [made.name, made.author]
   for field, value in made.writes {
-    if value is not none { names += [field.page, field.slot else field.page] }
+    if value is not none and not made.replacements.has(field) {
+      names += [field.page, field.slot else field.page]
+    }
   }
 
   for step in made.steps {

@@ -34,7 +34,7 @@ pub fn Step.bundle(self) -> Text? {
 
 // The steps happen at once. The writes, if there are any, become a bundle that has the
 // transaction's name and takes effect at `when`. A page that has replacements has a place among the
-// writes too, and the engine puts the resulting text there before the transaction is saved.
+// writes too, which starts as `unresolved_text`.
 pub data Transaction {
   name: Text,
   author: Text,
@@ -43,6 +43,10 @@ pub data Transaction {
   steps: List<Step>,
   replacements: Map<Field, List<Replacement>> = Map(),
 }
+
+// A replaced page is written with this until the engine works out its text, which it does before
+// the transaction is saved. No script can write an empty text.
+pub const unresolved_text = ""
 
 // It's the transaction that was asked for, and differs only in the texts of its replaced pages.
 pub spec fn Transaction.fills_in(self, asked: Transaction) -> Bool {
@@ -157,11 +161,11 @@ pub type Refusal =
   | time_has_passed(Moment)
   | not_waiting(bundle: Text)
   | no_edit(bundle: Text, field: Field)
-  | not_once(bundle: Text, field: Field, phrase: Text, count: Int)
+  | amended_phrase_not_once(bundle: Text, field: Field, phrase: Text, count: Int)
   | nothing_to_amend(bundle: Text, field: Field)
   | emptied(bundle: Text)
   | missing(Field)
-  | not_once_in_page(page: Field, phrase: Text, count: Int)
+  | own_phrase_not_once(page: Field, phrase: Text, count: Int)
   | tied(List<Tie>)
   | nothing_to_confirm(Overwrite)
   | conflicts(Conflicts)
