@@ -5,7 +5,7 @@ import ./overwrites { Loss }
 import ./resolution { FailedEdit }
 import ./review { Review }
 import ./rules
-import ./schedule { Schedule }
+import ./schedule { Schedule, has_value_after }
 import ./site { Bundle, Field, Site }
 import ./swaps
 import ./ties { Tie }
@@ -91,14 +91,6 @@ fn check_edits(present: Site, plan: [Bundle], index: Int, version: Int, stop_at:
       if not has_value_after(present, plan[..due], page) { fail Refusal.missing(page) }
     }
   }
-}
-
-fn has_value_after(present: Site, plan: [Bundle], field: Field) -> Bool {
-  if plan.last_where(bundle => bundle.writes.has(field)) is some(writer) {
-    return writer.writes[field] is not none
-  }
-
-  present.cells.get(field) is some(cell) and cell.value is not none
 }
 
 // No link breaks in the plan, and each of its overwrites is confirmed or inherited.

@@ -1,8 +1,10 @@
 // The bundles that are waiting, in the order in which they'll be released.
-import sorted { SortedMap }
+import sorted { SortedMap, SortedSet }
 import ./amendment { Amendment, Change, is_untouched, shows_change }
-import ./site { Bundle, Field }
+import ./site { Bundle, Field, Site }
 import ./transaction { Commit, Refusal, Step, Transaction }
+
+part writers
 
 // A bundle's time, and then its turn, which orders the bundles that have the same time.
 pub type Place = (Moment, Int)
@@ -124,29 +126,6 @@ pub fn Schedule.has_ahead(self, earlier: Text, later: Text) -> Bool {
 
   proof @queue.is_ascending_when_valid()
   @place_of(earlier) is some(first) and @place_of(later) is some(second) and first < second
-}
-
-// Of the bundles that are due by this moment, returns the last that writes the field.
-pub fn Schedule.last_writer(self, field: Field, moment: Moment) -> read Bundle? {
-  spec due = due_by(@bundles, moment)
-  claim match result {
-    none => every index in 0..due { not @bundles[index].writes.has(field) }
-    some(writer) => writer.writes.has(field) and any index in 0..due {
-      identical(@bundles[index], writer)
-        and every later in index + 1..due { not @bundles[later].writes.has(field) }
-    }
-  }
-
-  proof splits_after(self, moment)
-  for entry in @queue.iter().less_than((moment, @next_turn)).descending() {
-    invariant _rest.is_valid() and _rest.is_reversed() and _rest.entries().size <= due
-    invariant identical(_rest.entries(), @queue.entries()[.._rest.entries().size])
-    invariant every later in _rest.entries().size..due { not @bundles[later].writes.has(field) }
-
-    if entry.value.writes.has(field) { return entry.value }
-  }
-
-  none
 }
 
 pub fn Schedule.has_due(self, now: Moment) -> Bool {

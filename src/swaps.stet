@@ -1,7 +1,7 @@
 // A move that swaps two bundles changes which has the last word on a field. That could undo an
 // expiry or a correction whichever write is newer, so it's judged by order and not by age.
 import ./overwrites { Loss, Overwrite }
-import ./schedule { Schedule, is_ahead }
+import ./schedule { Schedule, is_ahead, last_writer }
 import ./site { Bundle, Field }
 import ./transaction { Transaction }
 
@@ -12,20 +12,6 @@ spec fn Neighbors.are_in(self, plan: [Bundle]) -> Bool {
   0 <= @first < @second < plan.size
     and plan[@second].writes.has(@field)
     and last_writer(plan, @second, @field) == @first
-}
-
-// The index of the last of the first `count` bundles that writes the field.
-spec fn last_writer(plan: [Bundle], count: Int, field: Field) -> Int? {
-  decreases count
-  claim if result is some(index) {
-    0 <= index < count <= plan.size and plan[index].writes.has(field)
-  }
-
-  if (try plan.get(count - 1)).writes.has(field) {
-    count - 1
-  } else {
-    last_writer(plan, count - 1, field)
-  }
 }
 
 // `second` was ahead of `first` until the transaction moved one of them, and the loss is of

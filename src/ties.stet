@@ -1,9 +1,8 @@
 // A `replace` that's made on a waiting bundle's text holds a copy of a story that isn't out yet. So
 // it's tied to that bundle, and can't be left to publish the story by itself.
-import ./schedule { Schedule, has_distinct_names, has_name }
+import ./schedule { Schedule, Writers, has_distinct_names, has_name }
 import ./site { Bundle, Field }
 import ./transaction { Commit, Transaction }
-import ./writers { Writers }
 
 // The bundle `carrier`, which has this version, replaced a phrase in `source`'s text of the page.
 pub data Tie { carrier: Text, version: Int, source: Text, page: Field }
@@ -61,6 +60,8 @@ pub fn Ties.record(edit self, commit: Commit, version: Int, plan: Schedule) {
   if transaction.when.moment(made_at) <= made_at { return }
   for page, _ in transaction.replacements {
     place = plan.place_of(carrier) else return
+
+    // This is the bundle that the replace took its text from. See writers.stet.
     source = @writers.last_before(place, page, plan) else continue
     @made.get_or_insert(carrier, []).push(Tie { carrier, version, source, page })
   }
