@@ -131,9 +131,32 @@ pub fn Ties.broken_by(
     result.has(tie) == @is_broken_by(tie, transaction, waiting.bundles, plan)
   }
 
-  var ties = @at_stake(transaction, waiting, plan)
-  if ties.is_empty() { return [] }
+  changed = Set.of(transaction.changed())
+  if changed.is_empty() { return [] }
   rewrites = Set.of(transaction.rewrites())
+
+  // A tie is at stake if either bundle changes, it held until now, and the carrier keeps its copy.
+  var ties = List<Tie>()
+  for count, carrier in plan {
+    invariant every tie: Tie {
+      ties.has(tie)
+        == ((changed.has(tie.carrier) or changed.has(tie.source))
+          and @holds(tie, waiting.bundles)
+          and keeps_copy(tie, transaction, plan[..count]))
+    }
+
+    carried = @made.get(carrier.name) else continue
+    ties += carried.filter(tie => {
+      (changed.has(tie.carrier) or changed.has(tie.source))
+        and waits_in_time(tie, waiting)
+        and not @is_rewritten(tie)
+        and not rewrites.has((tie.carrier, tie.page))
+    })
+  }
+
+  if ties.is_empty() { return [] }
+
+  // It's broken if its source is gone, comes out later, or is rewritten.
   times = times_of(plan)
   ties.retain(tie => {
     source_at = times.get(tie.source) else return true
@@ -141,42 +164,6 @@ pub fn Ties.broken_by(
   })
 
   ties.sorted_by(tie => (tie.version, tie.page.page[..]))
-}
-
-// Returns the ties that hold and that the transaction doesn't end, if it changes either bundle.
-fn Ties.at_stake(self, transaction: Transaction, waiting: Schedule, plan: [Bundle]) -> List<Tie> {
-  claim every tie: Tie {
-    result.has(tie)
-      == (@holds(tie, waiting.bundles)
-        and keeps_copy(tie, transaction, plan)
-        and (transaction.changed().has(tie.carrier) or transaction.changed().has(tie.source)))
-  }
-
-  changed = Set.of(transaction.changed())
-  if changed.is_empty() { return [] }
-  rewrites = Set.of(transaction.rewrites())
-  @touching(changed, plan).filter(tie => {
-    waits_in_time(tie, waiting)
-      and not @is_rewritten(tie)
-      and not rewrites.has((tie.carrier, tie.page))
-  })
-}
-
-fn Ties.touching(self, changed: Set<Text>, plan: [Bundle]) -> List<Tie> {
-  claim every tie: Tie {
-    result.has(tie)
-      == (@has(tie)
-        and has_name(plan, tie.carrier)
-        and (changed.has(tie.carrier) or changed.has(tie.source)))
-  }
-
-  var found = List<Tie>()
-  for carrier in plan {
-    ties = @made.get(carrier.name) else continue
-    found += ties.filter(tie => changed.has(tie.carrier) or changed.has(tie.source))
-  }
-
-  found
 }
 
 fn times_of(plan: [Bundle]) -> Map<Text, Moment> {
