@@ -105,9 +105,7 @@ proof fn commit_is_safe(current: Engine, after: Timeline, asked: Transaction, co
     not before.ties.is_broken_by(tie, asked, before.waiting.bundles, plan)
   }
 
-  prove checks.allows(before, plan, asked)
   allowed_is_safe(current, plan, asked, after.confirmed)
-  prove identical(after.history(), before.released + plan)
   done = after.released.size - before.released.size
   rules.release_is_safe(before.present, plan, done, after.present, after.confirmed)
 }
