@@ -23,8 +23,7 @@ pub fn any_in(present: Site) -> Bool {
   false
 }
 
-// Lists the plan's broken links in order of time, and a page's in the order in which they were
-// made.
+// Lists the plan's broken links in order of time, and a page's in the order first made.
 pub fn list(released: [Bundle], present: Site, plan: [Bundle]) -> List<BrokenLink> {
   var walk = Walk(present, plan), listing = Listing {}
   for bundle in released { listing.remember_links(bundle) }
